@@ -1,0 +1,25 @@
+// Which members may use a register, and as which of its people.
+import server/store
+import ./words { Key }
+
+pub type Role = administrator | trustee
+
+// Ties one of the register's people to the member who logs in as them.
+pub data Seat { member: Text, role: Role }
+
+pub type Roster { pub readonly seats: Map<Key, Seat> }  // by person
+  // A register that nobody can administer would be stranded itself.
+  claim any _, seat in @seats { seat.role is :administrator }
+
+pub Roster is store.Row
+pub Roster is Equal
+
+pub fn Roster.new(person: Key, member: Str) -> Roster {
+  var seats = Map<Key, Seat>()
+  seats[person] = Seat { member, role: :administrator }
+  Roster { seats }
+}
+
+pub fn Roster.is_administrator(self, member: Str) -> Bool {
+  @seats.any((_, seat) => seat.member == member and seat.role is :administrator)
+}
