@@ -1,6 +1,7 @@
 // Could We Get Back In: a register of how an organization's accounts unlock one another.
 //
 // What must never happen, and what stops it. Check every change against these.
+// - Someone reads a register that they don't administer. The claims here and in access.stet.
 // - Someone changes a register that they don't administer. `State.rules` refuses that.
 
 import cores
@@ -12,12 +13,13 @@ import server/http
 import server/members
 import server/private_rows
 import server/saved_state
+import ./access
 import ./routes/members as member_routes
 import ./routes/registers
 import ./state { database }
 
 // Only these may look inside a saved register.
-claim never uses private_rows.read_as except [state.State.rules]
+claim never uses private_rows.read_as except [access.seated, state.State.rules]
 
 fn add_routes(edit router: http.Router<Text>) {
   member_routes.add_routes(edit router)

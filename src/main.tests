@@ -2,9 +2,8 @@
 import server/access_test { Customer }
 import server/request_search
 import server/scenarios { anonymous, kill, start }
-import ./testing { log_in, sign_up }
-
-fn with_server(scene: fn()) { scenarios.run(main, scene) }
+import server/two_worlds
+import ./testing { log_in, sign_up, with_server }
 
 const new_register = `{"name":"Food bank","administrator":{"key":"ann"}}`
 
@@ -20,10 +19,11 @@ test "a register is made once for each idempotency key, even across a crash" wit
   })
 }
 
-// Creates one organization. The next two tests find each route by themselves. If one of them
+// Creates one organization. The next three tests find each route by themselves. If one of them
 // can't make a request work, send that route one here.
 fn set_up_customer(name: Str) -> Customer {
   (owner, spare) = (sign_up(name), log_in(name))
+  _ = owner.post("/registers", new_register.replace("Food bank", name))
   Customer { people: [owner], leavers: [(spare, spare.new_request("POST", "/logout", ""))] }
 }
 
@@ -36,4 +36,17 @@ test "each route keeps organizations apart" with scenarios {
 // a panic or gets a 500.
 test "no sequence of requests breaks a rule" (seed: request_search.Seed) with scenarios {
   request_search.run(with_server, seed, set_up_customer)
+}
+
+// This runs in two worlds, and Ann makes her register in only one. Then Bo and a guest try every
+// route, and the test fails if they're sent anything different.
+test "nobody else can tell that Ann has a register" with scenarios {
+  two_worlds.run(with_server, worlds => {
+    (ann, bo) = (sign_up("ann"), set_up_customer("bo").people[0])
+    _ = worlds.secretly(
+      owner: ann,
+      outsiders: [bo, anonymous()],
+      () => ann.post("/registers", new_register),
+    )
+  })
 }

@@ -23,3 +23,14 @@ pub fn Roster.new(person: Key, member: Str) -> Roster {
 pub fn Roster.is_administrator(self, member: Str) -> Bool {
   @seats.any((_, seat) => seat.member == member and seat.role is :administrator)
 }
+
+// The person that this member logs in as, and their role.
+pub fn Roster.seat_of(self, member: Str) -> (Key, Role)? {
+  claim if result is some((person, role)) { @seats.get(person) == Seat { member, role } }
+
+  for person, seat in @seats {
+    if seat.member == member { return (person, seat.role) }
+  }
+
+  none
+}

@@ -3,11 +3,18 @@ import json { Json }
 import server/http { Created, Reply, Request, Response, SignedIn }
 import server/private_rows { Private }
 import server/verbs { Verbs }
+import ../access { Membership }
 import ../register { ConfirmationDays, Register }
 import ../state { database }
 import ../words { Key, Name }
 
-pub fn add_routes(edit router: http.Router<Text>) { router.write("POST /registers", create) }
+pub fn add_routes(edit router: http.Router<Text>) {
+  router.write("POST /registers", create)
+  router.read("GET /registers", list)
+  router.read("GET /registers/:id", show)
+  router.write("PUT /registers/:id", change_settings)
+  router.write("DELETE /registers/:id", delete)
+}
 
 data Founder { key: Key }
 
@@ -29,5 +36,41 @@ fn create(caller: SignedIn<Text>, request: Request, new: NewRegister) -> Respons
     register = Register(new.name, new.confirmation_days, new.administrator.key, tx.user_id)
     state.registers.insert(id, Private(id, register))
     Created(reply_for(id, register)).respond()
+  })
+}
+
+data RegistersReply is Json { registers: List<Membership> }
+
+fn list(caller: SignedIn<Text>, request: Request) -> RegistersReply {
+  database.read(request, state => RegistersReply {
+    registers: access.memberships(state, caller.id),
+  })
+}
+
+fn show(caller: SignedIn<Text>, request: Request, id: Str) -> RegisterReply {
+  database.read(request, state => reply_for(id, access.read_register(state, caller, id)))
+}
+
+data Settings is Json { name: Name, confirmation_days: ConfirmationDays }
+
+fn change_settings(
+  caller: SignedIn<Text>,
+  request: Request,
+  id: Str,
+  settings: Settings,
+) -> Response {
+  database.write(request, caller, (state, tx) => {
+    access.edit_register(edit state, tx, id, register => {
+      register.name = settings.name
+      register.confirmation_days = settings.confirmation_days
+      http.json_of(200, reply_for(id, register))
+    })
+  })
+}
+
+fn delete(caller: SignedIn<Text>, request: Request, id: Str) -> Response {
+  database.write(request, caller, (state, tx) => {
+    access.delete_register(edit state, tx, id)
+    http.empty(204)
   })
 }

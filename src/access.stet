@@ -1,0 +1,67 @@
+// Who may do what. Handlers reach a register only through these functions, and don't test the
+// caller themselves.
+import error
+import server/http { SignedIn }
+import server/private_rows { Private }
+import server/saved_state { Tx }
+import ./register { Register }
+import ./roster { Role }
+import ./state { State }
+import ./words { Key }
+
+// A register in which the member has no seat gets 404, as if it didn't exist.
+fn seated(state: State, member: Str, id: Str) -> Register {
+  claim if succeeds { result.roster.seat_of(member) is not none }
+
+  stored = error.found(state.registers.get(id))
+  register = error.found(stored.read(private_rows.read_as(id)))
+  _ = error.found(register.roster.seat_of(member))
+  register
+}
+
+fn administered(state: State, member: Str, id: Str) -> Register {
+  claim if succeeds { result.roster.is_administrator(member) }
+
+  register = seated(state, member, id)
+  if not register.roster.is_administrator(member) {
+    fail error.forbidden("Only an administrator may do that.", code: "not_administrator")
+  }
+
+  register
+}
+
+// The whole register, for one of its administrators.
+pub fn read_register(state: State, caller: SignedIn<Text>, id: Str) -> Register {
+  claim if succeeds { result.roster.is_administrator(caller.id) }
+
+  administered(state, caller.id, id)
+}
+
+// Lets one of its administrators edit a register, and saves it.
+pub fn edit_register<R: Owned>(
+  edit state: State,
+  tx: Tx,
+  id: Str,
+  change: fn(edit Register) -> R,
+) -> R {
+  var register = administered(state, tx.user_id, id)
+  reply = change(edit register)
+  state.registers.put(id, Private(id, register))
+  reply
+}
+
+pub fn delete_register(edit state: State, tx: Tx, id: Str) {
+  _ = administered(state, tx.user_id, id)
+  state.registers.remove(id)
+}
+
+// What anyone who has a seat may know about a register.
+pub data Membership { id: Text, name: Text, person: Key, role: Role }
+
+pub fn memberships(state: State, member: Str) -> List<Membership> {
+  state.registers.all_with_key(it => it.member, member).keys().map(id => {
+    register = seated(state, member, id)
+    (person, role) = register.roster.seat_of(member) else panic("`seated` found the seat")
+    Membership { id, name: register.name, person, role }
+  })
+}
