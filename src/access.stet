@@ -1,12 +1,12 @@
 // Who may do what. Handlers reach a register only through these functions, and don't test the
 // caller themselves.
 import error
-import server/http { SignedIn }
+import server/http { Request, Response, SignedIn }
 import server/private_rows { Private }
 import server/saved_state { Tx }
 import ./register { Register }
 import ./roster { Role }
-import ./state { State }
+import ./state { database, State }
 import ./words { Key }
 
 // A register in which the member has no seat gets 404, as if it didn't exist.
@@ -37,17 +37,20 @@ pub fn read_register(state: State, caller: SignedIn<Text>, id: Str) -> Register 
   administered(state, caller.id, id)
 }
 
-// Lets one of its administrators edit a register, and saves it.
-pub fn edit_register<R: Owned>(
-  edit state: State,
-  tx: Tx,
+// Lets one of its administrators edit a register, in one change. If `change` fails, nothing is
+// saved.
+pub fn write(
+  request: Request,
+  caller: SignedIn<Text>,
   id: Str,
-  change: fn(edit Register) -> R,
-) -> R {
-  var register = administered(state, tx.user_id, id)
-  reply = change(edit register)
-  state.registers.put(id, Private(id, register))
-  reply
+  change: saved_state.Edit<Register, Response>,
+) -> Response {
+  database.write(request, caller, (state, tx) => {
+    var register = administered(state, tx.user_id, id)
+    response = change(edit register, edit tx)
+    state.registers.put(id, Private(id, register))
+    response
+  })
 }
 
 pub fn delete_register(edit state: State, tx: Tx, id: Str) {

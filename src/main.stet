@@ -16,6 +16,7 @@ import server/saved_state
 import ./access
 import ./routes/members as member_routes
 import ./routes/registers
+import ./routes/entries
 import ./state { database }
 
 // Only these may look inside a saved register.
@@ -24,6 +25,7 @@ claim never uses private_rows.read_as except [access.seated, state.State.rules]
 fn add_routes(edit router: http.Router<Text>) {
   member_routes.add_routes(edit router)
   registers.add_routes(edit router)
+  entries.add_routes(edit router)
   router.health("/healthz", () => true)
 }
 

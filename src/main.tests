@@ -1,11 +1,12 @@
 // Scenes about the whole server: who may send what, and what survives a failure.
+import json
 import server/access_test { Customer }
 import server/request_search
 import server/scenarios { anonymous, kill, start }
 import server/two_worlds
-import ./testing { log_in, sign_up, with_server }
+import ./testing { found_register, log_in, sign_up, with_server }
 
-const new_register = `{"name":"Food bank","administrator":{"key":"ann"}}`
+const new_register = `{"name":"Food bank","administrator":{"key":"ann","name":"Ann"}}`
 
 test "a register is made once for each idempotency key, even across a crash" with scenarios {
   with_server(() => {
@@ -23,7 +24,15 @@ test "a register is made once for each idempotency key, even across a crash" wit
 // can't make a request work, send that route one here.
 fn set_up_customer(name: Str) -> Customer {
   (owner, spare) = (sign_up(name), log_in(name))
-  _ = owner.post("/registers", new_register.replace("Food bank", name))
+  register = found_register(owner)
+  _ = owner.put(
+    "{register}/entries/email",
+    json.object().put("kind", "account").put("name", "{name}'s email").finish(),
+  )
+  _ = owner.put(
+    "{register}/accounts/email/combinations/usual",
+    json.object().put("needs", [name]).finish(),
+  )
   Customer { people: [owner], leavers: [(spare, spare.new_request("POST", "/logout", ""))] }
 }
 

@@ -1,10 +1,10 @@
 // Works out what can be reached, and in what order. People, objects and accounts are all just keys
 // here, and each has some ways to get it. Nothing is reached until a way to it has all its needs
 // met, so things that only lead to each other are never reached.
-import ./words { Key }
+import ./words { Key, Note }
 
 // One way to get something, once all of its `needs` are at hand.
-pub data Way { gives: Key, needs: List<Key>, note: Text? = none }
+pub data Way { gives: Key, needs: List<Key>, note: Note? = none }
 
 pub spec fn gets(steps: [Way], key: Key) -> Bool {
   any step in steps { step.gives == key }

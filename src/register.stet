@@ -1,4 +1,6 @@
 // All that's recorded for one organization.
+import error
+import ./inventory { Entry, Inventory }
 import ./roster { Roster }
 import ./words { Key, Name }
 
@@ -7,15 +9,27 @@ pub type ConfirmationDays = Int where 1 <= it <= 3_650
 pub data Register {
   name: Name,
   confirmation_days: ConfirmationDays,  // How long a new confirmation counts.
+  inventory: Inventory,
   roster: Roster,
 }
 
-// A new register, whose administrator is the member who made it.
+// The first person in a register, who administers it.
+pub data Founder { key: Key, name: Name }
+
 pub fn Register.new(
   name: Name,
   confirmation_days: ConfirmationDays,
-  person: Key,
+  founder: Founder,
   member: Str,
 ) -> Register {
-  Register { name, confirmation_days, roster: Roster(person, member) }
+  var inventory = Inventory()
+  inventory.put_entry(founder.key, Entry { kind: :person, name: founder.name })
+  Register { name, confirmation_days, inventory, roster: Roster(founder.key, member) }
+}
+
+// Removes an entry, and all that refers to it.
+pub fn Register.remove_entry(edit self, key: Key) {
+  _ = error.found(@inventory.kind_of(key))
+  @roster.remove(key)
+  @inventory.remove_entry(key)
 }

@@ -1,4 +1,5 @@
 // Which members may use a register, and as which of its people.
+import error
 import server/store
 import ./words { Key }
 
@@ -33,4 +34,16 @@ pub fn Roster.seat_of(self, member: Str) -> (Key, Role)? {
   }
 
   none
+}
+
+// Takes away this person's seat, if they have one.
+pub fn Roster.remove(edit self, person: Key) {
+  @check_has_other_administrator(person)
+  @seats.retain((other, _) => other != person)
+}
+
+fn Roster.check_has_other_administrator(self, person: Key) {
+  if not @seats.any((other, seat) => other != person and seat.role is :administrator) {
+    fail error.conflict("Appoint another administrator first.", code: "last_administrator")
+  }
 }

@@ -1,5 +1,6 @@
 // These tests break each rule in `State.rules` on purpose. The routes never do, so nothing else
 // would notice if a rule were weakened or removed.
+import ./register { Founder }
 
 // Returns whether the rules let `member` make this edit, starting from a State in which Ann
 // administers the register "0".
@@ -13,7 +14,10 @@ fn is_allowed(member: Str, make_edit: fn(edit State)) -> Bool {
 }
 
 fn add_register(edit state: State, id: Str, member: Str) {
-  state.registers.put(id, Private(id, Register("Food bank", 180, "admin", member)))
+  state.registers.put(
+    id,
+    Private(id, Register("Food bank", 180, Founder { key: "admin", name: "Admin" }, member)),
+  )
 }
 
 test "only its administrators can change a register" {

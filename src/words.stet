@@ -5,6 +5,8 @@ pub type Key = Text where is_key(it), "must have 1 to 40 lower-case letters, dig
 
 pub type Name = Text where is_line(it, 100), "must be one line of 1 to 100 characters"
 
+pub type Note = Text where is_line(it, 200), "must be one line of 1 to 200 characters"
+
 fn is_key(text: Str) -> Bool {
   1 <= text.size <= 40 and text.bytes.all(byte => byte is 'a'..='z' | '0'..='9' | '-')
 }

@@ -22,7 +22,10 @@ fn main() {
   var api = web.Client { site: web.site(url) }, server = start()
   token = api.post_json<Joined>("/join", `{"name":"ann","password":"a long password"}`).token
   api.auth = web.bearer_from_secret(copy token, url)
-  _ = api.post_json<Made>("/registers", `{"name":"Food bank","administrator":{"key":"ann"}}`)
+  _ = api.post_json<Made>(
+    "/registers",
+    `{"name":"Food bank","administrator":{"key":"ann","name":"Ann"}}`,
+  )
 
   if exec.stop(server, :term, 10s) is not :exited(0) { panic("the server didn't stop cleanly") }
 }

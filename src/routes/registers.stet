@@ -4,7 +4,7 @@ import server/http { Created, Reply, Request, Response, SignedIn }
 import server/private_rows { Private }
 import server/verbs { Verbs }
 import ../access { Membership }
-import ../register { ConfirmationDays, Register }
+import ../register { ConfirmationDays, Founder, Register }
 import ../state { database }
 import ../words { Key, Name }
 
@@ -15,8 +15,6 @@ pub fn add_routes(edit router: http.Router<Text>) {
   router.write("PUT /registers/:id", change_settings)
   router.write("DELETE /registers/:id", delete)
 }
-
-data Founder { key: Key }
 
 data NewRegister is Json {
   name: Name,
@@ -33,7 +31,7 @@ fn reply_for(id: Str, register: Register) -> RegisterReply {
 fn create(caller: SignedIn<Text>, request: Request, new: NewRegister) -> Response {
   database.write(request, caller, (state, tx) => {
     id = tx.new_id()
-    register = Register(new.name, new.confirmation_days, new.administrator.key, tx.user_id)
+    register = Register(new.name, new.confirmation_days, new.administrator, tx.user_id)
     state.registers.insert(id, Private(id, register))
     Created(reply_for(id, register)).respond()
   })
@@ -59,12 +57,10 @@ fn change_settings(
   id: Str,
   settings: Settings,
 ) -> Response {
-  database.write(request, caller, (state, tx) => {
-    access.edit_register(edit state, tx, id, register => {
-      register.name = settings.name
-      register.confirmation_days = settings.confirmation_days
-      http.json_of(200, reply_for(id, register))
-    })
+  access.write(request, caller, id, (register, _) => {
+    register.name = settings.name
+    register.confirmation_days = settings.confirmation_days
+    http.json_of(200, reply_for(id, register))
   })
 }
 

@@ -6,7 +6,8 @@ with scenarios
 test "an administrator makes, renames and deletes a register" {
   with_server(() => {
     ann = sign_up("ann")
-    id = ann.post("/registers", `{"name":"Food bank","administrator":{"key":"ann"}}`).text_at("id")
+    id = ann.post("/registers", `{"name":"Food bank","administrator":{"key":"ann","name":"Ann"}}`)
+      .text_at("id")
     expect ann.put("/registers/{id}", `{"name":"Pantry","confirmation_days":0}`).status() == 400
     expect ann.put("/registers/{id}", `{"name":"Pantry","confirmation_days":30}`).status() == 200
 

@@ -1,0 +1,53 @@
+fn with_email() -> Inventory {
+  var inventory = Inventory()
+  inventory.put_entry("ann", Entry { kind: :person, name: "Ann" })
+  inventory.put_entry("phone", Entry { kind: :device, name: "Phone" })
+  inventory.put_entry("email", Entry { kind: :account, name: "Email" })
+  inventory.put_combination("email", "usual", Combination { needs: ["ann", "phone"] })
+  inventory.put_combination("email", "support", Combination { needs: ["ann"] })
+  inventory
+}
+
+test "an entry can be renamed, but keeps its kind" {
+  var inventory = with_email()
+  inventory.put_entry("email", Entry { kind: :account, name: "Mail" })
+  expect inventory.entries["email"].name == "Mail" and inventory.combinations.size == 2
+  expect inventory.put_entry("email", Entry { kind: :person, name: "Mail" }) fails error.Error {
+    status: 409,
+    ..,
+  }
+}
+
+test "a combination opens a recorded account with recorded entries" {
+  var inventory = with_email()
+  expect inventory.put_combination(each("phone", "bank"), "a", Combination {
+    needs: ["ann"],
+  }) fails error.Error { status: 404, .. }
+
+  expect inventory.put_combination("email", "a", Combination {
+    needs: ["ann", "bo"],
+  }) fails error.Error { status: 400, .. }
+}
+
+test "removing an entry removes each combination that needs it or opens it" {
+  var inventory = with_email()
+  inventory.remove_entry("phone")
+  expect inventory.combinations.keys() == [("email", "support")]
+  inventory.remove_entry("email")
+  expect inventory.combinations.is_empty()
+}
+
+test "a full register takes edits, but nothing new" {
+  var inventory = with_email()
+  (device, combination) = (Entry { kind: :device, name: "Key" }, Combination { needs: ["ann"] })
+  for i in 3..500 { inventory.put_entry("{i}", device) }
+  for i in 2..1_000 { inventory.put_combination("email", "{i}", combination) }
+
+  inventory.put_entry("phone", device)
+  inventory.put_combination("email", "usual", combination)
+  expect inventory.put_entry("new", device) fails error.Error { status: 409, .. }
+  expect inventory.put_combination("email", "new", combination) fails error.Error {
+    status: 409,
+    ..,
+  }
+}
