@@ -1,11 +1,12 @@
 // Who may do what. Handlers reach a register only through these functions, and don't test the
 // caller themselves.
 import error
+import json { Json }
 import server/http { Request, Response, SignedIn }
 import server/private_rows { Private }
 import server/saved_state { Tx }
 import ./register { Register }
-import ./roster { Role }
+import ./roster { CodeHash, Role }
 import ./state { database, State }
 import ./words { Key }
 
@@ -47,7 +48,14 @@ pub fn write(
 ) -> Response {
   database.write(request, caller, (state, tx) => {
     var register = administered(state, tx.user_id, id)
+    seats_before = register.roster.seats
     response = change(edit register, edit tx)
+
+    // Someone who loses a seat or a role can't get an old response by repeating its request.
+    for person, seat in seats_before {
+      if register.roster.seats.get(person) != seat { tx.withhold_stored_responses(seat.member) }
+    }
+
     state.registers.put(id, Private(id, register))
     response
   })
@@ -60,11 +68,26 @@ pub fn delete_register(edit state: State, tx: Tx, id: Str) {
 
 // What anyone who has a seat may know about a register.
 pub data Membership { id: Text, name: Text, person: Key, role: Role }
+pub Membership is Json
+
+fn membership(state: State, member: Str, id: Str) -> Membership {
+  register = seated(state, member, id)
+  (person, role) = register.roster.seat_of(member) else panic("`seated` found the seat")
+  Membership { id, name: register.name, person, role }
+}
 
 pub fn memberships(state: State, member: Str) -> List<Membership> {
-  state.registers.all_with_key(it => it.member, member).keys().map(id => {
-    register = seated(state, member, id)
-    (person, role) = register.roster.seat_of(member) else panic("`seated` found the seat")
-    Membership { id, name: register.name, person, role }
-  })
+  state.registers
+    .all_with_key(it => it.member, member)
+    .keys()
+    .map(id => membership(state, member, id))
+}
+
+// A code that's wrong, used, withdrawn or expired gets 404.
+pub fn accept_invitation(edit state: State, tx: Tx, code_hash: CodeHash) -> Membership {
+  (id, stored) = error.found(state.registers.find(it => it.invitation, code_hash))
+  var register: Register = error.found(stored.read(private_rows.read_as(id)))
+  register.roster.accept(code_hash, tx.user_id, tx.now)
+  state.registers.put(id, Private(id, register))
+  membership(state, tx.user_id, id)
 }

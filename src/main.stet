@@ -17,15 +17,21 @@ import ./access
 import ./routes/members as member_routes
 import ./routes/registers
 import ./routes/entries
+import ./routes/seats
 import ./state { database }
 
 // Only these may look inside a saved register.
-claim never uses private_rows.read_as except [access.seated, state.State.rules]
+claim never uses private_rows.read_as except [
+  access.seated,
+  access.accept_invitation,
+  state.State.rules,
+]
 
 fn add_routes(edit router: http.Router<Text>) {
   member_routes.add_routes(edit router)
   registers.add_routes(edit router)
   entries.add_routes(edit router)
+  seats.add_routes(edit router)
   router.health("/healthz", () => true)
 }
 

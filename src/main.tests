@@ -1,10 +1,9 @@
 // Scenes about the whole server: who may send what, and what survives a failure.
-import json
 import server/access_test { Customer }
 import server/request_search
 import server/scenarios { anonymous, kill, start }
 import server/two_worlds
-import ./testing { found_register, log_in, sign_up, with_server }
+import ./testing { add_entry, add_trustee, found_register, invite, log_in, sign_up, with_server }
 
 const new_register = `{"name":"Food bank","administrator":{"key":"ann","name":"Ann"}}`
 
@@ -23,22 +22,33 @@ test "a register is made once for each idempotency key, even across a crash" wit
 // Creates one organization. The next three tests find each route by themselves. If one of them
 // can't make a request work, send that route one here.
 fn set_up_customer(name: Str) -> Customer {
-  (owner, spare) = (sign_up(name), log_in(name))
-  register = found_register(owner)
-  _ = owner.put(
-    "{register}/entries/email",
-    json.object().put("kind", "account").put("name", "{name}'s email").finish(),
-  )
-  _ = owner.put(
-    "{register}/accounts/email/combinations/usual",
-    json.object().put("needs", [name]).finish(),
-  )
-  Customer { people: [owner], leavers: [(spare, spare.new_request("POST", "/logout", ""))] }
+  admin = sign_up(name)
+  register = found_register(admin)
+  (trustee, deputy) =
+    (add_trustee(admin, register, "{name}-trustee"), add_trustee(admin, register, "{name}-deputy"))
+  _ = admin.put("{register}/seats/{deputy.name}/role", `{"role":"administrator"}`)
+  _ = invite(admin, register, "{name}-invited")
+  for kind in ["account", "device", "paper_code", "memorized"] {
+    add_entry(admin, register, kind.replace("_", "-"), kind, "{name}'s {kind}")
+  }
+
+  _ = admin.put("{register}/accounts/account/combinations/usual", `{"needs":["device"]}`)
+  spare = log_in(name)
+  Customer {
+    people: [admin, trustee],
+    refused: [(trustee, "GET POST PUT DELETE /registers/:id/*")],
+    leavers: [
+      (spare, spare.new_request("POST", "/logout", "")),
+      (deputy, admin.new_request("DELETE", "{register}/seats/{deputy.name}", "")),
+    ],
+  }
 }
 
 test "each route keeps organizations apart" with scenarios {
   set_time_limit(5m)
-  access_test.run(with_server, set_up_customer)
+
+  // An invitation's code is meant to work for whoever was handed it.
+  access_test.run(with_server, set_up_customer, [:shared_input("POST /invitations/accept", "code")])
 }
 
 // This sends thousands of generated requests, and fails if one breaks a rule in state.stet, causes

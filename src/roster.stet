@@ -3,14 +3,30 @@ import error
 import server/store
 import ./words { Key }
 
+pub const invitation_lifetime = 24h * 7
+
 pub type Role = administrator | trustee
 
 // Ties one of the register's people to the member who logs in as them.
 pub data Seat { member: Text, role: Role }
 
-pub type Roster { pub readonly seats: Map<Key, Seat> }  // by person
+pub type CodeHash = [u8; 32]
+
+// Offers a person's seat to whoever has the code.
+pub data Invitation { code_hash: CodeHash, invited_by: Key, expires: Moment }
+
+// Both maps are by person.
+pub type Roster {
+  pub readonly seats: Map<Key, Seat>,
+  pub readonly invitations: Map<Key, Invitation> = Map(),
+}
   // A register that nobody can administer would be stranded itself.
   claim any _, seat in @seats { seat.role is :administrator }
+
+  // An invitation is for a free seat, and ends when its sender stops being an administrator.
+  claim every person, invitation in @invitations {
+    not @seats.has(person) and @seats.get(invitation.invited_by)?.role == :administrator
+  }
 
 pub Roster is store.Row
 pub Roster is Equal
@@ -36,9 +52,46 @@ pub fn Roster.seat_of(self, member: Str) -> (Key, Role)? {
   none
 }
 
-// Takes away this person's seat, if they have one.
+// Replaces any earlier invitation for this person.
+pub fn Roster.invite(edit self, person: Key, invitation: Invitation) {
+  require @seats.get(invitation.invited_by)?.role == :administrator
+
+  if @seats.has(person) {
+    fail error.conflict("They already have a seat.", code: "already_seated")
+  }
+
+  @invitations[person] = invitation
+}
+
+// Seats the member as a trustee, so that a code that goes astray doesn't show the whole register.
+pub fn Roster.accept(edit self, code_hash: CodeHash, member: Str, now: Moment) {
+  person = error.found(@invitations.keys().first_where(invited => {
+    @invitations[invited].code_hash == code_hash and now < @invitations[invited].expires
+  }))
+
+  // One member in two seats could confirm for two people.
+  if @seat_of(member) is not none {
+    fail error.conflict("You already have a seat in this register.", code: "already_seated")
+  }
+
+  @invitations.retain((other, _) => other != person)
+  @seats[person] = Seat { member, role: :trustee }
+}
+
+pub fn Roster.set_role(edit self, person: Key, role: Role) {
+  seat = error.found(@seats.get(person))
+  if role is :trustee {
+    @check_has_other_administrator(person)
+    @invitations.retain((_, invitation) => invitation.invited_by != person)
+  }
+
+  @seats[person] = Seat { ..seat, role }
+}
+
+// Takes away this person's seat or invitation, if they have one.
 pub fn Roster.remove(edit self, person: Key) {
   @check_has_other_administrator(person)
+  @invitations.retain((other, invitation) => other != person and invitation.invited_by != person)
   @seats.retain((other, _) => other != person)
 }
 

@@ -4,6 +4,7 @@ import server/private_rows { Private }
 import server/saved_state { Tx }
 import server/store
 import ./register { Register }
+import ./roster { CodeHash, Roster }
 
 // A register is one row, since it's small, seldom changes, and every report needs all of it. Its
 // key is its id, which is also the row's `owner`.
@@ -14,11 +15,14 @@ pub type State {
 
 pub State is store.Tables
 
-pub data RegisterIndexes { member: store.Index<Text> }
+pub data RegisterIndexes { member: store.Index<Text>, invitation: store.Index<CodeHash> }
 
 pub RegisterIndexes is store.Indexes<Text, Private<Register>> {
   fn add_keys(edit self, _id: Text, stored: Private<Register>) {
     for _, seat in stored.read_for_index(@member).roster.seats { @member.add(seat.member) }
+    for _, invitation in stored.read_for_index(@invitation).roster.invitations {
+      @invitation.add_unique(invitation.code_hash)
+    }
   }
 }
 
@@ -37,7 +41,7 @@ pub State is saved_state.Stored {
       is_allowed_change(tx.user_id, old_row?.read(reader), new_row?.read(reader))
     })
 
-    tx.guard_rule("only its administrators can change a register", only_allowed)
+    tx.guard_rule("only administrators change more than their own part of a register", only_allowed)
 
     tx.guard_rule(
       "a member belongs to at most 20 registers",
@@ -48,6 +52,20 @@ pub State is saved_state.Stored {
 }
 
 fn is_allowed_change(member: Str, before: read Register?, after: read Register?) -> Bool {
-  register = before else after else return false
-  register.roster.is_administrator(member)
+  old_register = before else return after is some(made) and made.roster.is_administrator(member)
+  if old_register.roster.is_administrator(member) { return true }
+
+  new_register = after else return false
+  new_register == Register { ..old_register, roster: new_register.roster }
+    and changes_only_own_seat(member, old_register.roster, new_register.roster)
+}
+
+// A member may take a trustee's seat that was offered, or give up their own.
+fn changes_only_own_seat(member: Str, before: Roster, after: Roster) -> Bool {
+  before.seats.all((person, seat) => seat.member == member or after.seats.get(person) == seat)
+    and after.seats.all((person, seat) => {
+      before.seats.get(person) == seat
+        or (before.invitations.has(person) and seat.member == member and seat.role is :trustee)
+    })
+    and after.invitations == before.invitations.filter((person, _) => not after.seats.has(person))
 }

@@ -1,12 +1,23 @@
 // These tests break each rule in `State.rules` on purpose. The routes never do, so nothing else
 // would notice if a rule were weakened or removed.
+import ./inventory { Entry }
 import ./register { Founder }
+import ./roster { Invitation }
 
 // Returns whether the rules let `member` make this edit, starting from a State in which Ann
-// administers the register "0".
+// administers the register "0", Bo is its trustee, and Cy has been invited.
 fn is_allowed(member: Str, make_edit: fn(edit State)) -> Bool {
   var before = State {}
   add_register(edit before, "0", "ann")
+  edit_register(edit before, register => {
+    for i, person in ["bo", "cy"] {
+      register.inventory.put_entry(person, Entry { kind: :person, name: person })
+      register.roster.invite(person, invitation(u8(i)))
+    }
+
+    register.roster.accept([0; 32], "bo", Moment.epoch())
+  })
+
   var after = copy before, tx = saved_state.fake_tx(member, Moment.epoch())
   make_edit(edit after)
   saved_state.run_rules(before, after, edit tx)
@@ -18,6 +29,33 @@ fn add_register(edit state: State, id: Str, member: Str) {
     id,
     Private(id, Register("Food bank", 180, Founder { key: "admin", name: "Admin" }, member)),
   )
+}
+
+fn invitation(code: u8) -> Invitation {
+  Invitation { code_hash: [code; 32], invited_by: "admin", expires: Moment.epoch() + 1h }
+}
+
+fn edit_register(edit state: State, change: fn(edit Register)) {
+  var register: Register =
+    state.registers.get("0")?.read(private_rows.read_as("0")) else panic("it's missing")
+  change(edit register)
+  state.registers.put("0", Private("0", register))
+}
+
+fn may_edit(member: Str, change: fn(edit Register)) -> Bool {
+  is_allowed(member, state => edit_register(edit state, change))
+}
+
+test "a trustee or an invited member can change only their own seat" {
+  expect may_edit("cy", register => register.roster.accept([1; 32], "cy", Moment.epoch()))
+  expect may_edit("bo", register => register.roster.remove("bo"))
+  expect not may_edit("bo", register => register.roster.accept([1; 32], "cy", Moment.epoch()))
+  expect not may_edit("bo", register => register.roster.set_role("bo", :administrator))
+  expect not may_edit("bo", register => register.roster.invite("cy", invitation(2)))
+  expect not may_edit("bo", register => register.roster.remove("cy"))
+  expect not may_edit("cy", register => register.roster.remove("bo"))
+  expect not may_edit("bo", register => register.name = "Mine")
+  expect not may_edit("bo", register => register.inventory.remove_entry("cy"))
 }
 
 test "only its administrators can change a register" {

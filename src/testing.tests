@@ -20,3 +20,21 @@ pub fn found_register(client: TestClient) -> Text {
   body = json.object().put("name", "{client.name}'s food bank").object("administrator", founder)
   "/registers/" + client.post("/registers", body.finish()).text_at("id")
 }
+
+pub fn add_entry(admin: TestClient, register: Str, key: Str, kind: Str, name: Str) {
+  body = json.object().put("kind", kind).put("name", name).finish()
+  expect admin.put("{register}/entries/{key}", body).status() == 204
+}
+
+// Records a person, and returns the body with which a member accepts their seat.
+pub fn invite(admin: TestClient, register: Str, person: Str) -> Text {
+  add_entry(admin, register, person, "person", person)
+  code = admin.post("{register}/seats/{person}/invitation", "").text_at("code")
+  json.object().put("code", code).finish()
+}
+
+pub fn add_trustee(admin: TestClient, register: Str, name: Str) -> TestClient {
+  trustee = sign_up(name)
+  expect trustee.post("/invitations/accept", invite(admin, register, name)).status() == 200
+  trustee
+}

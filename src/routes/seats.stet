@@ -1,0 +1,89 @@
+// The routes that give people seats in a register, and take them away.
+import codec
+import json { Json }
+import sha256
+import server/http { Created, Reply, Request, Response, SignedIn }
+import server/verbs { Verbs }
+import ../access
+import ../roster { Invitation, Role, invitation_lifetime }
+import ../state { database }
+import ../words { Key }
+
+pub fn add_routes(edit router: http.Router<Text>) {
+  router.read("GET /registers/:id/seats", list)
+  router.write("POST /registers/:id/seats/:person/invitation", create_invitation)
+  router.write("PUT /registers/:id/seats/:person/role", set_role)
+  router.write("DELETE /registers/:id/seats/:person", unseat)
+  router.with(
+    http.Options { sensitive: true },
+    group => group.write("POST /invitations/accept", accept),
+  )
+}
+
+data SeatReply { person: Text, login: Text?, role: Role }
+data PendingReply { person: Text, expires: Moment }
+data SeatsReply is Json { seats: List<SeatReply>, invitations: List<PendingReply> }
+
+fn list(caller: SignedIn<Text>, request: Request, id: Str) -> SeatsReply {
+  roster = database.read(request, state => access.read_register(state, caller, id).roster)
+  members = database.members()
+  SeatsReply {
+    seats: roster.seats.map((person, seat) => {
+      SeatReply { person, login: members.get(seat.member)?.name, role: seat.role }
+    }),
+    invitations: roster.invitations.map((person, invitation) => PendingReply {
+      person,
+      expires: invitation.expires,
+    }),
+  }
+}
+
+data InvitationReply is Json { code: Text, expires: Moment }
+
+fn create_invitation(caller: SignedIn<Text>, request: Request, id: Str, person: Key) -> Response {
+  code = codec.hex(Random.bytes(16))
+  access.write(request, caller, id, (register, tx) => {
+    register.inventory.check_is(person, :person)
+    (invited_by, _) = register.roster.seat_of(tx.user_id) else panic("an administrator has a seat")
+    expires = tx.now + invitation_lifetime
+    register.roster.invite(person, Invitation {
+      code_hash: sha256.sha256(code),
+      invited_by,
+      expires,
+    })
+
+    tx.mark_response_secret()
+    Created(InvitationReply { code, expires }).respond()
+  })
+}
+
+data Acceptance is Json { code: Text }
+
+fn accept(caller: SignedIn<Text>, request: Request, acceptance: Acceptance) -> Response {
+  database.write(request, caller, (state, tx) => {
+    http.json_of(200, access.accept_invitation(edit state, tx, sha256.sha256(acceptance.code)))
+  })
+}
+
+data NewRole is Json { role: Role }
+
+fn set_role(
+  caller: SignedIn<Text>,
+  request: Request,
+  id: Str,
+  person: Key,
+  new: NewRole,
+) -> Response {
+  access.write(request, caller, id, (register, _) => {
+    register.roster.set_role(person, new.role)
+    http.empty(204)
+  })
+}
+
+fn unseat(caller: SignedIn<Text>, request: Request, id: Str, person: Key) -> Response {
+  access.write(request, caller, id, (register, _) => {
+    register.inventory.check_is(person, :person)
+    register.roster.remove(person)
+    http.empty(204)
+  })
+}

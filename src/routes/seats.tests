@@ -1,0 +1,80 @@
+import tasks
+import server/scenarios { day, move_clock }
+import ../testing { add_trustee, found_register, invite, sign_up, with_server }
+
+with scenarios
+
+const administrator = `{"role":"administrator"}`
+const trustee = `{"role":"trustee"}`
+
+test "an invitation seats one trustee, even if two members race for it" {
+  with_server(() => {
+    (ann, rivals) = (sign_up("ann"), [sign_up("bo"), sign_up("cy")])
+    register = found_register(ann)
+    code = invite(ann, register, "treasurer")
+    statuses = simulate(
+      only: [],
+      () => tasks.map_index(2, i => rivals[i].post("/invitations/accept", code).status()),
+    )
+    expect statuses.sorted() == [200, 404]
+
+    winner = rivals[statuses.find(200) else panic("somebody won")]
+    expect ann.get("{register}/seats").text_at("seats.1.login") == winner.name
+    expect winner.get("/registers").text_at("registers.0.role") == "trustee"
+    expect winner.get("{register}/entries").status() == 403
+    expect ann.post("{register}/seats/treasurer/invitation", "").status() == 409
+  })
+}
+
+test "an invitation ends when it's replaced, withdrawn or a week old" {
+  with_server(() => {
+    (ann, bo) = (sign_up("ann"), sign_up("bo"))
+    register = found_register(ann)
+    code = invite(ann, register, "bo")
+    match each(0..4) {
+      0 => _ = invite(ann, register, "bo")
+      1 => expect ann.delete("{register}/seats/bo").status() == 204
+      2 => expect ann.delete("{register}/entries/bo").status() == 204
+      else => move_clock(day * 7)
+    }
+
+    expect bo.post("/invitations/accept", code).status() == 404
+  })
+}
+
+test "a member can't take a second seat" {
+  with_server(() => {
+    ann = sign_up("ann")
+    expect ann.post("/invitations/accept", invite(ann, found_register(ann), "bo")).status() == 409
+  })
+}
+
+test "an administrator hands over, and her invitations end with her role" {
+  with_server(() => {
+    ann = sign_up("ann")
+    register = found_register(ann)
+    (bo, code) = (add_trustee(ann, register, "bo"), invite(ann, register, "cy"))
+    expect ann.put("{register}/seats/ann/role", trustee).status() == 409
+    expect ann.put("{register}/seats/bo/role", administrator).status() == 204
+    expect ann.put("{register}/seats/ann/role", trustee).status() == 204
+
+    expect ann.get(register).status() == 403 and bo.get(register).status() == 200
+    expect sign_up("cy").post("/invitations/accept", code).status() == 404
+    expect bo.delete("{register}/seats/ann").status() == 204
+    expect ann.get(register).status() == 404
+  })
+}
+
+test "two administrators who remove each other at once leave one" {
+  with_server(() => {
+    ann = sign_up("ann")
+    register = found_register(ann)
+    both = [ann, add_trustee(ann, register, "bo")]
+    expect ann.put("{register}/seats/bo/role", administrator).status() == 204
+    statuses = simulate(
+      only: [],
+      () => tasks.map_index(2, i => both[i].delete("{register}/seats/{both[1 - i].name}").status()),
+    )
+    expect statuses.sorted() == [204, 404]
+  })
+}
