@@ -5,26 +5,32 @@ import json { Json }
 import server/http { Request, Response, SignedIn }
 import server/private_rows { Private }
 import server/saved_state { Tx }
+import ./inventory { HoldingView }
 import ./register { Register }
-import ./roster { CodeHash, Role }
+import ./roster { CodeHash, Role, Seat }
 import ./state { database, State }
 import ./words { Key }
 
+// A register, and the seat in it of the member who asked.
+data Seated { register: Register, person: Key, role: Role }
+
 // A register in which the member has no seat gets 404, as if it didn't exist.
-fn seated(state: State, member: Str, id: Str) -> Register {
-  claim if succeeds { result.roster.seat_of(member) is not none }
+fn seated(state: State, member: Str, id: Str) -> Seated {
+  claim if succeeds {
+    result.register.roster.seats.get(result.person) == Seat { member, role: result.role }
+  }
 
   stored = error.found(state.registers.get(id))
   register = error.found(stored.read(private_rows.read_as(id)))
-  _ = error.found(register.roster.seat_of(member))
-  register
+  (person, role) = error.found(register.roster.seat_of(member))
+  Seated { register, person, role }
 }
 
 fn administered(state: State, member: Str, id: Str) -> Register {
   claim if succeeds { result.roster.is_administrator(member) }
 
-  register = seated(state, member, id)
-  if not register.roster.is_administrator(member) {
+  Seated { register, role, .. } = seated(state, member, id)
+  if role is not :administrator {
     fail error.forbidden("Only an administrator may do that.", code: "not_administrator")
   }
 
@@ -71,8 +77,7 @@ pub data Membership { id: Text, name: Text, person: Key, role: Role }
 pub Membership is Json
 
 fn membership(state: State, member: Str, id: Str) -> Membership {
-  register = seated(state, member, id)
-  (person, role) = register.roster.seat_of(member) else panic("`seated` found the seat")
+  Seated { register, person, role } = seated(state, member, id)
   Membership { id, name: register.name, person, role }
 }
 
@@ -90,4 +95,30 @@ pub fn accept_invitation(edit state: State, tx: Tx, code_hash: CodeHash) -> Memb
   register.roster.accept(code_hash, tx.user_id, tx.now)
   state.registers.put(id, Private(id, register))
   membership(state, tx.user_id, id)
+}
+
+// All that a trustee may see of the inventory.
+pub fn own_holdings(
+  state: State,
+  caller: SignedIn<Text>,
+  id: Str,
+  now: Moment,
+) -> List<HoldingView> {
+  Seated { register, person, .. } = seated(state, caller.id, id)
+  register.inventory.view_holdings(now).filter(holding => holding.person == person)
+}
+
+// Returns when the confirmation expires.
+pub fn confirm_holding(edit state: State, tx: Tx, id: Str, object: Key) -> Moment {
+  var seat = seated(state, tx.user_id, id)
+  until = seat.register.confirmation_expiry(tx.now)
+  seat.register.inventory.set_confirmation(object, seat.person, until)
+  state.registers.put(id, Private(id, seat.register))
+  until
+}
+
+pub fn retract_confirmation(edit state: State, tx: Tx, id: Str, object: Key) {
+  var seat = seated(state, tx.user_id, id)
+  seat.register.inventory.set_confirmation(object, seat.person, none)
+  state.registers.put(id, Private(id, seat.register))
 }

@@ -5,6 +5,7 @@ import ./words { Key, Name, Note }
 
 const max_entries = 500
 const max_combinations = 1_000
+const max_holdings = 1_000
 
 // `memorized` is something that people know by heart, such as a password.
 pub table Kind | is_object: Bool {
@@ -22,14 +23,32 @@ pub type Needs = List<Key> where 1 <= it.size <= 10, "must list 1 to 10 keys"
 // Entries that together open an account.
 pub data Combination { needs: Needs, note: Note? = none }
 
+// That a person is meant to have an object. It counts only while they've confirmed that they do.
+pub data Holding { confirmed_until: Moment? = none }
+
+pub type Status = unconfirmed | confirmed | expired
+
+pub fn Holding.status(self, now: Moment) -> Status {
+  claim (result is :confirmed) == (@confirmed_until is some(until) and now < until)
+
+  until = @confirmed_until else return :unconfirmed
+  if now < until { :confirmed } else { :expired }
+}
+
 pub type Inventory {
   pub readonly entries: Map<Key, Entry> = Map(),
   pub readonly combinations: Map<(Key, Key), Combination> = Map(),  // by account and its own key
+  pub readonly holdings: Map<(Key, Key), Holding> = Map(),          // by object and person
 }
   // A combination opens an account, and needs only what's recorded.
   claim every (account, _), combination in @combinations {
     @entries.get(account)?.kind == :account
       and every need in combination.needs { @entries.has(need) }
+  }
+
+  // Only a person holds, and only an object is held.
+  claim every (object, person), _ in @holdings {
+    @entries.get(object)?.kind.is_object == true and @entries.get(person)?.kind == :person
   }
 
 pub Inventory is store.Row
@@ -67,6 +86,7 @@ pub fn Inventory.remove_entry(edit self, key: Key) {
   @combinations.retain(
     ((account, _), combination) => account != key and not combination.needs.has(key)
   )
+  @holdings.retain(((object, person), _) => object != key and person != key)
   @entries.retain((other, _) => other != key)
 }
 
@@ -83,6 +103,56 @@ pub fn Inventory.put_combination(edit self, account: Key, key: Key, combination:
 pub fn Inventory.remove_combination(edit self, account: Key, key: Key) {
   _ = error.found(@combinations.get((account, key)))
   @combinations.retain((id, _) => id != (account, key))
+}
+
+// Keeps the confirmation, if they already hold it.
+pub fn Inventory.add_holding(edit self, object: Key, person: Key) {
+  @check_is(person, :person)
+  if @kind_of(object)?.is_object != true {
+    fail error.new(404, "There's no such object.", code: "not_found")
+  }
+
+  if @holdings.has((object, person)) { return }
+  check_room(@holdings.size, max_holdings)
+  @holdings[(object, person)] = Holding {}
+}
+
+// Fails with 404 unless the person is recorded as holding the object.
+pub fn Inventory.check_holds(self, object: Key, person: Key) {
+  _ = error.found(@holdings.get((object, person)))
+}
+
+pub fn Inventory.remove_holding(edit self, object: Key, person: Key) {
+  @holdings.retain((id, _) => id != (object, person))
+}
+
+pub fn Inventory.set_confirmation(edit self, object: Key, person: Key, until: Moment?) {
+  @check_holds(object, person)
+  @holdings[(object, person)] = Holding { confirmed_until: until }
+}
+
+pub fn Inventory.retract_confirmations(edit self, person: Key) {
+  for (object, holder) in @holdings.keys() {
+    if holder == person { @holdings[(object, holder)] = Holding {} }
+  }
+}
+
+pub data HoldingView {
+  object: Key,
+  name: Name,
+  person: Key,
+  status: Status,
+  confirmed_until: Moment?,
+}
+
+pub fn Inventory.view_holdings(self, now: Moment) -> List<HoldingView> {
+  @holdings.map(((object, person), holding) => HoldingView {
+    object,
+    name: @entries[object].name,
+    person,
+    status: holding.status(now),
+    confirmed_until: holding.confirmed_until,
+  })
 }
 
 fn check_room(count: Int, limit: Int) {

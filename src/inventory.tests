@@ -51,3 +51,16 @@ test "a full register takes edits, but nothing new" {
     ..,
   }
 }
+
+test "removing a person or an object removes their holdings" {
+  var inventory = with_email()
+  inventory.add_holding("phone", "ann")
+  inventory.remove_entry(each("ann", "phone"))
+  expect inventory.holdings.is_empty()
+}
+
+test "a confirmation has expired at the moment that it names" {
+  until = Moment.epoch() + 1h
+  expect Holding { confirmed_until: until }.status(until - 1ms) == :confirmed
+  expect Holding { confirmed_until: until }.status(until) == :expired
+}

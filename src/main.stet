@@ -18,6 +18,7 @@ import ./routes/members as member_routes
 import ./routes/registers
 import ./routes/entries
 import ./routes/seats
+import ./routes/holdings
 import ./state { database }
 
 // Only these may look inside a saved register.
@@ -32,6 +33,7 @@ fn add_routes(edit router: http.Router<Text>) {
   registers.add_routes(edit router)
   entries.add_routes(edit router)
   seats.add_routes(edit router)
+  holdings.add_routes(edit router)
   router.health("/healthz", () => true)
 }
 

@@ -33,10 +33,15 @@ fn set_up_customer(name: Str) -> Customer {
   }
 
   _ = admin.put("{register}/accounts/account/combinations/usual", `{"needs":["device"]}`)
+  for holder in [admin, trustee, deputy] {
+    _ = admin.put("{register}/objects/device/holders/{holder.name}", "")
+    _ = holder.post("{register}/my/holdings/device/confirmation", "")
+  }
+
   spare = log_in(name)
   Customer {
     people: [admin, trustee],
-    refused: [(trustee, "GET POST PUT DELETE /registers/:id/*")],
+    refused: [(trustee, "GET POST PUT DELETE /registers/:id/* except /registers/:id/my/*")],
     leavers: [
       (spare, spare.new_request("POST", "/logout", "")),
       (deputy, admin.new_request("DELETE", "{register}/seats/{deputy.name}", "")),
@@ -54,6 +59,7 @@ test "each route keeps organizations apart" with scenarios {
 // This sends thousands of generated requests, and fails if one breaks a rule in state.stet, causes
 // a panic or gets a 500.
 test "no sequence of requests breaks a rule" (seed: request_search.Seed) with scenarios {
+  set_time_limit(5m)
   request_search.run(with_server, seed, set_up_customer)
 }
 

@@ -33,3 +33,13 @@ pub fn Register.remove_entry(edit self, key: Key) {
   @roster.remove(key)
   @inventory.remove_entry(key)
 }
+
+// Whoever takes the seat next has to confirm afresh, since the last may have been an impostor.
+pub fn Register.unseat(edit self, person: Key) {
+  @inventory.check_is(person, :person)
+  @roster.remove(person)
+  @inventory.retract_confirmations(person)
+}
+
+// When a confirmation that's given now will expire.
+pub fn Register.confirmation_expiry(self, now: Moment) -> Moment { now + 24h * @confirmation_days }

@@ -3,8 +3,10 @@
 import server/private_rows { Private }
 import server/saved_state { Tx }
 import server/store
+import ./inventory { Inventory }
 import ./register { Register }
 import ./roster { CodeHash, Roster }
+import ./words { Key }
 
 // A register is one row, since it's small, seldom changes, and every report needs all of it. Its
 // key is its id, which is also the row's `owner`.
@@ -43,6 +45,13 @@ pub State is saved_state.Stored {
 
     tx.guard_rule("only administrators change more than their own part of a register", only_allowed)
 
+    only_holders_confirm = registers.all_changes(before.registers, (id, old_row, new_row) => {
+      reader = private_rows.read_as(id)
+      confirms_only_own(tx.user_id, tx.now, old_row?.read(reader), new_row?.read(reader))
+    })
+
+    tx.guard_rule("a confirmation comes from its holder, and expires on time", only_holders_confirm)
+
     tx.guard_rule(
       "a member belongs to at most 20 registers",
       registers.count_by(it => it.member, tx.user_id) <= 20,
@@ -56,8 +65,24 @@ fn is_allowed_change(member: Str, before: read Register?, after: read Register?)
   if old_register.roster.is_administrator(member) { return true }
 
   new_register = after else return false
-  new_register == Register { ..old_register, roster: new_register.roster }
-    and changes_only_own_seat(member, old_register.roster, new_register.roster)
+  Register { name, confirmation_days, inventory, roster } = new_register
+  name == old_register.name
+    and confirmation_days == old_register.confirmation_days
+    and changes_only_own_confirmations(
+      old_register.roster.seat_of(member)?.0,
+      old_register.inventory,
+      inventory,
+    )
+    and changes_only_own_seat(member, old_register.roster, roster)
+}
+
+fn changes_only_own_confirmations(person: Key?, before: Inventory, after: Inventory) -> Bool {
+  // A new field won't compile until it's listed here.
+  Inventory { entries, combinations, holdings } = after
+  entries == before.entries
+    and combinations == before.combinations
+    and holdings.keys() == before.holdings.keys()
+    and holdings.all((id, holding) => id.1 == person or holding == before.holdings[id])
 }
 
 // A member may take a trustee's seat that was offered, or give up their own.
@@ -68,4 +93,20 @@ fn changes_only_own_seat(member: Str, before: Roster, after: Roster) -> Bool {
         or (before.invitations.has(person) and seat.member == member and seat.role is :trustee)
     })
     and after.invitations == before.invitations.filter((person, _) => not after.seats.has(person))
+}
+
+// This holds for administrators too.
+fn confirms_only_own(
+  member: Str,
+  now: Moment,
+  before: read Register?,
+  after: read Register?,
+) -> Bool {
+  register = after else return true
+  register.inventory.holdings.all(((object, person), holding) => {
+    until = holding.confirmed_until else return true
+    if before?.inventory.holdings.get((object, person)) == holding { return true }
+    register.roster.seats.get(person)?.member == member
+      and until <= now + 24h * register.confirmation_days
+  })
 }

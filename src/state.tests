@@ -5,7 +5,7 @@ import ./register { Founder }
 import ./roster { Invitation }
 
 // Returns whether the rules let `member` make this edit, starting from a State in which Ann
-// administers the register "0", Bo is its trustee, and Cy has been invited.
+// administers the register "0", Bo is its trustee, and Cy has been invited. Each holds some codes.
 fn is_allowed(member: Str, make_edit: fn(edit State)) -> Bool {
   var before = State {}
   add_register(edit before, "0", "ann")
@@ -16,6 +16,9 @@ fn is_allowed(member: Str, make_edit: fn(edit State)) -> Bool {
     }
 
     register.roster.accept([0; 32], "bo", Moment.epoch())
+    register.inventory.put_entry("codes", Entry { kind: :paper_code, name: "Codes" })
+    for person in ["admin", "bo", "cy"] { register.inventory.add_holding("codes", person) }
+    register.inventory.set_confirmation("codes", "cy", Moment.epoch() + 1h)
   })
 
   var after = copy before, tx = saved_state.fake_tx(member, Moment.epoch())
@@ -56,6 +59,25 @@ test "a trustee or an invited member can change only their own seat" {
   expect not may_edit("cy", register => register.roster.remove("bo"))
   expect not may_edit("bo", register => register.name = "Mine")
   expect not may_edit("bo", register => register.inventory.remove_entry("cy"))
+}
+
+fn may_confirm(member: Str, person: Key, days: Int) -> Bool {
+  may_edit(
+    member,
+    register => register.inventory.set_confirmation("codes", person, Moment.epoch() + 24h * days),
+  )
+}
+
+test "a confirmation comes from its holder, and expires on time" {
+  expect may_confirm("bo", "bo", 180) and may_confirm("ann", "admin", 180)
+  expect not may_confirm("bo", "bo", 181)
+  expect not may_confirm("bo", "admin", 180)
+  expect not may_confirm("ann", each("bo", "cy"), 180)
+}
+
+test "a trustee can't change who holds what, or retract another's confirmation" {
+  expect not may_edit("bo", register => register.inventory.remove_holding("codes", "bo"))
+  expect not may_edit("bo", register => register.inventory.retract_confirmations("cy"))
 }
 
 test "only its administrators can change a register" {

@@ -82,8 +82,7 @@ fn set_role(
 
 fn unseat(caller: SignedIn<Text>, request: Request, id: Str, person: Key) -> Response {
   access.write(request, caller, id, (register, _) => {
-    register.inventory.check_is(person, :person)
-    register.roster.remove(person)
+    register.unseat(person)
     http.empty(204)
   })
 }
