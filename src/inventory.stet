@@ -58,6 +58,12 @@ pub fn Inventory.new() -> Inventory { Inventory {} }
 
 pub fn Inventory.kind_of(self, key: Key) -> Kind? { @entries.get(key)?.kind }
 
+pub fn Inventory.accounts(self) -> List<Key> {
+  claim every key: Key { result.has(key) == (@entries.get(key)?.kind == :account) }
+
+  @entries.keys().filter(key => @kind_of(key) == :account)
+}
+
 // Fails with 404 unless the key is that of an entry of this kind.
 pub fn Inventory.check_is(self, key: Key, kind: Kind) {
   if @kind_of(key) != kind {

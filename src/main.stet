@@ -19,6 +19,7 @@ import ./routes/registers
 import ./routes/entries
 import ./routes/seats
 import ./routes/holdings
+import ./routes/reports
 import ./state { database }
 
 // Only these may look inside a saved register.
@@ -34,6 +35,7 @@ fn add_routes(edit router: http.Router<Text>) {
   entries.add_routes(edit router)
   seats.add_routes(edit router)
   holdings.add_routes(edit router)
+  reports.add_routes(edit router)
   router.health("/healthz", () => true)
 }
 

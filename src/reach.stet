@@ -10,13 +10,18 @@ pub spec fn gets(steps: [Way], key: Key) -> Bool {
   any step in steps { step.gives == key }
 }
 
-// Each step is one of the ways, gets nothing that's lost, and uses only what earlier steps got.
-pub spec fn is_plan(steps: [Way], ways: [Way], lost: [Key]) -> Bool {
+// Each step uses only what earlier steps got.
+pub spec fn is_in_order(steps: [Way]) -> Bool {
   every at, step in steps {
-    ways.has(step) and not lost.has(step.gives) and every need in step.needs {
+    every need in step.needs {
       any earlier in 0..at { steps[earlier].gives == need }
     }
   }
+}
+
+// The steps are in order, and each is one of the ways and gets nothing that's lost.
+pub spec fn is_plan(steps: [Way], ways: [Way], lost: [Key]) -> Bool {
+  is_in_order(steps) and every step in steps { ways.has(step) and not lost.has(step.gives) }
 }
 
 // What it means to be within reach. This doesn't depend on how the search below works.
@@ -87,6 +92,39 @@ fn users_by_need(ways: [Way]) -> Map<Key, List<Int>> {
   }
 
   users
+}
+
+// Leaves out the steps that none of the goals depends on.
+pub fn steps_toward(goals: [Key], steps: [Way]) -> List<Way> {
+  claim every goal in goals {
+    if gets(steps, goal) { gets(result, goal) }
+  }
+
+  claim every step in result { steps.has(step) }
+  claim if is_in_order(steps) { is_in_order(result) }
+
+  var wanted = Set.of(goals), kept = List<Way>()
+  for at, step in reverse steps {
+    invariant every each in kept { steps.has(each) }
+    invariant every goal in goals {
+      wanted.has(goal) and (not gets(steps[at..], goal) or gets(kept, goal))
+    }
+
+    invariant if is_in_order(steps) {
+      every position, each in kept {
+        every need in each.needs {
+          (any earlier in 0..position { kept[earlier].gives == need })
+            or (wanted.has(need) and any earlier in 0..at { steps[earlier].gives == need })
+        }
+      }
+    }
+
+    if not wanted.has(step.gives) { continue }
+    wanted.extend(step.needs)
+    kept.insert(0, step)
+  }
+
+  kept
 }
 
 proof fn nothing_is_beyond(reached: Set<Key>, ways: [Way], lost: [Key], key: Key) {

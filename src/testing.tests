@@ -38,3 +38,33 @@ pub fn add_trustee(admin: TestClient, register: Str, name: Str) -> TestClient {
   expect trustee.post("/invitations/accept", invite(admin, register, name)).status() == 200
   trustee
 }
+
+// The email and the vault unlock each other. Ann's phone opens the one, and Bo's kit the other, and
+// both are confirmed for ten days. Returns Ann, who administers the register, Bo and its path.
+pub fn set_up_circle() -> (TestClient, TestClient, Text) {
+  ann = sign_up("ann")
+  register = found_register(ann)
+  bo = add_trustee(ann, register, "bo")
+  expect ann.put(register, `{"name":"Food bank","confirmation_days":10}`).status() == 200
+  add_entry(ann, register, "phone", "device", "Office phone")
+  add_entry(ann, register, "kit", "paper_code", "Emergency kit")
+  add_entry(ann, register, "email", "account", "Email")
+  add_entry(ann, register, "vault", "account", "Vault")
+
+  for (account, need) in [
+    ("email", "vault"),
+    ("email", "phone"),
+    ("vault", "email"),
+    ("vault", "kit"),
+  ] {
+    body = `{"needs":["` + need + `"]}`
+    expect ann.put("{register}/accounts/{account}/combinations/{need}", body).status() == 204
+  }
+
+  for (holder, object) in [(ann, "phone"), (bo, "kit")] {
+    expect ann.put("{register}/objects/{object}/holders/{holder.name}", "").status() == 204
+    expect holder.post("{register}/my/holdings/{object}/confirmation", "").status() == 200
+  }
+
+  (ann, bo, register)
+}

@@ -1,0 +1,112 @@
+// What stays reachable after a loss, and the steps that get back in.
+import ./inventory { Inventory }
+import ./reach { Way, gets, is_plan, is_reachable }
+import ./words { Key }
+
+// The only ways to get anything: a person is there to be asked, an object comes from a person whose
+// confirmation hasn't expired, and an account opens with all of one of its combinations.
+pub spec fn is_way(way: Way, inventory: Inventory, now: Moment) -> Bool {
+  (inventory.entries.get(way.gives)?.kind == :person and way.needs.is_empty())
+    or (any (object, person), holding in inventory.holdings {
+      way.gives == object
+        and way.needs == [person]
+        and holding.confirmed_until is some(until)
+        and now < until
+    })
+    or (any (account, _), combination in inventory.combinations {
+      way.gives == account and way.needs == combination.needs and way.note == combination.note
+    })
+}
+
+pub spec fn offers(ways: [Way], key: Key, needs: [Key]) -> Bool {
+  any way in ways { way.gives == key and way.needs == needs }
+}
+
+// Of an account's combinations, the one that was recorded first is tried first.
+pub fn ways_at(inventory: Inventory, now: Moment) -> List<Way> {
+  claim every way in result { is_way(way, inventory, now) }
+  claim every key, entry in inventory.entries {
+    if entry.kind is :person { offers(result, key, []) }
+  }
+
+  claim every (object, person), holding in inventory.holdings {
+    if holding.confirmed_until is some(until) and now < until { offers(result, object, [person]) }
+  }
+
+  claim every (account, _), combination in inventory.combinations {
+    offers(result, account, combination.needs)
+  }
+
+  var ways = List<Way>()
+  for key, entry in inventory.entries {
+    if entry.kind is :person { ways.push(Way { gives: key, needs: [] }) }
+  }
+
+  for (object, person), holding in inventory.holdings {
+    if holding.status(now) is :confirmed { ways.push(Way { gives: object, needs: [person] }) }
+  }
+
+  for (account, _), combination in inventory.combinations {
+    ways.push(Way { gives: account, needs: combination.needs, note: combination.note })
+  }
+
+  ways
+}
+
+// `not_held` is for an object whose holders are all lost, or have no current confirmation.
+pub type Reason = lost | not_held | stranded
+
+pub data Missing { key: Key, reason: Reason }
+pub data Blocked { combination: Key, missing: List<Missing> }
+
+// An account that can't be opened, and what each of its combinations lacks.
+pub data Stranded { account: Key, is_lost: Bool, combinations: List<Blocked> }
+
+pub data Recovery { recoverable: List<Key>, stranded: List<Stranded>, steps: List<Way> }
+
+// Works out which of these accounts can be opened without what's lost, and how.
+pub fn recover(inventory: Inventory, now: Moment, lost: [Key], accounts: [Key]) -> Recovery {
+  spec ways = ways_at(inventory, now)
+  claim is_plan(result.steps, ways, lost)
+  claim every account in result.recoverable { gets(result.steps, account) }
+  claim every account in accounts {
+    result.recoverable.has(account) == is_reachable(account, ways, lost)
+      and result.stranded.any(each => each.account == account)
+        == not is_reachable(account, ways, lost)
+  }
+
+  found = reach.explore(ways_at(inventory, now), lost)
+  recoverable = accounts.filter(account => found.reached.has(account))
+  stranded = accounts.filter(account => not found.reached.has(account)).map(account => Stranded {
+    account,
+    is_lost: lost.has(account),
+    combinations: explain(inventory, account, found.reached, lost),
+  })
+
+  steps = reach.steps_toward(recoverable, found.steps)
+  Recovery { recoverable, stranded, steps }
+}
+
+fn explain(inventory: Inventory, account: Key, reached: Set<Key>, lost: [Key]) -> List<Blocked> {
+  inventory.combinations.filter_map(((opens, key), combination) => {
+    if opens != account { return none }
+    missing = combination.needs.filter(need => not reached.has(need))
+    Blocked {
+      combination: key,
+      missing: missing.map(need => Missing {
+        key: need,
+        reason: reason_for(inventory, need, lost),
+      }),
+    }
+  })
+}
+
+fn reason_for(inventory: Inventory, missing: Key, lost: [Key]) -> Reason {
+  if lost.has(missing) {
+    :lost
+  } else if inventory.kind_of(missing) == :account {
+    :stranded
+  } else {
+    :not_held
+  }
+}

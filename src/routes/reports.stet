@@ -1,0 +1,55 @@
+// The routes that work out what a loss would strand.
+import error
+import json { Json }
+import server/http { Request, SignedIn }
+import server/verbs { Verbs }
+import ../access
+import ../inventory { Inventory }
+import ../recovery { Stranded, Recovery }
+import ../state { database }
+import ../words { Key, Note }
+
+pub fn add_routes(edit router: http.Router<Text>) {
+  router.read("GET /registers/:id/recovery", show_recovery)
+}
+
+// This reads ?lost=phone&lost=ann&account=email. With no account, it's about all of them.
+data Scenario is http.Query { lost: List<Key> = [], account: Key? }
+
+fn Scenario.recover(self, inventory: Inventory, now: Moment) -> Recovery {
+  // If a misspelled loss were skipped, the answer would say that all is well.
+  if not @lost.all(key => inventory.entries.has(key)) {
+    fail error.bad_request("Each loss has to be a recorded entry.", code: "unknown_entry")
+  }
+
+  account = @account else return recovery.recover(inventory, now, @lost, inventory.accounts())
+  inventory.check_is(account, :account)
+  recovery.recover(inventory, now, @lost, [account])
+}
+
+data Step { get: Key, using: List<Key>, note: Note? }
+
+data RecoveryReply is Json {
+  lost: List<Key>,
+  recoverable: List<Key>,
+  stranded: List<Stranded>,
+  steps: List<Step>,
+}
+
+fn show_recovery(
+  caller: SignedIn<Text>,
+  request: Request,
+  id: Str,
+  scenario: Scenario,
+) -> RecoveryReply {
+  now = Clock.now()
+  database.read(request, state => {
+    found = scenario.recover(access.read_register(state, caller, id).inventory, now)
+    RecoveryReply {
+      lost: scenario.lost,
+      recoverable: found.recoverable,
+      stranded: found.stranded,
+      steps: found.steps.map(step => Step { get: step.gives, using: step.needs, note: step.note }),
+    }
+  })
+}

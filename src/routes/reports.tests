@@ -1,0 +1,39 @@
+import server/scenarios { day, move_clock }
+import ../testing { set_up_circle, with_server }
+
+with scenarios
+
+test "a recovery lists its steps in order, or says what's missing" {
+  with_server(() => {
+    (ann, _, register) = set_up_circle()
+    expect ann.get("{register}/recovery?lost=ann&account=vault").body
+      == `{"lost":["ann"],"recoverable":["vault"],"stranded":[],"steps":[{"get":"bo","using":[]},`
+        + `{"get":"kit","using":["bo"]},{"get":"vault","using":["kit"]}]}`
+
+    both = ann.get("{register}/recovery?lost=phone&lost=bo")
+    expect both.json_at("recoverable") == "[]" and both.json_at("steps") == "[]"
+    expect both.json_at("stranded.0")
+      == `{"account":"email","is_lost":false,"combinations":[`
+        + `{"combination":"vault","missing":[{"key":"vault","reason":"stranded"}]},`
+        + `{"combination":"phone","missing":[{"key":"phone","reason":"lost"}]}]}`
+  })
+}
+
+test "a misspelled loss or account is refused" {
+  with_server(() => {
+    (ann, _, register) = set_up_circle()
+    expect ann.get("{register}/recovery?lost=fone").text_at("error") == "unknown_entry"
+    expect ann.get("{register}/recovery?lost=").status() == 400
+    expect ann.get("{register}/recovery?lost=phone,bo").status() == 400
+    expect ann.get("{register}/recovery?account=phone").status() == 404
+  })
+}
+
+test "nothing is recoverable once the confirmations have expired" {
+  with_server(() => {
+    (ann, _, register) = set_up_circle()
+    expect ann.get("{register}/recovery").json_at("recoverable") == `["email","vault"]`
+    move_clock(day * 10)
+    expect ann.get("{register}/recovery").json_at("recoverable") == "[]"
+  })
+}
