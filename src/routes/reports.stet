@@ -1,16 +1,18 @@
 // The routes that work out what a loss would strand.
 import error
 import json { Json }
-import server/http { Request, SignedIn }
+import server/http { Request, Response, SignedIn }
 import server/verbs { Verbs }
 import ../access
 import ../inventory { Inventory }
+import ../printout
 import ../recovery { Stranded, Recovery }
 import ../state { database }
 import ../words { Key, Note }
 
 pub fn add_routes(edit router: http.Router<Text>) {
   router.read("GET /registers/:id/recovery", show_recovery)
+  router.read("GET /registers/:id/recovery.txt", print_recovery)
 }
 
 // This reads ?lost=phone&lost=ann&account=email. With no account, it's about all of them.
@@ -52,4 +54,17 @@ fn show_recovery(
       steps: found.steps.map(step => Step { get: step.gives, using: step.needs, note: step.note }),
     }
   })
+}
+
+fn print_recovery(
+  caller: SignedIn<Text>,
+  request: Request,
+  id: Str,
+  scenario: Scenario,
+) -> Response {
+  now = Clock.now()
+  http.text(200, database.read(request, state => {
+    register = access.read_register(state, caller, id)
+    printout.text_of(register, now, scenario.lost, scenario.recover(register.inventory, now))
+  }))
 }

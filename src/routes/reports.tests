@@ -37,3 +37,12 @@ test "nothing is recoverable once the confirmations have expired" {
     expect ann.get("{register}/recovery").json_at("recoverable") == "[]"
   })
 }
+
+test "a recovery can be printed" {
+  with_server(() => {
+    (ann, _, register) = set_up_circle()
+    printed = ann.get("{register}/recovery.txt?lost=phone")
+    expect printed.header("content-type").starts_with("text/plain")
+    expect printed.body.ends_with("4. Open Email with Vault (step 3).\n")
+  })
+}
