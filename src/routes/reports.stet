@@ -4,6 +4,7 @@ import json { Json }
 import server/http { Request, Response, SignedIn }
 import server/verbs { Verbs }
 import ../access
+import ../circles { Circle }
 import ../inventory { Inventory }
 import ../printout
 import ../recovery { Stranded, Recovery }
@@ -13,17 +14,21 @@ import ../words { Key, Note }
 pub fn add_routes(edit router: http.Router<Text>) {
   router.read("GET /registers/:id/recovery", show_recovery)
   router.read("GET /registers/:id/recovery.txt", print_recovery)
+  router.read("GET /registers/:id/circles", show_circles)
+}
+
+// If a misspelled loss were skipped, the answer would say that all is well.
+fn check_losses(inventory: Inventory, lost: [Key]) {
+  if not lost.all(key => inventory.entries.has(key)) {
+    fail error.bad_request("Each loss has to be a recorded entry.", code: "unknown_entry")
+  }
 }
 
 // This reads ?lost=phone&lost=ann&account=email. With no account, it's about all of them.
 data Scenario is http.Query { lost: List<Key> = [], account: Key? }
 
 fn Scenario.recover(self, inventory: Inventory, now: Moment) -> Recovery {
-  // If a misspelled loss were skipped, the answer would say that all is well.
-  if not @lost.all(key => inventory.entries.has(key)) {
-    fail error.bad_request("Each loss has to be a recorded entry.", code: "unknown_entry")
-  }
-
+  check_losses(inventory, @lost)
   account = @account else return recovery.recover(inventory, now, @lost, inventory.accounts())
   inventory.check_is(account, :account)
   recovery.recover(inventory, now, @lost, [account])
@@ -67,4 +72,16 @@ fn print_recovery(
     register = access.read_register(state, caller, id)
     printout.text_of(register, now, scenario.lost, scenario.recover(register.inventory, now))
   }))
+}
+
+data Losses is http.Query { lost: List<Key> = [] }
+data CirclesReply is Json { lost: List<Key>, circles: List<Circle> }
+
+fn show_circles(caller: SignedIn<Text>, request: Request, id: Str, losses: Losses) -> CirclesReply {
+  now = Clock.now()
+  database.read(request, state => {
+    inventory = access.read_register(state, caller, id).inventory
+    check_losses(inventory, losses.lost)
+    CirclesReply { lost: losses.lost, circles: circles.find(inventory, now, losses.lost) }
+  })
 }

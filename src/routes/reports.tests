@@ -46,3 +46,13 @@ test "a recovery can be printed" {
     expect printed.body.ends_with("4. Open Email with Vault (step 3).\n")
   })
 }
+
+test "a circle is listed, with what a loss would strand in it" {
+  with_server(() => {
+    (ann, _, register) = set_up_circle()
+    expect ann.get("{register}/circles").json_at("circles.0.accounts") == `["email","vault"]`
+    expect ann.get("{register}/circles?lost=ann").json_at("circles.0.stranded") == "[]"
+    expect ann.get("{register}/circles?lost=ann&lost=kit").int_at("circles.0.stranded.size") == 2
+    expect ann.get("{register}/circles?lost=fone").status() == 400
+  })
+}
