@@ -33,6 +33,11 @@ fn set_up_customer(name: Str) -> Customer {
   }
 
   _ = admin.put("{register}/accounts/account/combinations/usual", `{"needs":["device"]}`)
+  add_entry(admin, register, "{name}-vault", "account", "Vault")
+  _ = admin.put(
+    "{register}/accounts/{name}-vault/combinations/own",
+    `{"needs":["` + name + `-vault"]}`,
+  )
   for holder in [admin, trustee, deputy] {
     _ = admin.put("{register}/objects/device/holders/{holder.name}", "")
     _ = holder.post("{register}/my/holdings/device/confirmation", "")
@@ -68,7 +73,9 @@ test "no sequence of requests breaks a rule" (seed: request_search.Seed) with sc
 test "nobody else can tell that Ann has a register" with scenarios {
   set_time_limit(5m)
   two_worlds.run(with_server, worlds => {
-    (ann, bo) = (sign_up("ann"), set_up_customer("bo").people[0])
+    // Every word in this scene is tried in every input of every route, so keep it small.
+    (ann, bo) = (sign_up("ann"), sign_up("bo"))
+    _ = found_register(bo)
     _ = worlds.secretly(
       owner: ann,
       outsiders: [bo, anonymous()],

@@ -5,9 +5,10 @@ import server/http { Request, Response, SignedIn }
 import server/verbs { Verbs }
 import ../access
 import ../circles { Circle }
-import ../inventory { Inventory }
+import ../inventory { HoldingView, Inventory }
 import ../printout
 import ../recovery { Stranded, Recovery }
+import ../single_points { Trial }
 import ../state { database }
 import ../words { Key, Note }
 
@@ -15,6 +16,11 @@ pub fn add_routes(edit router: http.Router<Text>) {
   router.read("GET /registers/:id/recovery", show_recovery)
   router.read("GET /registers/:id/recovery.txt", print_recovery)
   router.read("GET /registers/:id/circles", show_circles)
+
+  // This searches once for each entry, which takes a while in a full register.
+  router.with(http.Options { cpu: 10s }, group => {
+    group.read("GET /registers/:id/single-points", show_single_points)
+  })
 }
 
 // If a misspelled loss were skipped, the answer would say that all is well.
@@ -83,5 +89,29 @@ fn show_circles(caller: SignedIn<Text>, request: Request, id: Str, losses: Losse
     inventory = access.read_register(state, caller, id).inventory
     check_losses(inventory, losses.lost)
     CirclesReply { lost: losses.lost, circles: circles.find(inventory, now, losses.lost) }
+  })
+}
+
+data SinglePointsReply is Json {
+  single_points: List<Trial>,
+  strand_nothing_more: List<Key>,
+  already_stranded: List<Key>,
+  ignored_holdings: List<HoldingView>,
+}
+
+fn show_single_points(caller: SignedIn<Text>, request: Request, id: Str) -> SinglePointsReply {
+  now = Clock.now()
+  database.read(request, state => {
+    inventory = access.read_register(state, caller, id).inventory
+    report = single_points.report(inventory, now)
+    SinglePointsReply {
+      single_points: report.trials.filter(trial => not trial.strands.is_empty()),
+      strand_nothing_more: report.trials
+        .filter(trial => trial.strands.is_empty())
+        .map(trial => trial.lost),
+      already_stranded: report.already_stranded,
+      ignored_holdings: inventory.view_holdings(now)
+        .filter(holding => holding.status is not :confirmed),
+    }
   })
 }

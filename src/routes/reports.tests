@@ -56,3 +56,23 @@ test "a circle is listed, with what a loss would strand in it" {
     expect ann.get("{register}/circles?lost=fone").status() == 400
   })
 }
+
+test "single points of failure appear when a trustee's confirmation expires" {
+  with_server(() => {
+    (ann, _, register) = set_up_circle()
+    expect ann.get("{register}/single-points").json_at("single_points") == "[]"
+
+    move_clock(day * 5)
+    expect ann.post("{register}/my/holdings/phone/confirmation", "").status() == 200
+    move_clock(day * 5)
+    report = ann.get("{register}/single-points")
+    expect report.json_at("single_points")
+      == `[{"lost":"ann","kind":"person","strands":["email","vault"]},`
+        + `{"lost":"phone","kind":"device","strands":["email","vault"]},`
+        + `{"lost":"email","kind":"account","strands":["vault"]}]`
+    expect report.json_at("strand_nothing_more") == `["bo","kit","vault"]`
+    expect report.json_at("already_stranded") == "[]"
+    expect report.int_at("ignored_holdings.size") == 1
+    expect report.text_at("ignored_holdings.0.object") == "kit"
+  })
+}
