@@ -1,11 +1,13 @@
 // The people, objects and accounts of one organization, and how they depend on each other.
 import error
+import time { Date }
 import server/store
 import ./words { Key, Name, Note }
 
 const max_entries = 500
 const max_combinations = 1_000
 const max_holdings = 1_000
+const max_withdrawals = 100
 
 // `memorized` is something that people know by heart, such as a password.
 pub table Kind | is_object: Bool {
@@ -35,10 +37,15 @@ pub fn Holding.status(self, now: Moment) -> Status {
   if now < until { :confirmed } else { :expired }
 }
 
+// That an entry is to go, as when a person leaves or a device is retired. With a `holder`, it's
+// just that this person is to give up this object.
+pub data Withdrawal { entry: Key, holder: Key?, on: Date }
+
 pub type Inventory {
   pub readonly entries: Map<Key, Entry> = Map(),
   pub readonly combinations: Map<(Key, Key), Combination> = Map(),  // by account and its own key
   pub readonly holdings: Map<(Key, Key), Holding> = Map(),          // by object and person
+  pub readonly withdrawals: Map<Key, Withdrawal> = Map(),
 }
   // A combination opens an account, and needs only what's recorded.
   claim every (account, _), combination in @combinations {
@@ -49,6 +56,12 @@ pub type Inventory {
   // Only a person holds, and only an object is held.
   claim every (object, person), _ in @holdings {
     @entries.get(object)?.kind.is_object == true and @entries.get(person)?.kind == :person
+  }
+
+  // A withdrawal doesn't outlast what it's for, so it can't take a later entry with the same key.
+  claim every _, withdrawal in @withdrawals {
+    @entries.has(withdrawal.entry)
+      and if withdrawal.holder is some(person) { @holdings.has((withdrawal.entry, person)) }
   }
 
 pub Inventory is store.Row
@@ -92,6 +105,7 @@ pub fn Inventory.remove_entry(edit self, key: Key) {
   @combinations.retain(
     ((account, _), combination) => account != key and not combination.needs.has(key)
   )
+  @withdrawals.retain((_, withdrawal) => withdrawal.entry != key and withdrawal.holder != key)
   @holdings.retain(((object, person), _) => object != key and person != key)
   @entries.retain((other, _) => other != key)
 }
@@ -129,6 +143,7 @@ pub fn Inventory.check_holds(self, object: Key, person: Key) {
 }
 
 pub fn Inventory.remove_holding(edit self, object: Key, person: Key) {
+  @withdrawals.retain((_, withdrawal) => withdrawal.entry != object or withdrawal.holder != person)
   @holdings.retain((id, _) => id != (object, person))
 }
 
@@ -140,6 +155,32 @@ pub fn Inventory.set_confirmation(edit self, object: Key, person: Key, until: Mo
 pub fn Inventory.retract_confirmations(edit self, person: Key) {
   for (object, holder) in @holdings.keys() {
     if holder == person { @holdings[(object, holder)] = Holding {} }
+  }
+}
+
+pub fn Inventory.plan_withdrawal(edit self, key: Key, withdrawal: Withdrawal) {
+  if not @entries.has(withdrawal.entry) {
+    fail error.bad_request("There's no such entry to withdraw.", code: "unknown_entry")
+  }
+
+  if withdrawal.holder is some(person) and not @holdings.has((withdrawal.entry, person)) {
+    fail error.bad_request("They aren't recorded as holding that.", code: "unknown_holding")
+  }
+
+  if not @withdrawals.has(key) { check_room(@withdrawals.size, max_withdrawals) }
+  @withdrawals[key] = withdrawal
+}
+
+pub fn Inventory.cancel_withdrawal(edit self, key: Key) {
+  _ = error.found(@withdrawals.get(key))
+  @withdrawals.retain((other, _) => other != key)
+}
+
+// Takes out what the withdrawal is for, if that's still here, without checking what it strands.
+pub fn Inventory.withdraw(edit self, withdrawal: Withdrawal) {
+  match withdrawal.holder {
+    some(person) => @remove_holding(withdrawal.entry, person)
+    none => @remove_entry(withdrawal.entry)
   }
 }
 

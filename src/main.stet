@@ -20,6 +20,7 @@ import ./routes/entries
 import ./routes/seats
 import ./routes/holdings
 import ./routes/reports
+import ./routes/withdrawals
 import ./state { database }
 
 // Only these may look inside a saved register.
@@ -36,6 +37,7 @@ fn add_routes(edit router: http.Router<Text>) {
   seats.add_routes(edit router)
   holdings.add_routes(edit router)
   reports.add_routes(edit router)
+  withdrawals.add_routes(edit router)
   router.health("/healthz", () => true)
 }
 

@@ -1,4 +1,5 @@
 // Scenes about the whole server: who may send what, and what survives a failure.
+import json
 import server/access_test { Customer }
 import server/request_search
 import server/scenarios { anonymous, kill, start }
@@ -43,6 +44,8 @@ fn set_up_customer(name: Str) -> Customer {
     _ = holder.post("{register}/my/holdings/device/confirmation", "")
   }
 
+  retirement = json.object().put("entry", "{name}-vault").put("on", "2027-06-01").finish()
+  _ = admin.put("{register}/withdrawals/retirement", retirement)
   spare = log_in(name)
   Customer {
     people: [admin, trustee],

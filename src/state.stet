@@ -78,9 +78,10 @@ fn is_allowed_change(member: Str, before: read Register?, after: read Register?)
 
 fn changes_only_own_confirmations(person: Key?, before: Inventory, after: Inventory) -> Bool {
   // A new field won't compile until it's listed here.
-  Inventory { entries, combinations, holdings } = after
+  Inventory { entries, combinations, holdings, withdrawals } = after
   entries == before.entries
     and combinations == before.combinations
+    and withdrawals == before.withdrawals
     and holdings.keys() == before.holdings.keys()
     and holdings.all((id, holding) => id.1 == person or holding == before.holdings[id])
 }

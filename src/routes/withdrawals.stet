@@ -1,0 +1,70 @@
+// The routes for planned withdrawals.
+import json { Json }
+import time { Date }
+import server/http { Request, Response, SignedIn }
+import server/verbs { Verbs }
+import ../access
+import ../inventory { Inventory, Withdrawal }
+import ../state { database }
+import ../withdrawals { Risk }
+import ../words { Key }
+
+pub fn add_routes(edit router: http.Router<Text>) {
+  router.write("PUT /registers/:id/withdrawals/:key", plan)
+  router.write("DELETE /registers/:id/withdrawals/:key", cancel)
+
+  // This checks each withdrawal afresh, which takes a while in a full register.
+  router.with(
+    http.Options { cpu: 10s },
+    group => group.read("GET /registers/:id/withdrawals", list),
+  )
+}
+
+data Checked is Json {
+  key: Key,
+  entry: Key,
+  holder: Key?,
+  on: Date,
+  is_overdue: Bool,
+  stranded: List<Risk>,
+}
+
+fn checked(inventory: Inventory, key: Key, withdrawal: Withdrawal, now: Moment) -> Checked {
+  Withdrawal { entry, holder, on } = withdrawal
+  stranded = withdrawals.risks(inventory, withdrawal, now)
+  Checked { key, entry, holder, on, is_overdue: on < time.date(now), stranded }
+}
+
+data WithdrawalsReply is Json { withdrawals: List<Checked> }
+
+fn list(caller: SignedIn<Text>, request: Request, id: Str) -> WithdrawalsReply {
+  now = Clock.now()
+  database.read(request, state => {
+    inventory = access.read_register(state, caller, id).inventory
+    all = inventory.withdrawals.map((key, withdrawal) => checked(inventory, key, withdrawal, now))
+    WithdrawalsReply { withdrawals: all.sorted_by(each => each.on) }
+  })
+}
+
+data NewWithdrawal is Json { entry: Key, holder: Key?, on: Date }
+
+fn plan(
+  caller: SignedIn<Text>,
+  request: Request,
+  id: Str,
+  key: Key,
+  new: NewWithdrawal,
+) -> Response {
+  access.write(request, caller, id, (register, tx) => {
+    withdrawal = Withdrawal { entry: new.entry, holder: new.holder, on: new.on }
+    register.inventory.plan_withdrawal(key, withdrawal)
+    http.json_of(200, checked(register.inventory, key, withdrawal, tx.now))
+  })
+}
+
+fn cancel(caller: SignedIn<Text>, request: Request, id: Str, key: Key) -> Response {
+  access.write(request, caller, id, (register, _) => {
+    register.inventory.cancel_withdrawal(key)
+    http.empty(204)
+  })
+}
