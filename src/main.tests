@@ -46,6 +46,12 @@ fn set_up_customer(name: Str) -> Customer {
 
   retirement = json.object().put("entry", "{name}-vault").put("on", "2027-06-01").finish()
   _ = admin.put("{register}/withdrawals/retirement", retirement)
+  handover =
+    json.object().put("entry", "device").put("holder", name).put("on", "2027-06-01").finish()
+  _ = admin.put("{register}/withdrawals/handover", handover)
+  _ = admin.put("{register}/withdrawals/shredding", `{"entry":"paper-code","on":"2027-06-01"}`)
+  accepted = json.object().put("accept_stranded", ["{name}-vault"]).finish()
+  _ = admin.post("{register}/withdrawals/shredding/completion", accepted)
   spare = log_in(name)
   Customer {
     people: [admin, trustee],

@@ -1,6 +1,6 @@
 // All that's recorded for one organization.
 import error
-import ./inventory { Entry, Inventory }
+import ./inventory { Entry, Inventory, Withdrawal }
 import ./roster { Roster }
 import ./words { Key, Name }
 
@@ -32,6 +32,12 @@ pub fn Register.remove_entry(edit self, key: Key) {
   _ = error.found(@inventory.kind_of(key))
   @roster.remove(key)
   @inventory.remove_entry(key)
+}
+
+// Takes out what a withdrawal is for. A person who leaves loses their seat too.
+pub fn Register.withdraw(edit self, withdrawal: Withdrawal) {
+  if withdrawal.holder is none { @roster.remove(withdrawal.entry) }
+  @inventory.withdraw(withdrawal)
 }
 
 // Whoever takes the seat next has to confirm afresh, since the last may have been an impostor.

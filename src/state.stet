@@ -52,6 +52,15 @@ pub State is saved_state.Stored {
 
     tx.guard_rule("a confirmation comes from its holder, and expires on time", only_holders_confirm)
 
+    // Otherwise someone who has left would get the seat of the next person who's given their key.
+    seats_are_for_people = registers.all_changes(before.registers, (id, _, new_row) => {
+      register = new_row?.read(private_rows.read_as(id)) else return true
+      people = register.roster.seats.keys() + register.roster.invitations.keys()
+      people.all(person => register.inventory.kind_of(person) == :person)
+    })
+
+    tx.guard_rule("each seat and invitation is for a recorded person", seats_are_for_people)
+
     tx.guard_rule(
       "a member belongs to at most 20 registers",
       registers.count_by(it => it.member, tx.user_id) <= 20,

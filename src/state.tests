@@ -80,6 +80,12 @@ test "a trustee can't change who holds what, or retract another's confirmation" 
   expect not may_edit("bo", register => register.inventory.retract_confirmations("cy"))
 }
 
+test "each seat and invitation is for a recorded person" {
+  person: Key = each("bo", "cy")
+  expect may_edit("ann", register => register.remove_entry(person))
+  expect not may_edit("ann", register => register.inventory.remove_entry(person))
+}
+
 test "only its administrators can change a register" {
   expect is_allowed("ann", state => state.registers.remove("0"))
   expect not is_allowed("bo", state => state.registers.remove("0"))

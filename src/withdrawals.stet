@@ -1,8 +1,10 @@
 // Checks a planned withdrawal for the accounts that it would leave stranded.
+import error
 import time
 import ./inventory { Inventory, Withdrawal }
 import ./reach { is_reachable }
 import ./recovery { ways_at }
+import ./register { Register }
 import ./words { Key }
 
 // The first of these that's enough to strand an account. Each is on top of the ones before it.
@@ -35,6 +37,27 @@ pub fn risks(inventory: Inventory, withdrawal: Withdrawal, now: Moment) -> List<
     (cause, _) = try stages.first_where(((_, accounts)) => accounts.has(account))
     Risk { account, cause }
   })
+}
+
+// The accounts that a withdrawal would leave stranded, and that weren't accepted as such.
+pub data WouldStrand { accounts: List<Key> }
+
+// This goes by the register as it is now, whatever the check said when the withdrawal was planned.
+pub fn carry_out(edit register: Register, key: Key, accepted: [Key], now: Moment) {
+  claim if succeeds {
+    every account, entry in register.inventory.entries {
+      if entry.kind is :account and not accepted.has(account) {
+        is_reachable(account, ways_at(register.inventory, now), [])
+      }
+    }
+  }
+
+  withdrawal = error.found(register.inventory.withdrawals.get(key))
+  var after = copy register
+  after.withdraw(withdrawal)
+  accounts = stranded(after.inventory, now).filter(account => not accepted.has(account))
+  if not accounts.is_empty() { fail WouldStrand { accounts } }
+  register = after
 }
 
 fn stranded(inventory: Inventory, now: Moment) -> List<Key> {

@@ -6,12 +6,13 @@ import server/verbs { Verbs }
 import ../access
 import ../inventory { Inventory, Withdrawal }
 import ../state { database }
-import ../withdrawals { Risk }
+import ../withdrawals { Risk, WouldStrand }
 import ../words { Key }
 
 pub fn add_routes(edit router: http.Router<Text>) {
   router.write("PUT /registers/:id/withdrawals/:key", plan)
   router.write("DELETE /registers/:id/withdrawals/:key", cancel)
+  router.write("POST /registers/:id/withdrawals/:key/completion", complete)
 
   // This checks each withdrawal afresh, which takes a while in a full register.
   router.with(
@@ -65,6 +66,35 @@ fn plan(
 fn cancel(caller: SignedIn<Text>, request: Request, id: Str, key: Key) -> Response {
   access.write(request, caller, id, (register, _) => {
     register.inventory.cancel_withdrawal(key)
+    http.empty(204)
+  })
+}
+
+data Completion is Json { accept_stranded: List<Key> = [] }
+data Refusal is Json { error: Text, message: Text, accounts: List<Key> }
+
+fn complete(
+  caller: SignedIn<Text>,
+  request: Request,
+  id: Str,
+  key: Key,
+  completion: Completion,
+) -> Response {
+  access.write(request, caller, id, (register, tx) => {
+    withdrawals.carry_out(
+      edit register,
+      key,
+      completion.accept_stranded,
+      tx.now,
+    ) catch WouldStrand(e) {
+      message = "Give these accounts another way in, or list them in accept_stranded."
+      return http.json(409, json.encode(Refusal {
+        error: "would_strand",
+        message,
+        accounts: e.accounts,
+      }))
+    }
+
     http.empty(204)
   })
 }

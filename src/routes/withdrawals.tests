@@ -1,3 +1,4 @@
+import tasks
 import server/scenarios { day, move_clock }
 import ../testing { add_entry, set_up_circle, with_server }
 
@@ -37,5 +38,62 @@ test "a withdrawal is of something recorded, and is dropped along with it" {
     expect ann.delete("{register}/entries/bo").status() == 204
     add_entry(ann, register, "bo", "person", "Another Bo")
     expect ann.get(planned).json_at("withdrawals") == "[]"
+  })
+}
+
+test "a safe withdrawal is carried out, and the person who leaves loses their seat" {
+  with_server(() => {
+    (ann, bo, register) = set_up_circle()
+    expect ann.put("{register}/withdrawals/bo", bo_leaves).status() == 200
+    expect ann.post("{register}/withdrawals/bo/completion", `{}`).status() == 204
+    expect ann.post("{register}/withdrawals/bo/completion", `{}`).status() == 404
+    expect bo.get("{register}/my/holdings").status() == 404
+    expect ann.get("{register}/holdings").int_at("holdings.size") == 1
+  })
+}
+
+test "a withdrawal that has become unsafe is refused until each stranded account is named" {
+  with_server(() => {
+    (ann, bo, register) = set_up_circle()
+    expect ann.put("{register}/withdrawals/phone", phone_returned).json_at("stranded") == "[]"
+    expect bo.delete("{register}/my/holdings/kit/confirmation").status() == 204
+
+    completion = "{register}/withdrawals/phone/completion"
+    refused = ann.post(completion, `{"accept_stranded":["email"]}`)
+    expect refused.status() == 409 and refused.json_at("accounts") == `["vault"]`
+    expect ann.get("{register}/recovery").json_at("stranded") == "[]"
+
+    expect ann.post(completion, `{"accept_stranded":["email","vault"]}`).status() == 204
+    expect ann.get("{register}/recovery").json_at("recoverable") == "[]"
+    expect ann.get("{register}/entries").text_at("entries.2.key") == "phone"
+  })
+}
+
+test "of two withdrawals at once that are only safe apart, one is refused" {
+  with_server(() => {
+    (ann, _, register) = set_up_circle()
+    expect ann.put("{register}/withdrawals/0", bo_leaves).status() == 200
+    expect ann.put("{register}/withdrawals/1", phone_returned).status() == 200
+    statuses = simulate(
+      only: [],
+      () => tasks.map_index(
+        2,
+        i => ann.post("{register}/withdrawals/{i}/completion", `{}`).status(),
+      ),
+    )
+    expect statuses.sorted() == [204, 409]
+    expect ann.get("{register}/recovery").json_at("stranded") == "[]"
+  })
+}
+
+test "the last administrator has to hand over before she leaves" {
+  with_server(() => {
+    (ann, bo, register) = set_up_circle()
+    expect ann.put("{register}/withdrawals/ann", bo_leaves.replace("bo", "ann")).status() == 200
+    completion = "{register}/withdrawals/ann/completion"
+    expect ann.post(completion, `{}`).text_at("error") == "last_administrator"
+    expect ann.put("{register}/seats/bo/role", `{"role":"administrator"}`).status() == 204
+    expect ann.post(completion, `{}`).status() == 204
+    expect ann.get(register).status() == 404 and bo.get(register).status() == 200
   })
 }
