@@ -122,3 +122,10 @@ pub fn retract_confirmation(edit state: State, tx: Tx, id: Str, object: Key) {
   seat.register.inventory.set_confirmation(object, seat.person, none)
   state.registers.put(id, Private(id, seat.register))
 }
+
+pub fn give_up_seat(edit state: State, edit tx: Tx, id: Str) {
+  var seat = seated(state, tx.user_id, id)
+  seat.register.unseat(seat.person)
+  state.registers.put(id, Private(id, seat.register))
+  tx.withhold_stored_responses(tx.user_id)
+}

@@ -1,7 +1,9 @@
-// Signing up, and logging in and out.
+// Signing up, logging in and out, and closing a login.
+import server/account
 import server/http { Anyone, NoLimit, Request, Response, SignedIn }
 import server/members
 import server/verbs { Verbs }
+import ../access
 import ../state { database }
 
 pub fn add_routes(edit router: http.Router<Text>) {
@@ -11,6 +13,7 @@ pub fn add_routes(edit router: http.Router<Text>) {
   router.with(members.slow, group => {
     group.write("POST /join", join)
     group.write("POST /login", log_in)
+    group.write("DELETE /me", leave)
   })
 }
 
@@ -25,4 +28,18 @@ fn log_in(_: Anyone<NoLimit>, request: Request) -> Response {
 
 fn log_out(caller: SignedIn<Text>, request: Request) -> Response {
   members.log_out(request, caller, database)
+}
+
+// Ten minutes after logging in, a member has to send their password to do this. It's refused to a
+// register's last administrator, who has to hand that over or delete it first.
+fn leave(caller: SignedIn<Text>, request: Request) -> Response {
+  members.confirm_caller(request, caller, account.password_if_sent(request), database, grace: 600s)
+  database.write(request, caller, (state, tx) => {
+    for membership in access.memberships(state, tx.user_id) {
+      access.give_up_seat(edit state, edit tx, membership.id)
+    }
+
+    members.remove_account(edit tx, caller.id, members.as_self(), database)
+    http.empty(204)
+  })
 }

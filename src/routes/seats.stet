@@ -14,6 +14,7 @@ pub fn add_routes(edit router: http.Router<Text>) {
   router.write("POST /registers/:id/seats/:person/invitation", create_invitation)
   router.write("PUT /registers/:id/seats/:person/role", set_role)
   router.write("DELETE /registers/:id/seats/:person", unseat)
+  router.write("DELETE /registers/:id/my/seat", give_up_seat)
   router.with(
     http.Options { sensitive: true },
     group => group.write("POST /invitations/accept", accept),
@@ -83,6 +84,13 @@ fn set_role(
 fn unseat(caller: SignedIn<Text>, request: Request, id: Str, person: Key) -> Response {
   access.write(request, caller, id, (register, _) => {
     register.unseat(person)
+    http.empty(204)
+  })
+}
+
+fn give_up_seat(caller: SignedIn<Text>, request: Request, id: Str) -> Response {
+  database.write(request, caller, (state, tx) => {
+    access.give_up_seat(edit state, edit tx, id)
     http.empty(204)
   })
 }

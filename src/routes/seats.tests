@@ -1,6 +1,6 @@
 import tasks
 import server/scenarios { day, move_clock }
-import ../testing { add_trustee, found_register, invite, sign_up, with_server }
+import ../testing { add_trustee, found_register, invite, set_up_circle, sign_up, with_server }
 
 with scenarios
 
@@ -76,5 +76,15 @@ test "two administrators who remove each other at once leave one" {
       () => tasks.map_index(2, i => both[i].delete("{register}/seats/{both[1 - i].name}").status()),
     )
     expect statuses.sorted() == [204, 404]
+  })
+}
+
+test "a trustee can give up their seat, and the last administrator can't" {
+  with_server(() => {
+    (ann, bo, register) = set_up_circle()
+    expect ann.delete("{register}/my/seat").text_at("error") == "last_administrator"
+    expect bo.delete("{register}/my/seat").status() == 204
+    expect bo.get("/registers").json_at("registers") == "[]"
+    expect ann.get("{register}/holdings").text_at("holdings.1.status") == "unconfirmed"
   })
 }
