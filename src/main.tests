@@ -2,7 +2,7 @@
 import json
 import server/access_test { Customer }
 import server/request_search
-import server/scenarios { anonymous, kill, start }
+import server/scenarios { TestClient, anonymous, kill, start }
 import server/two_worlds
 import ./testing { add_entry, add_trustee, found_register, invite, log_in, sign_up, with_server }
 
@@ -84,11 +84,36 @@ test "nobody else can tell that Ann has a register" with scenarios {
   two_worlds.run(with_server, worlds => {
     // Every word in this scene is tried in every input of every route, so keep it small.
     (ann, bo) = (sign_up("ann"), sign_up("bo"))
-    _ = found_register(bo)
+    try_keyed_writes(bo, found_register(bo), "phone")
     _ = worlds.secretly(
       owner: ann,
       outsiders: [bo, anonymous()],
       () => ann.post("/registers", new_register),
     )
   })
+}
+
+test "a trustee can't tell that there's a device which they don't hold" with scenarios {
+  set_time_limit(5m)
+  two_worlds.run(with_server, worlds => {
+    ann = sign_up("ann")
+    register = found_register(ann)
+    bo = add_trustee(ann, register, "bo")
+    _ = worlds.secretly(
+      owner: ann,
+      outsiders: [bo],
+      () => ann.put("{register}/entries/phone", `{"kind":"device","name":"Phone"}`),
+    )
+    try_keyed_writes(bo, register, "phone")
+  })
+}
+
+// The two-worlds tests can't make up these requests by themselves.
+fn try_keyed_writes(outsider: TestClient, register: Str, key: Str) {
+  _ = outsider.delete("{register}/entries/{key}")
+  _ = outsider.delete("{register}/seats/{key}")
+  _ = outsider.post("{register}/seats/{key}/invitation", "")
+  _ = outsider.post("{register}/my/holdings/{key}/confirmation", "")
+  _ = outsider.delete("{register}/my/holdings/{key}/confirmation")
+  _ = outsider.post("{register}/withdrawals/{key}/completion", `{}`)
 }
