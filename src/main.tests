@@ -84,7 +84,9 @@ test "nobody else can tell that Ann has a register" with scenarios {
   two_worlds.run(with_server, worlds => {
     // Every word in this scene is tried in every input of every route, so keep it small.
     (ann, bo) = (sign_up("ann"), sign_up("bo"))
-    try_keyed_writes(bo, found_register(bo), "phone")
+    own = found_register(bo)
+    try_keyed_writes(bo, own, "phone")
+    _ = bo.delete("{own}/my/seat")
     _ = worlds.secretly(
       owner: ann,
       outsiders: [bo, anonymous()],
