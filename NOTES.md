@@ -20,3 +20,26 @@
 6. No withdrawal is carried out that leaves an account stranded without my saying so.
 7. Only our administrators see or change the register. A trustee sees and confirms only what they
    hold.
+
+## Other rules
+- A person counts as available unless they're lost. They need no seat and no confirmation.
+- Nobody can confirm for someone else, not even an administrator.
+- A confirmation's expiry is fixed when it's given, so changing `confirmation_days` affects only
+  later ones.
+- Someone who loses their seat, or closes their login, loses their confirmations too.
+- Any entry can be lost, including an account, which can't then be opened in that scenario.
+- A loss that isn't a recorded entry gets 400, and isn't skipped.
+- An entry's kind can't change. Names and notes are one line, of up to 100 and 200 characters.
+- A combination may need its own account. That's reported as a circle.
+- Deleting an entry or a holder records what's already gone, so it isn't checked for stranding.
+  Deleting an entry also deletes each combination that needs it, whole.
+- Where several combinations work, a plan uses the first that it finds, which may not be the shortest.
+- A planned withdrawal changes no other report until it's carried out, even once it's overdue. It
+  can be carried out early. Its day is in UTC.
+- Carrying out a withdrawal needs consent for accounts that were stranded before it, too.
+- An invitation works once, for seven days. A new one for the same person replaces it, and it ends
+  if its sender stops being an administrator. It makes a trustee, who can then be promoted.
+- A member has at most one seat in a register.
+- A register's last administrator can't step down, be withdrawn or close their login. They have to
+  appoint another, or delete the register.
+- A register in which you have no seat gets 404. A trustee gets 403 from an administrator's routes.

@@ -1,8 +1,14 @@
 // Could We Get Back In: a register of how an organization's accounts unlock one another.
 //
 // What must never happen, and what stops it. Check every change against these.
-// - Someone reads a register that they don't administer. The claims here and in access.stet.
-// - Someone changes a register that they don't administer. `State.rules` refuses that.
+// - Accounts that only unlock each other count as recoverable, a plan uses what isn't at hand, or a
+//   way back in is missed. The claims in reach.stet and recovery.stet rule those out.
+// - A report of single points of failure skips an entry. See the claims in single_points.stet.
+// - An object counts without its holder's current confirmation. `recovery.ways_at` claims that it
+//   doesn't, and `State.rules` refuses a confirmation from anyone else.
+// - A withdrawal strands an account that wasn't named. `withdrawals.carry_out` refuses that.
+// - Someone reads a register that they don't administer. Only access.stet can open one for a route.
+// - Someone changes what isn't theirs. `State.rules` refuses that, whichever route tries.
 
 import cores
 import settings
@@ -14,12 +20,12 @@ import server/members
 import server/private_rows
 import server/saved_state
 import ./access
+import ./routes/entries
+import ./routes/holdings
 import ./routes/members as member_routes
 import ./routes/registers
-import ./routes/entries
-import ./routes/seats
-import ./routes/holdings
 import ./routes/reports
+import ./routes/seats
 import ./routes/withdrawals
 import ./state { database }
 
