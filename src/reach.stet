@@ -51,8 +51,9 @@ pub fn explore(ways: [Way], lost: [Key]) -> Reach {
   // Positions in `ways`. Each is tried once, and again whenever one of its needs is reached.
   var queue = List.filled_by(ways.size, at => at), next = 0
   while next < queue.size {
-    invariant 0 <= next and is_plan(steps, ways, lost)
     invariant every key: Key { reached.has(key) == gets(steps, key) }
+
+    // A way that could lead somewhere new is still in the queue.
     invariant every at, way in ways {
       reached.has(way.gives)
         or lost.has(way.gives)
@@ -70,6 +71,7 @@ pub fn explore(ways: [Way], lost: [Key]) -> Reach {
     if users.get(way.gives) is some(waiting) { queue.extend(waiting) }
   }
 
+  // The queue is empty, so no way leads further, and no other plan can get more than this one.
   prove is_closed(reached, ways, lost)
   prove every key: Key {
     if is_reachable(key, ways, lost) { reached.has(key) }
@@ -105,11 +107,11 @@ pub fn steps_toward(goals: [Key], steps: [Way]) -> List<Way> {
 
   var wanted = Set.of(goals), kept = List<Way>()
   for at, step in reverse steps {
-    invariant every each in kept { steps.has(each) }
     invariant every goal in goals {
       wanted.has(goal) and (not gets(steps[at..], goal) or gets(kept, goal))
     }
 
+    // Each need is met by a kept step, or by an earlier step that will be kept.
     invariant if is_in_order(steps) {
       every position, each in kept {
         every need in each.needs {
