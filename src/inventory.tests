@@ -52,6 +52,40 @@ test "a full register takes edits, but nothing new" {
   }
 }
 
+test "a register takes 1,000 holdings, and another only when one has gone" {
+  var inventory = with_email()
+  for i in 0..25 {
+    inventory.put_entry("person-{i}", Entry { kind: :person, name: "Trustee" })
+  }
+
+  for i in 0..40 {
+    inventory.put_entry("key-{i}", Entry { kind: :device, name: "Key" })
+  }
+
+  for i in 0..1_000 { inventory.add_holding("key-{i / 25}", "person-{i % 25}") }
+
+  inventory.add_holding("key-0", "person-0")
+  inventory.set_confirmation("key-0", "person-0", Moment.epoch())
+  expect inventory.add_holding("phone", "ann") fails error.Error { status: 409, .. }
+  expect inventory.holdings.size == 1_000
+
+  inventory.remove_holding("key-0", "person-0")
+  expect inventory.add_holding("phone", "ann") succeeds
+}
+
+test "a register takes 100 planned withdrawals, and another only when one has gone" {
+  var inventory = with_email()
+  withdrawal = Withdrawal { entry: "phone", holder: none, on: time.date(Moment.epoch()) }
+  for i in 0..100 { inventory.plan_withdrawal("{i}", withdrawal) }
+
+  inventory.plan_withdrawal("0", Withdrawal { ..withdrawal, entry: "email" })
+  expect inventory.plan_withdrawal("new", withdrawal) fails error.Error { status: 409, .. }
+  expect inventory.withdrawals.size == 100 and inventory.withdrawals["0"].entry == "email"
+
+  inventory.cancel_withdrawal("0")
+  expect inventory.plan_withdrawal("new", withdrawal) succeeds
+}
+
 test "removing a person or an object removes their holdings" {
   var inventory = with_email()
   inventory.add_holding("phone", "ann")

@@ -81,6 +81,15 @@ fn check_count(api: web.Client, path: Url, name: Str, count: Int) {
   if found != count { panic("{name} has {found} items, and not {count}") }
 }
 
+// Fails unless this PUT is refused because the register has no room.
+fn check_is_full(api: web.Client, path: Url, body: Str) {
+  request = web.Request { method: "PUT", body: :bytes("application/json", body) }
+  :response(response) = api.send(path, request) else panic("the server didn't respond")
+  if response.status != 409 or response.json().at("error").text() != "full" {
+    panic("a full register answered {response.status}")
+  }
+}
+
 fn main() {
   url = settings.url("URL") else panic("URL isn't set")
   var api = web.Client { site: web.site(url) }, server = start()
@@ -97,6 +106,10 @@ fn main() {
   _ = exec.stop(server, :kill, 0s)
   server = start()
 
+  check_is_full(api, "/registers/{id}/entries/extra", `{"kind":"device","name":"Extra"}`)
+  withdrawal = json.object().put("entry", key("device", 0)).put("on", "2027-01-01").finish()
+  check_is_full(api, "/registers/{id}/withdrawals/extra", withdrawal)
+
   check_count(api, "/registers/{id}/entries", "combinations", 1_000)
   check_count(api, "/registers/{id}/holdings", "holdings", 1_000)
   check_count(api, "/registers/{id}/recovery", "steps", 1 + 10 + accounts)
@@ -111,6 +124,10 @@ fn main() {
   }
 
   send(api, "POST", "/registers/{id}/withdrawals/{key("w", 0)}/completion", `{}`)
+
+  // That made room for an object, but not for another holding.
+  send(api, "PUT", "/registers/{id}/entries/extra", `{"kind":"device","name":"Extra"}`)
+  check_is_full(api, "/registers/{id}/objects/extra/holders/{key("person", 0)}", "")
 
   if exec.stop(server, :term, 10s) is not :exited(0) { panic("the server didn't stop cleanly") }
 }
