@@ -96,11 +96,32 @@ pub fn Inventory.put_entry(edit self, key: Key, entry: Entry) {
   @entries[key] = entry
 }
 
+// The entry has gone, with all that refers to it, and everything else is as it was.
+pub spec fn Inventory.lacks_just_entry(self, before: Inventory, gone: Key) -> Bool {
+  (every key: Key {
+    @entries.get(key) == if key == gone { none } else { before.entries.get(key) }
+  })
+    and (every account: Key, key: Key {
+      was = before.combinations.get((account, key))
+      is_gone = account == gone or was?.needs.has(gone) == true
+      @combinations.get((account, key)) == if is_gone { none } else { was }
+    })
+    and (every object: Key, person: Key {
+      was = before.holdings.get((object, person))
+      @holdings.get((object, person)) == if object == gone or person == gone { none } else { was }
+    })
+    and (every key: Key {
+      was = before.withdrawals.get(key)
+      @withdrawals.get(key) == if was?.entry == gone or was?.holder == gone { none } else { was }
+    })
+}
+
 // A combination that needs the entry goes whole. Taking out just that need would make the account
 // look easier to open than it is.
 pub fn Inventory.remove_entry(edit self, key: Key) {
   claim not @entries.has(key)
   claim every id, combination in @combinations { (old @combinations).get(id) == combination }
+  claim @lacks_just_entry(old self, key)
 
   @combinations.retain(
     ((account, _), combination) => account != key and not combination.needs.has(key)
@@ -142,7 +163,28 @@ pub fn Inventory.check_holds(self, object: Key, person: Key) {
   _ = error.found(@holdings.get((object, person)))
 }
 
+// The holding has gone, with any plan to withdraw it, and everything else is as it was.
+pub spec fn Inventory.lacks_just_holding(
+  self,
+  before: Inventory,
+  object: Key,
+  person: Key,
+) -> Bool {
+  identical(@entries, before.entries)
+    and identical(@combinations, before.combinations)
+    and (every id: (Key, Key) {
+      @holdings.get(id) == if id == (object, person) { none } else { before.holdings.get(id) }
+    })
+    and (every key: Key {
+      was = before.withdrawals.get(key)
+      is_gone = was?.entry == object and was?.holder == person
+      @withdrawals.get(key) == if is_gone { none } else { was }
+    })
+}
+
 pub fn Inventory.remove_holding(edit self, object: Key, person: Key) {
+  claim @lacks_just_holding(old self, object, person)
+
   @withdrawals.retain((_, withdrawal) => withdrawal.entry != object or withdrawal.holder != person)
   @holdings.retain((id, _) => id != (object, person))
 }
@@ -176,8 +218,18 @@ pub fn Inventory.cancel_withdrawal(edit self, key: Key) {
   @withdrawals.retain((other, _) => other != key)
 }
 
+// What the withdrawal is for has gone, and nothing else has.
+pub spec fn Inventory.is_left_by(self, withdrawal: Withdrawal, before: Inventory) -> Bool {
+  match withdrawal.holder {
+    some(person) => @lacks_just_holding(before, withdrawal.entry, person)
+    none => @lacks_just_entry(before, withdrawal.entry)
+  }
+}
+
 // Takes out what the withdrawal is for, if that's still here, without checking what it strands.
 pub fn Inventory.withdraw(edit self, withdrawal: Withdrawal) {
+  claim @is_left_by(withdrawal, old self)
+
   match withdrawal.holder {
     some(person) => @remove_holding(withdrawal.entry, person)
     none => @remove_entry(withdrawal.entry)

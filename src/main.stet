@@ -7,6 +7,8 @@
 // - An object counts without its holder's current confirmation. `recovery.ways_at` claims that it
 //   doesn't, and `State.rules` refuses a confirmation from anyone else.
 // - A withdrawal strands an account that wasn't named. `withdrawals.carry_out` refuses that.
+// - A withdrawal or a deletion takes out more than it's for. See the claims of `carry_out` and
+//   `Register.remove_entry`.
 // - Someone reads a register that they don't administer. Only access.stet can open one for a route.
 // - Someone changes what isn't theirs. `State.rules` refuses that, whichever route tries.
 
@@ -20,14 +22,16 @@ import server/members
 import server/private_rows
 import server/saved_state
 import ./access
+import ./register { Register }
 import ./routes/entries
 import ./routes/holdings
 import ./routes/members as member_routes
 import ./routes/registers
 import ./routes/reports
 import ./routes/seats
-import ./routes/withdrawals
+import ./routes/withdrawals as withdrawal_routes
 import ./state { database }
+import ./withdrawals
 
 // Only these may look inside a saved register.
 claim never uses private_rows.read_as except [
@@ -36,6 +40,9 @@ claim never uses private_rows.read_as except [
   state.State.rules,
 ]
 
+// No route can carry out a withdrawal without its check.
+claim never uses Register.withdraw except [withdrawals.carry_out]
+
 fn add_routes(edit router: http.Router<Text>) {
   member_routes.add_routes(edit router)
   registers.add_routes(edit router)
@@ -43,7 +50,7 @@ fn add_routes(edit router: http.Router<Text>) {
   seats.add_routes(edit router)
   holdings.add_routes(edit router)
   reports.add_routes(edit router)
-  withdrawals.add_routes(edit router)
+  withdrawal_routes.add_routes(edit router)
   router.health("/healthz", () => true)
 }
 

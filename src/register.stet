@@ -29,6 +29,14 @@ pub fn Register.new(
 
 // Removes an entry, and all that refers to it.
 pub fn Register.remove_entry(edit self, key: Key) {
+  claim succeeds == old (@inventory.entries.has(key) and @roster.has_other_administrator(key))
+  claim if fails { identical(self, old self) }
+  claim if succeeds {
+    @inventory.lacks_just_entry(old @inventory, key) and @roster.lacks_just(old @roster, key)
+  }
+
+  claim @name == old @name and @confirmation_days == old @confirmation_days
+
   _ = error.found(@inventory.kind_of(key))
   @roster.remove(key)
   @inventory.remove_entry(key)

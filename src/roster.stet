@@ -88,8 +88,25 @@ pub fn Roster.set_role(edit self, person: Key, role: Role) {
   @seats[person] = Seat { ..seat, role }
 }
 
+pub spec fn Roster.has_other_administrator(self, person: Key) -> Bool {
+  any other, seat in @seats { other != person and seat.role is :administrator }
+}
+
+// The person's seat has gone, with each invitation to or from them, and the rest are as they were.
+pub spec fn Roster.lacks_just(self, before: Roster, gone: Key) -> Bool {
+  every person: Key {
+    invitation = before.invitations.get(person)
+    is_ended = person == gone or invitation?.invited_by == gone
+    @seats.get(person) == (if person == gone { none } else { before.seats.get(person) })
+      and @invitations.get(person) == if is_ended { none } else { invitation }
+  }
+}
+
 // Takes away this person's seat or invitation, if they have one.
 pub fn Roster.remove(edit self, person: Key) {
+  claim succeeds == (old self).has_other_administrator(person)
+  claim if succeeds { @lacks_just(old self, person) } else { identical(self, old self) }
+
   @check_has_other_administrator(person)
   @invitations.retain((other, invitation) => other != person and invitation.invited_by != person)
   @seats.retain((other, _) => other != person)

@@ -20,8 +20,7 @@ pub data Risk { account: Key, cause: Cause }
 // holder, just because their confirmation had lapsed.
 pub fn risks(inventory: Inventory, withdrawal: Withdrawal, now: Moment) -> List<Risk> {
   day = max(withdrawal.on, time.date(now))  // An overdue one can't happen before today.
-  var alone = copy inventory
-  alone.withdraw(withdrawal)
+  alone = without(inventory, withdrawal)
   var together = copy alone
   for _, other in inventory.withdrawals {
     if other.on <= day { together.withdraw(other) }
@@ -42,6 +41,20 @@ pub fn risks(inventory: Inventory, withdrawal: Withdrawal, now: Moment) -> List<
 // The accounts that a withdrawal would leave stranded, and that weren't accepted as such.
 pub data WouldStrand { accounts: List<Key> }
 
+// What would be left after this withdrawal alone.
+fn without(inventory: Inventory, withdrawal: Withdrawal) -> Inventory {
+  claim result.is_left_by(withdrawal, inventory)
+
+  var left = copy inventory
+  left.withdraw(withdrawal)
+  left
+}
+
+spec fn is_stranded(key: Key, inventory: Inventory, now: Moment) -> Bool {
+  inventory.entries.get(key)?.kind == :account
+    and not is_reachable(key, ways_at(inventory, now), [])
+}
+
 // This goes by the register as it is now, whatever the check said when the withdrawal was planned.
 pub fn carry_out(edit register: Register, key: Key, accepted: [Key], now: Moment) {
   claim if succeeds {
@@ -49,6 +62,38 @@ pub fn carry_out(edit register: Register, key: Key, accepted: [Key], now: Moment
       if entry.kind is :account and not accepted.has(account) {
         is_reachable(account, ways_at(register.inventory, now), [])
       }
+    }
+  }
+
+  // A refusal changes nothing, and a success takes out just what the withdrawal is for.
+  spec before = old register
+  claim if fails { identical(register, before) }
+  claim register.name == before.name and register.confirmation_days == before.confirmation_days
+  claim if succeeds {
+    before.inventory.withdrawals.get(key) is some(planned)
+      and register.inventory.is_left_by(planned, before.inventory)
+      and if planned.holder is none {
+        register.roster.lacks_just(before.roster, planned.entry)
+      } else {
+        identical(register.roster, before.roster)
+      }
+  }
+
+  // It can't be carried out twice.
+  claim if succeeds { not register.inventory.withdrawals.has(key) }
+
+  // It's refused only if it takes the last administrator, or strands an account that wasn't named.
+  // Then the refusal lists just those accounts.
+  claim if before.inventory.withdrawals.get(key) is some(planned)
+      and (planned.holder is not none or before.roster.has_other_administrator(planned.entry)) {
+    left = without(before.inventory, planned)
+    if fails WouldStrand(refusal) {
+      not refusal.accounts.is_empty() and every account: Key {
+        refusal.accounts.has(account)
+          == (is_stranded(account, left, now) and not accepted.has(account))
+      }
+    } else {
+      succeeds
     }
   }
 
@@ -61,11 +106,7 @@ pub fn carry_out(edit register: Register, key: Key, accepted: [Key], now: Moment
 }
 
 fn stranded(inventory: Inventory, now: Moment) -> List<Key> {
-  claim every key: Key {
-    result.has(key)
-      == (inventory.entries.get(key)?.kind == :account
-        and not is_reachable(key, ways_at(inventory, now), []))
-  }
+  claim every key: Key { result.has(key) == is_stranded(key, inventory, now) }
 
   reached = reach.explore(ways_at(inventory, now), []).reached
   inventory.accounts().filter(account => not reached.has(account))

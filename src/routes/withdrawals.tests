@@ -65,6 +65,7 @@ test "a withdrawal that has become unsafe is refused until each stranded account
 
     expect ann.post(completion, `{"accept_stranded":["email","vault"]}`).status() == 204
     expect ann.get("{register}/recovery").json_at("recoverable") == "[]"
+    expect ann.get("{register}/recovery").int_at("stranded.size") == 2  // Both are still recorded.
     expect ann.get("{register}/entries").text_at("entries.2.key") == "phone"
   })
 }
