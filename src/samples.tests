@@ -77,18 +77,27 @@ pub fn World.inventory(self) -> Inventory {
 }
 
 // The model: a thing can be had if it isn't lost, and can be had without relying on itself.
-pub fn can_get(inventory: Inventory, now: Moment, key: Key, without: [Key]) -> Bool {
+// `given_up` has the object and the person of each holding that no longer counts.
+pub fn can_get(
+  inventory: Inventory,
+  now: Moment,
+  key: Key,
+  without: [Key],
+  given_up: [(Key, Key)] = [],
+) -> Bool {
   if without.has(key) { return false }
   var excluded = copy without
   excluded.push(key)
   match inventory.entries[key].kind {
     :person => true
     :account => inventory.combinations.any(((account, _), combination) => {
-      account == key and combination.needs.all(need => can_get(inventory, now, need, excluded))
+      account == key
+        and combination.needs.all(need => can_get(inventory, now, need, excluded, given_up))
     })
     else => inventory.holdings.any(((object, person), holding) => {
       object == key
         and not without.has(person)
+        and not given_up.has((object, person))
         and holding.confirmed_until is some(end)
         and end > now
     })

@@ -1,6 +1,6 @@
 // Checks a planned withdrawal for the accounts that it would leave stranded.
 import error
-import time
+import time { Date }
 import ./inventory { Inventory, Withdrawal }
 import ./reach { is_reachable }
 import ./recovery { ways_at }
@@ -16,16 +16,35 @@ pub type Cause =
 
 pub data Risk { account: Key, cause: Cause }
 
+spec fn is_stranded(key: Key, inventory: Inventory, now: Moment) -> Bool {
+  inventory.entries.get(key)?.kind == :account
+    and not is_reachable(key, ways_at(inventory, now), [])
+}
+
 // This includes what's stranded already. Otherwise it would look safe to lose an account's last
 // holder, just because their confirmation had lapsed.
 pub fn risks(inventory: Inventory, withdrawal: Withdrawal, now: Moment) -> List<Risk> {
-  day = max(withdrawal.on, time.date(now))  // An overdue one can't happen before today.
-  alone = without(inventory, withdrawal)
-  var together = copy alone
-  for _, other in inventory.withdrawals {
-    if other.on <= day { together.withdraw(other) }
+  spec due = max(withdrawal.on, time.date(now))
+  spec after_this = without(inventory, withdrawal)
+  spec after_all = without_those_due(after_this, inventory.withdrawals.values(), due)
+  spec end_of_day = due.start_of_day() + 24h
+  claim every account: Key, cause: Cause {
+    is_first_cause = if is_stranded(account, inventory, now) {
+      cause is :already_stranded
+    } else if is_stranded(account, after_this, now) {
+      cause is :this_withdrawal
+    } else if is_stranded(account, after_all, now) {
+      cause is :other_withdrawals
+    } else {
+      is_stranded(account, after_all, end_of_day) and cause is :expiring_confirmations
+    }
+
+    result.has(Risk { account, cause }) == (after_this.entries.has(account) and is_first_cause)
   }
 
+  day = max(withdrawal.on, time.date(now))  // An overdue one can't happen before today.
+  alone = without(inventory, withdrawal)
+  together = without_those_due(alone, inventory.withdrawals.values(), day)
   stages: List<(Cause, Set<Key>)> = [
     (:already_stranded, Set.of(stranded(inventory, now))),
     (:this_withdrawal, Set.of(stranded(alone, now))),
@@ -38,9 +57,6 @@ pub fn risks(inventory: Inventory, withdrawal: Withdrawal, now: Moment) -> List<
   })
 }
 
-// The accounts that a withdrawal would leave stranded, and that weren't accepted as such.
-pub data WouldStrand { accounts: List<Key> }
-
 // What would be left after this withdrawal alone.
 fn without(inventory: Inventory, withdrawal: Withdrawal) -> Inventory {
   claim result.is_left_by(withdrawal, inventory)
@@ -50,10 +66,55 @@ fn without(inventory: Inventory, withdrawal: Withdrawal) -> Inventory {
   left
 }
 
-spec fn is_stranded(key: Key, inventory: Inventory, now: Moment) -> Bool {
-  inventory.entries.get(key)?.kind == :account
-    and not is_reachable(key, ways_at(inventory, now), [])
+spec fn is_due(planned: [Withdrawal], day: Date, entry: Key, holder: Key?) -> Bool {
+  any each in planned {
+    each.entry == entry and each.holder == holder and each.on <= day
+  }
 }
+
+// All that's due by this day has gone, and the other entries, combinations and holdings are left.
+spec fn lacks_just_due(
+  left: Inventory,
+  before: Inventory,
+  planned: [Withdrawal],
+  day: Date,
+) -> Bool {
+  (every key: Key {
+    left.entries.get(key)
+      == if is_due(planned, day, key, none) { none } else { before.entries.get(key) }
+  })
+    and (every account: Key, key: Key {
+      was = before.combinations.get((account, key))
+      is_gone = is_due(planned, day, account, none)
+        or (was is some(combination)
+          and any need in combination.needs { is_due(planned, day, need, none) })
+      left.combinations.get((account, key)) == if is_gone { none } else { was }
+    })
+    and (every object: Key, person: Key {
+      is_gone = is_due(planned, day, object, none)
+        or is_due(planned, day, person, none)
+        or is_due(planned, day, object, person)
+      left.holdings.get((object, person))
+        == if is_gone { none } else { before.holdings.get((object, person)) }
+    })
+}
+
+// What would be left after all that's planned for this day or earlier.
+fn without_those_due(inventory: Inventory, planned: [Withdrawal], day: Date) -> Inventory {
+  claim lacks_just_due(result, inventory, planned, day)
+
+  var left = copy inventory
+  for at, withdrawal in planned {
+    invariant lacks_just_due(left, inventory, planned[..at], day)
+
+    if withdrawal.on <= day { left.withdraw(withdrawal) }
+  }
+
+  left
+}
+
+// The accounts that a withdrawal would leave stranded, and that weren't accepted as such.
+pub data WouldStrand { accounts: List<Key> }
 
 // This goes by the register as it is now, whatever the check said when the withdrawal was planned.
 pub fn carry_out(edit register: Register, key: Key, accepted: [Key], now: Moment) {

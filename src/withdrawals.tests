@@ -69,3 +69,75 @@ test "a check agrees with the model" (world: World, leaving: Thing, earlier: Thi
 
   expect risks(inventory, in_days(0, leaving.key), today).map(risk => risk.account) == expected
 }
+
+// The model takes nothing out of the inventory. It treats what's withdrawn as lost.
+fn strands(inventory: Inventory, gone: [Withdrawal], at: Moment, account: Key) -> Bool {
+  lost = gone.filter(each => each.holder is none).map(each => each.entry)
+  given_up: List<(Key, Key)> = gone.filter_map(each => (each.entry, try each.holder))
+  not lost.has(account) and not can_get(inventory, at, account, lost, given_up)
+}
+
+fn modeled_risks(inventory: Inventory, withdrawal: Withdrawal, now: Moment) -> List<Risk> {
+  var all = inventory.withdrawals.values()
+    .filter(other => { other.on <= withdrawal.on or other.on.start_of_day() <= now })
+  all.push(withdrawal)
+
+  var midnight = withdrawal.on.start_of_day() + 24h
+  while midnight <= now { midnight += 24h }
+
+  inventory.accounts().filter_map(account => {
+    if account == withdrawal.entry { return none }
+    cause = try Cause.all.first_where(each => match each {
+      :already_stranded => strands(inventory, [], now, account)
+      :this_withdrawal => strands(inventory, [withdrawal], now, account)
+      :other_withdrawals => strands(inventory, all, now, account)
+      :expiring_confirmations => strands(inventory, all, midnight, account)
+    })
+
+    Risk { account, cause }
+  })
+}
+
+// A withdrawal of each entry, and of each holding.
+fn possible_withdrawals(inventory: Inventory, days: Int) -> List<Withdrawal> {
+  inventory.entries.keys().map(key => in_days(days, key))
+    + inventory.holdings.keys().map(((object, person)) => in_days(days, object, person))
+}
+
+type Days = Int where -2 <= it <= 2
+data Planned { choice: u8, days: Days }
+
+test "any withdrawal on any day gets the model's causes" (world: World, others: [Planned?; 3]) {
+  var inventory = world.inventory()
+  for i, slot in others {
+    other = slot else continue
+    choices = possible_withdrawals(inventory, other.days)
+    inventory.plan_withdrawal("{i}", choices[Int(other.choice) % choices.size])
+  }
+
+  for days in -1..=2 {
+    for withdrawal in possible_withdrawals(inventory, days) {
+      expect risks(inventory, withdrawal, today) == modeled_risks(inventory, withdrawal, today)
+    }
+  }
+}
+
+// Generated worlds seldom have two ways in, which the last two causes need.
+test "every pair of withdrawals gets the model's causes, and each cause comes up" {
+  var seen = Set<Cause>()
+  days = [-2, -1, 0, 9, 10, 30]
+  choices = days.flat_map(each => possible_withdrawals(with_two_ways_in(), each))
+  for other in choices {
+    var inventory = with_two_ways_in()
+    inventory.plan_withdrawal("other", other)
+    for withdrawal in choices {
+      for now in [today, today + 24h * 30] {
+        found = risks(inventory, withdrawal, now)
+        expect found == modeled_risks(inventory, withdrawal, now)
+        seen.extend(found.map(risk => risk.cause))
+      }
+    }
+  }
+
+  expect seen == Set.of(Cause.all)
+}
