@@ -1,8 +1,8 @@
 // Finds the accounts whose recovery leads back to themselves.
 import graph
 import ./inventory { Inventory }
-import ./reach
-import ./recovery
+import ./reach { is_reachable }
+import ./recovery { ways_at }
 import ./words { Key }
 
 pub data WayIn { account: Key, combination: Key }
@@ -18,7 +18,24 @@ pub data Circle {
 
 // Circles, and the accounts in each, are in the order of their keys.
 pub fn find(inventory: Inventory, now: Moment, lost: [Key]) -> List<Circle> {
-  reached = reach.explore(recovery.ways_at(inventory, now), lost).reached
+  claim every circle in result {
+    every account: Key, key: Key {
+      circle.ways_in.has(WayIn { account, combination: key })
+        == (circle.accounts.has(account)
+          and inventory.combinations.get((account, key)) is some(combination)
+          and every need in combination.needs { not circle.accounts.has(need) })
+    }
+  }
+
+  claim every circle in result {
+    every account: Key {
+      circle.stranded.has(account)
+        == (circle.accounts.has(account)
+          and not is_reachable(account, ways_at(inventory, now), lost))
+    }
+  }
+
+  reached = reach.explore(ways_at(inventory, now), lost).reached
   groups(inventory).map(accounts => {
     inside = Set.of(accounts)
     Circle {

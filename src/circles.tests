@@ -1,5 +1,5 @@
 import ./inventory { Combination }
-import ./samples { World, can_get, food_bank, today }
+import ./samples { Thing, World, can_get, food_bank, today }
 
 test "the email and the vault are a circle, and the bank that depends on them isn't in it" {
   ways_in: List<WayIn> = [
@@ -43,4 +43,28 @@ test "two accounts share a circle just when each depends on the other" (world: W
     expect circle.stranded == circle.accounts.filter(key => not can_get(inventory, today, key, []))
     if circle.ways_in.is_empty() { expect circle.stranded == circle.accounts }
   }
+}
+
+test "a circle's ways in, and what a loss strands in it, agree with the model" (
+  world: World,
+  things: [Thing?; 2],
+) {
+  (inventory, lost) = (world.inventory(), things.filter_map(thing => thing?.key))
+  for circle in find(inventory, today, lost) {
+    // A way in needs nothing that leads back to the account that it opens.
+    ways_in = inventory.combinations.filter(((account, _), combination) => {
+      circle.accounts.has(account)
+        and not combination.needs.any(need => depends_on(inventory, need, account, 4))
+    })
+
+    expect circle.ways_in.map(way => (way.account, way.combination)) == ways_in.keys()
+    expect circle.stranded
+      == circle.accounts.filter(key => not can_get(inventory, today, key, lost))
+  }
+}
+
+test "a way in may come from another circle, but can't need anything in its own" {
+  var inventory = food_bank()
+  inventory.put_combination("bank", "app", Combination { needs: ["phone", "bank"] })
+  expect find(inventory, today, [])[0].ways_in == [WayIn { account: "bank", combination: "branch" }]
 }

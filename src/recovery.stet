@@ -87,6 +87,28 @@ pub fn recover(inventory: Inventory, now: Moment, lost: [Key], accounts: [Key]) 
   Recovery { recoverable, stranded, steps }
 }
 
+// If each combination of these accounts needs one of them, then no recovery calls one recoverable.
+pub proof fn accounts_that_only_unlock_each_other_are_stranded(
+  inventory: Inventory,
+  now: Moment,
+  lost: [Key],
+  asked: [Key],
+  circle: [Key],
+) {
+  require every key in circle { inventory.entries.get(key)?.kind == :account }
+  require every (account, _), combination in inventory.combinations {
+    if circle.has(account) {
+      any need in combination.needs { circle.has(need) }
+    }
+  }
+
+  claim if recover(inventory, now, lost, asked) returns recovery {
+    every key in circle { not recovery.recoverable.has(key) }
+  }
+
+  reach.a_closed_circle_is_out_of_reach(circle, ways_at(inventory, now), lost)
+}
+
 fn explain(inventory: Inventory, account: Key, reached: Set<Key>, lost: [Key]) -> List<Blocked> {
   inventory.combinations.filter_map(((opens, key), combination) => {
     if opens != account { return none }
