@@ -39,3 +39,23 @@ test "a report agrees with the model" (world: World) {
     })
   }
 }
+
+test "a summary puts each entry in the list that the model does, worst first" (world: World) {
+  inventory = world.inventory()
+  summary = summarize(inventory, today)
+  for lost, _ in inventory.entries {
+    is_single_point = inventory.accounts().any(key => {
+      key != lost
+        and can_get(inventory, today, key, [])
+        and not can_get(inventory, today, key, [lost])
+    })
+
+    counts = (
+      summary.single_points.count(trial => trial.lost == lost),
+      summary.strand_nothing_more.count(key => key == lost),
+    )
+    expect counts == if is_single_point { (1, 0) } else { (0, 1) }
+  }
+
+  expect summary.single_points.map(trial => -trial.strands.size).is_sorted()
+}

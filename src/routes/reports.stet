@@ -5,10 +5,10 @@ import server/http { Request, Response, SignedIn }
 import server/verbs { Verbs }
 import ../access
 import ../circles { Circle }
-import ../inventory { HoldingView, Inventory }
+import ../inventory { Inventory }
 import ../printout
 import ../recovery { Stranded, Recovery }
-import ../single_points { Trial }
+import ../single_points { Summary }
 import ../state { database }
 import ../words { Key, Note }
 
@@ -92,26 +92,10 @@ fn show_circles(caller: SignedIn<Text>, request: Request, id: Str, losses: Losse
   })
 }
 
-data SinglePointsReply is Json {
-  single_points: List<Trial>,
-  strand_nothing_more: List<Key>,
-  already_stranded: List<Key>,
-  ignored_holdings: List<HoldingView>,
-}
-
-fn show_single_points(caller: SignedIn<Text>, request: Request, id: Str) -> SinglePointsReply {
+// The reply is the proved summary as it is, so put any new logic there.
+fn show_single_points(caller: SignedIn<Text>, request: Request, id: Str) -> Summary {
   now = Clock.now()
   database.read(request, state => {
-    inventory = access.read_register(state, caller, id).inventory
-    report = single_points.report(inventory, now)
-    SinglePointsReply {
-      single_points: report.trials.filter(trial => not trial.strands.is_empty()),
-      strand_nothing_more: report.trials
-        .filter(trial => trial.strands.is_empty())
-        .map(trial => trial.lost),
-      already_stranded: report.already_stranded,
-      ignored_holdings: inventory.view_holdings(now)
-        .filter(holding => holding.status is not :confirmed),
-    }
+    single_points.summarize(access.read_register(state, caller, id).inventory, now)
   })
 }
