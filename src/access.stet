@@ -14,8 +14,16 @@ import ./words { Key }
 // A register, and the seat in it of the member who asked.
 data Seated { register: Register, person: Key, role: Role }
 
+spec fn saved(state: State, id: Str) -> Register? {
+  state.registers.row(id)?.read(private_rows.read_as(id))
+}
+
 // A register in which the member has no seat gets 404, as if it didn't exist.
 fn seated(state: State, member: Str, id: Str) -> Seated {
+  claim succeeds
+    == (saved(state, id) is some(register)
+      and any _, seat in register.roster.seats { seat.member == member })
+  claim if succeeds { identical(saved(state, id), some(result.register)) }
   claim if succeeds {
     result.register.roster.seats.get(result.person) == Seat { member, role: result.role }
   }
@@ -28,6 +36,9 @@ fn seated(state: State, member: Str, id: Str) -> Seated {
 
 fn administered(state: State, member: Str, id: Str) -> Register {
   claim if succeeds { result.roster.is_administrator(member) }
+  claim succeeds
+    == (saved(state, id) is some(register)
+      and any _, seat in register.roster.seats { seat == Seat { member, role: :administrator } })
 
   Seated { register, role, .. } = seated(state, member, id)
   if role is not :administrator {
@@ -110,10 +121,28 @@ pub fn own_holdings(
 
 // Returns when the confirmation expires.
 pub fn confirm_holding(edit state: State, tx: Tx, id: Str, object: Key) -> Moment {
+  // Its holder can always confirm it, and that's saved, to last for the register's number of days.
+  claim if saved(old state, id) is some(before) {
+    every person, seat in before.roster.seats {
+      if seat.member == tx.user_id and before.inventory.holdings.has((object, person)) {
+        succeeds
+          and result == tx.now + 24h * before.confirmation_days
+          and saved(state, id)?.inventory.holdings.get((object, person))?.confirmed_until == result
+      }
+    }
+  }
+
   var seat = seated(state, tx.user_id, id)
   until = seat.register.confirmation_expiry(tx.now)
   seat.register.inventory.set_confirmation(object, seat.person, until)
+  prove if saved(old state, id) is some(before) {
+    every person, each in before.roster.seats { each.member != tx.user_id or person == seat.person }
+  }
+
+  spec confirmed = seat.register
+  prove confirmed.inventory.holdings.get((object, seat.person))?.confirmed_until == until
   state.registers.put(id, Private(id, seat.register))
+  prove saved(state, id) is some(after) and identical(after, confirmed)
   until
 }
 

@@ -189,13 +189,45 @@ pub fn Inventory.remove_holding(edit self, object: Key, person: Key) {
   @holdings.retain((id, _) => id != (object, person))
 }
 
+// Nothing has changed, except perhaps this person's confirmations.
+pub spec fn Inventory.differs_only_for(self, person: Key, before: Inventory) -> Bool {
+  identical(@entries, before.entries)
+    and identical(@combinations, before.combinations)
+    and identical(@withdrawals, before.withdrawals)
+    and @holdings.keys() == before.holdings.keys()
+    and every id: (Key, Key) {
+      @holdings.has(id) == before.holdings.has(id)
+        and (id.1 == person or @holdings.get(id) == before.holdings.get(id))
+    }
+}
+
 pub fn Inventory.set_confirmation(edit self, object: Key, person: Key, until: Moment?) {
+  claim succeeds == (old @holdings).has((object, person))
+  claim if succeeds {
+    @holdings.get((object, person)) == Holding { confirmed_until: until }
+  }
+
+  claim every id: (Key, Key) {
+    id == (object, person) or @holdings.get(id) == (old @holdings).get(id)
+  }
+
+  claim @differs_only_for(person, old self)
+
   @check_holds(object, person)
   @holdings[(object, person)] = Holding { confirmed_until: until }
 }
 
 pub fn Inventory.retract_confirmations(edit self, person: Key) {
-  for (object, holder) in @holdings.keys() {
+  claim every (_, holder), holding in @holdings {
+    holder != person or holding.confirmed_until is none
+  }
+
+  claim @differs_only_for(person, old self)
+
+  ids = @holdings.keys()
+  for at, (object, holder) in ids {
+    invariant every id in ids[..at] { id.1 != person or @holdings.get(id)?.confirmed_until is none }
+
     if holder == person { @holdings[(object, holder)] = Holding {} }
   }
 }

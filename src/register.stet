@@ -50,6 +50,16 @@ pub fn Register.withdraw(edit self, withdrawal: Withdrawal) {
 
 // Whoever takes the seat next has to confirm afresh, since the last may have been an impostor.
 pub fn Register.unseat(edit self, person: Key) {
+  claim succeeds
+    == old (@inventory.entries.get(person)?.kind == :person
+      and @roster.has_other_administrator(person))
+  claim @inventory.differs_only_for(person, old @inventory)
+  claim if succeeds {
+    @roster.lacks_just(old @roster, person) and every (_, holder), holding in @inventory.holdings {
+      holder != person or holding.confirmed_until is none
+    }
+  }
+
   @inventory.check_is(person, :person)
   @roster.remove(person)
   @inventory.retract_confirmations(person)

@@ -23,6 +23,12 @@ pub type Roster {
   // A register that nobody can administer would be stranded itself.
   claim any _, seat in @seats { seat.role is :administrator }
 
+  // One member in two seats could confirm for two people.
+  // allow(slow-guard): a register has at most 500 people.
+  claim every person, seat in @seats {
+    every other, other_seat in @seats { other == person or other_seat.member != seat.member }
+  }
+
   // An invitation is for a free seat, and ends when its sender stops being an administrator.
   claim every person, invitation in @invitations {
     not @seats.has(person) and @seats.get(invitation.invited_by)?.role == :administrator
@@ -44,6 +50,7 @@ pub fn Roster.is_administrator(self, member: Str) -> Bool {
 // The person that this member logs in as, and their role.
 pub fn Roster.seat_of(self, member: Str) -> (Key, Role)? {
   claim if result is some((person, role)) { @seats.get(person) == Seat { member, role } }
+  claim every person, seat in @seats { seat.member != member or result == (person, seat.role) }
 
   for person, seat in @seats {
     if seat.member == member { return (person, seat.role) }
@@ -65,11 +72,25 @@ pub fn Roster.invite(edit self, person: Key, invitation: Invitation) {
 
 // Seats the member as a trustee, so that a code that goes astray doesn't show the whole register.
 pub fn Roster.accept(edit self, code_hash: CodeHash, member: Str, now: Moment) {
+  claim succeeds
+    == old ((every _, seat in @seats { seat.member != member })
+      and any _, invitation in @invitations {
+        invitation.code_hash == code_hash and now < invitation.expires
+      })
+
+  // The only seat that changes is the one that the code is for.
+  claim every person: Key {
+    @seats.get(person) == (old @seats).get(person)
+      or ((old @invitations).get(person) is some(invitation)
+        and invitation.code_hash == code_hash
+        and now < invitation.expires
+        and @seats.get(person) == Seat { member, role: :trustee })
+  }
+
   person = error.found(@invitations.keys().first_where(invited => {
     @invitations[invited].code_hash == code_hash and now < @invitations[invited].expires
   }))
 
-  // One member in two seats could confirm for two people.
   if @seat_of(member) is not none {
     fail error.conflict("You already have a seat in this register.", code: "already_seated")
   }
