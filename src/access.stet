@@ -5,10 +5,10 @@ import json { Json }
 import server/http { Request, Response, SignedIn }
 import server/private_rows { Private }
 import server/saved_state { Tx }
-import ./inventory { HoldingView }
+import ./inventory { Holding, HoldingView }
 import ./register { Register }
 import ./roster { CodeHash, Role, Seat }
-import ./state { database, State }
+import ./state { database, State, may_change, own_part_may_change }
 import ./words { Key }
 
 // A register, and the seat in it of the member who asked.
@@ -18,11 +18,29 @@ spec fn saved(state: State, id: Str) -> Register? {
   state.registers.row(id)?.read(private_rows.read_as(id))
 }
 
+fn save(edit state: State, id: Str, take register: Register) {
+  claim saved(state, id) is some(stored) and identical(stored, old register)
+  claim state.registers.differs_only_at(old state.registers, id)
+
+  state.registers.put(id, Private(id, register))
+}
+
+spec fn has_seat(state: State, member: Str, id: Str) -> Bool {
+  saved(state, id) is some(register)
+    and any _, seat in register.roster.seats { seat.member == member }
+}
+
+// Just this register has changed, in a way that the rules allow this member.
+spec fn is_fair_edit(before: State, after: State, member: Str, now: Moment, id: Str) -> Bool {
+  after.registers.differs_only_at(before.registers, id)
+    and saved(before, id) is some(was)
+    and saved(after, id) is some(register)
+    and may_change(member, now, was, register)
+}
+
 // A register in which the member has no seat gets 404, as if it didn't exist.
 fn seated(state: State, member: Str, id: Str) -> Seated {
-  claim succeeds
-    == (saved(state, id) is some(register)
-      and any _, seat in register.roster.seats { seat.member == member })
+  claim succeeds == has_seat(state, member, id)
   claim if succeeds { identical(saved(state, id), some(result.register)) }
   claim if succeeds {
     result.register.roster.seats.get(result.person) == Seat { member, role: result.role }
@@ -73,7 +91,7 @@ pub fn write(
       if register.roster.seats.get(person) != seat { tx.withhold_stored_responses(seat.member) }
     }
 
-    state.registers.put(id, Private(id, register))
+    save(edit state, id, register)
     response
   })
 }
@@ -88,6 +106,8 @@ pub data Membership { id: Text, name: Text, person: Key, role: Role }
 pub Membership is Json
 
 fn membership(state: State, member: Str, id: Str) -> Membership {
+  claim if succeeds { result.id == id }
+
   Seated { register, person, role } = seated(state, member, id)
   Membership { id, name: register.name, person, role }
 }
@@ -101,10 +121,17 @@ pub fn memberships(state: State, member: Str) -> List<Membership> {
 
 // A code that's wrong, used, withdrawn or expired gets 404.
 pub fn accept_invitation(edit state: State, tx: Tx, code_hash: CodeHash) -> Membership {
+  claim if succeeds {
+    is_fair_edit(old state, state, tx.user_id, tx.now, result.id)
+  }
+
   (id, stored) = error.found(state.registers.find(it => it.invitation, code_hash))
   var register: Register = error.found(stored.read(private_rows.read_as(id)))
+  spec was = register
+  prove identical(saved(state, id), some(was))
   register.roster.accept(code_hash, tx.user_id, tx.now)
-  state.registers.put(id, Private(id, register))
+  prove may_change(tx.user_id, tx.now, was, register)
+  save(edit state, id, register)
   membership(state, tx.user_id, id)
 }
 
@@ -121,6 +148,8 @@ pub fn own_holdings(
 
 // Returns when the confirmation expires.
 pub fn confirm_holding(edit state: State, tx: Tx, id: Str, object: Key) -> Moment {
+  claim if succeeds { is_fair_edit(old state, state, tx.user_id, tx.now, id) }
+
   // Its holder can always confirm it, and that's saved, to last for the register's number of days.
   claim if saved(old state, id) is some(before) {
     every person, seat in before.roster.seats {
@@ -141,20 +170,52 @@ pub fn confirm_holding(edit state: State, tx: Tx, id: Str, object: Key) -> Momen
 
   spec confirmed = seat.register
   prove confirmed.inventory.holdings.get((object, seat.person))?.confirmed_until == until
-  state.registers.put(id, Private(id, seat.register))
+  save(edit state, id, seat.register)
   prove saved(state, id) is some(after) and identical(after, confirmed)
   until
 }
 
 pub fn retract_confirmation(edit state: State, tx: Tx, id: Str, object: Key) {
+  claim if succeeds { is_fair_edit(old state, state, tx.user_id, tx.now, id) }
+  claim if succeeds and saved(state, id) is some(after) {
+    every person, seat in after.roster.seats {
+      if seat.member == tx.user_id { after.inventory.holdings.get((object, person)) == Holding {} }
+    }
+  }
+
   var seat = seated(state, tx.user_id, id)
+  spec was = seat.register
   seat.register.inventory.set_confirmation(object, seat.person, none)
-  state.registers.put(id, Private(id, seat.register))
+  proof own_part_may_change(tx.user_id, tx.now, seat.person, was, seat.register)
+  save(edit state, id, seat.register)
 }
 
 pub fn give_up_seat(edit state: State, edit tx: Tx, id: Str) {
+  claim if succeeds { is_fair_edit(old state, state, tx.user_id, tx.now, id) }
+  claim if succeeds {
+    has_seat(old state, tx.user_id, id) and not has_seat(state, tx.user_id, id)
+  }
+
   var seat = seated(state, tx.user_id, id)
+  spec was = seat.register
   seat.register.unseat(seat.person)
-  state.registers.put(id, Private(id, seat.register))
+  prove every _, other in seat.register.roster.seats { other.member != tx.user_id }
+  proof own_part_may_change(tx.user_id, tx.now, seat.person, was, seat.register)
+  save(edit state, id, seat.register)
   tx.withhold_stored_responses(tx.user_id)
+}
+
+pub fn give_up_every_seat(edit state: State, edit tx: Tx) {
+  for each in memberships(state, tx.user_id) {
+    // A register changes at most once, since the member then has no seat in it.
+    invariant every id: Text {
+      identical(state.registers.row(id), (old state).registers.row(id))
+        or (saved(old state, id) is some(was)
+          and saved(state, id) is some(register)
+          and may_change(tx.user_id, tx.now, was, register)
+          and not has_seat(state, tx.user_id, id))
+    }
+
+    give_up_seat(edit state, edit tx, each.id)
+  }
 }

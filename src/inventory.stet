@@ -233,6 +233,10 @@ pub fn Inventory.retract_confirmations(edit self, person: Key) {
 }
 
 pub fn Inventory.plan_withdrawal(edit self, key: Key, withdrawal: Withdrawal) {
+  // Planning takes nothing out.
+  claim identical(@entries, old @entries) and identical(@combinations, old @combinations)
+  claim identical(@holdings, old @holdings)
+
   if not @entries.has(withdrawal.entry) {
     fail error.bad_request("There's no such entry to withdraw.", code: "unknown_entry")
   }

@@ -5,12 +5,13 @@
 //   way back in is missed. The claims in reach.stet and recovery.stet rule those out.
 // - A report of single points of failure skips an entry. See the claims in single_points.stet.
 // - An object counts without its holder's current confirmation. `recovery.ways_at` claims that it
-//   doesn't, and `State.rules` refuses a confirmation from anyone else.
+//   doesn't, and `State.rules` refuses a confirmation from anyone else, or that outlasts its seat.
 // - A withdrawal strands an account that wasn't named. `withdrawals.carry_out` refuses that.
 // - A withdrawal or a deletion takes out more than it's for. See the claims of `carry_out` and
 //   `Register.remove_entry`.
 // - Someone reads a register that they don't administer. Only access.stet can open one for a route.
 // - Someone changes what isn't theirs. `State.rules` refuses that, whichever route tries.
+//   It's also proved that no route breaks this rule, or those on confirmations.
 
 import cores
 import settings

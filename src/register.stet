@@ -27,6 +27,16 @@ pub fn Register.new(
   Register { name, confirmation_days, inventory, roster: Roster(founder.key, member) }
 }
 
+// Each confirmation was there before, and its holder's seat hasn't changed.
+pub spec fn Register.has_only_old_confirmations(self, before: Register) -> Bool {
+  every id, holding in @inventory.holdings {
+    if holding.confirmed_until is not none {
+      before.inventory.holdings.get(id) == holding
+        and @roster.seats.get(id.1) == before.roster.seats.get(id.1)
+    }
+  }
+}
+
 // Removes an entry, and all that refers to it.
 pub fn Register.remove_entry(edit self, key: Key) {
   claim succeeds == old (@inventory.entries.has(key) and @roster.has_other_administrator(key))
@@ -35,6 +45,7 @@ pub fn Register.remove_entry(edit self, key: Key) {
     @inventory.lacks_just_entry(old @inventory, key) and @roster.lacks_just(old @roster, key)
   }
 
+  claim @has_only_old_confirmations(old self)
   claim @name == old @name and @confirmation_days == old @confirmation_days
 
   _ = error.found(@inventory.kind_of(key))
@@ -53,6 +64,7 @@ pub fn Register.unseat(edit self, person: Key) {
   claim succeeds
     == old (@inventory.entries.get(person)?.kind == :person
       and @roster.has_other_administrator(person))
+  claim @has_only_old_confirmations(old self)
   claim @inventory.differs_only_for(person, old @inventory)
   claim if succeeds {
     @roster.lacks_just(old @roster, person) and every (_, holder), holding in @inventory.holdings {

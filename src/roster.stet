@@ -44,6 +44,8 @@ pub fn Roster.new(person: Key, member: Str) -> Roster {
 }
 
 pub fn Roster.is_administrator(self, member: Str) -> Bool {
+  claim result == any person: Key { @seats.get(person) == Seat { member, role: :administrator } }
+
   @seats.any((_, seat) => seat.member == member and seat.role is :administrator)
 }
 
@@ -70,6 +72,18 @@ pub fn Roster.invite(edit self, person: Key, invitation: Invitation) {
   @invitations[person] = invitation
 }
 
+// A member may take a trustee's seat that was offered, or give up their own.
+pub spec fn is_own_seat_change(member: Str, before: Roster, after: Roster) -> Bool {
+  every person: Key {
+    (was, seat) = (before.seats.get(person), after.seats.get(person))
+    is_taken = before.invitations.has(person) and seat == Seat { member, role: :trustee }
+    is_given_up = was?.member == member and seat is none
+    (seat == was or is_taken or is_given_up)
+      and after.invitations.get(person)
+        == if is_taken { none } else { before.invitations.get(person) }
+  }
+}
+
 // Seats the member as a trustee, so that a code that goes astray doesn't show the whole register.
 pub fn Roster.accept(edit self, code_hash: CodeHash, member: Str, now: Moment) {
   claim succeeds
@@ -79,6 +93,7 @@ pub fn Roster.accept(edit self, code_hash: CodeHash, member: Str, now: Moment) {
       })
 
   // The only seat that changes is the one that the code is for.
+  claim is_own_seat_change(member, old self, self)
   claim every person: Key {
     @seats.get(person) == (old @seats).get(person)
       or ((old @invitations).get(person) is some(invitation)

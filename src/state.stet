@@ -5,7 +5,7 @@ import server/saved_state { Tx }
 import server/store
 import ./inventory { Inventory }
 import ./register { Register }
-import ./roster { CodeHash, Roster }
+import ./roster { CodeHash, Roster, is_own_seat_change }
 import ./words { Key }
 
 // A register is one row, since it's small, seldom changes, and every report needs all of it. Its
@@ -43,14 +43,33 @@ pub State is saved_state.Stored {
       is_allowed_change(tx.user_id, old_row?.read(reader), new_row?.read(reader))
     })
 
-    tx.guard_rule("only administrators change more than their own part of a register", only_allowed)
+    kept_only_allowed = tx.keeps_rule(
+      "only administrators change more than their own part of a register",
+      only_allowed,
+    )
+    proved require kept_only_allowed
 
     only_holders_confirm = registers.all_changes(before.registers, (id, old_row, new_row) => {
       reader = private_rows.read_as(id)
       confirms_only_own(tx.user_id, tx.now, old_row?.read(reader), new_row?.read(reader))
     })
 
-    tx.guard_rule("a confirmation comes from its holder, and expires on time", only_holders_confirm)
+    kept_only_holders_confirm = tx.keeps_rule(
+      "a confirmation comes from its holder, and expires on time",
+      only_holders_confirm,
+    )
+    proved require kept_only_holders_confirm
+
+    end_with_seats = registers.all_changes(before.registers, (id, old_row, new_row) => {
+      reader = private_rows.read_as(id)
+      old_register = old_row?.read(reader) else return true
+      new_register = new_row?.read(reader) else return true
+      confirmations_end_with_seats(old_register, new_register)
+    })
+
+    kept_end_with_seats =
+      tx.keeps_rule("a confirmation ends with the seat that gave it", end_with_seats)
+    proved require kept_end_with_seats
 
     // Otherwise someone who has left would get the seat of the next person who's given their key.
     seats_are_for_people = registers.all_changes(before.registers, (id, _, new_row) => {
@@ -69,7 +88,26 @@ pub State is saved_state.Stored {
   }
 }
 
+// Nothing has changed but this member's own seat and confirmations.
+spec fn is_own_change(member: Str, before: Register, after: Register) -> Bool {
+  after.name == before.name
+    and after.confirmation_days == before.confirmation_days
+    and after.inventory.entries == before.inventory.entries
+    and after.inventory.combinations == before.inventory.combinations
+    and after.inventory.withdrawals == before.inventory.withdrawals
+    and after.inventory.holdings.keys() == before.inventory.holdings.keys()
+    and (every id, holding in after.inventory.holdings {
+      before.inventory.holdings.get(id) == holding
+        or before.roster.seats.get(id.1)?.member == member
+    })
+    and is_own_seat_change(member, before.roster, after.roster)
+}
+
 fn is_allowed_change(member: Str, before: read Register?, after: read Register?) -> Bool {
+  claim if before is some(was) and not was.roster.is_administrator(member) {
+    result == (after is some(register) and is_own_change(member, was, register))
+  }
+
   old_register = before else return after is some(made) and made.roster.is_administrator(member)
   if old_register.roster.is_administrator(member) { return true }
 
@@ -95,8 +133,9 @@ fn changes_only_own_confirmations(person: Key?, before: Inventory, after: Invent
     and holdings.all((id, holding) => id.1 == person or holding == before.holdings[id])
 }
 
-// A member may take a trustee's seat that was offered, or give up their own.
 fn changes_only_own_seat(member: Str, before: Roster, after: Roster) -> Bool {
+  claim result == is_own_seat_change(member, before, after)
+
   before.seats.all((person, seat) => seat.member == member or after.seats.get(person) == seat)
     and after.seats.all((person, seat) => {
       before.seats.get(person) == seat
@@ -106,12 +145,34 @@ fn changes_only_own_seat(member: Str, before: Roster, after: Roster) -> Bool {
 }
 
 // This holds for administrators too.
+spec fn new_confirmations_are_own(
+  member: Str,
+  now: Moment,
+  before: Register,
+  after: Register,
+) -> Bool {
+  every id, holding in after.inventory.holdings {
+    if holding.confirmed_until is some(until) and before.inventory.holdings.get(id) != holding {
+      after.roster.seats.get(id.1)?.member == member
+        and until <= now + 24h * after.confirmation_days
+    }
+  }
+}
+
 fn confirms_only_own(
   member: Str,
   now: Moment,
   before: read Register?,
   after: read Register?,
 ) -> Bool {
+  claim if before is some(was) and after is some(changed) {
+    result == new_confirmations_are_own(member, now, was, changed)
+  }
+
+  claim if before is some(was) and after is some(changed) {
+    if identical(changed.inventory.holdings, was.inventory.holdings) { result }
+  }
+
   register = after else return true
   register.inventory.holdings.all(((object, person), holding) => {
     until = holding.confirmed_until else return true
@@ -119,4 +180,58 @@ fn confirms_only_own(
     register.roster.seats.get(person)?.member == member
       and until <= now + 24h * register.confirmation_days
   })
+}
+
+// If a seat is emptied or goes to another member, its person is left with no confirmation.
+spec fn none_outlasts_its_seat(before: Register, after: Register) -> Bool {
+  every (_, person), holding in after.inventory.holdings {
+    if holding.confirmed_until is not none and before.roster.seats.get(person) is some(seat) {
+      after.roster.seats.get(person)?.member == seat.member
+    }
+  }
+}
+
+fn confirmations_end_with_seats(before: Register, after: Register) -> Bool {
+  claim result == none_outlasts_its_seat(before, after)
+
+  after.inventory.holdings.all(((_, person), holding) => {
+    seat = before.roster.seats.get(person) else return true
+    holding.confirmed_until is none or after.roster.seats.get(person)?.member == seat.member
+  })
+}
+
+// What the rules on access and on confirmations ask of an edit by this member.
+pub spec fn may_change(member: Str, now: Moment, before: Register, after: Register) -> Bool {
+  (before.roster.is_administrator(member) or is_own_change(member, before, after))
+    and new_confirmations_are_own(member, now, before, after)
+    and none_outlasts_its_seat(before, after)
+}
+
+// A member may change their own confirmations, and give up their seat once they have none.
+pub proof fn own_part_may_change(
+  member: Str,
+  now: Moment,
+  person: Key,
+  before: Register,
+  after: Register,
+) {
+  require before.roster.seats.get(person)?.member == member
+  require after.name == before.name, after.confirmation_days == before.confirmation_days
+  require after.inventory.differs_only_for(person, before.inventory)
+  require identical(after.roster, before.roster) or after.roster.lacks_just(before.roster, person)
+  require every id, holding in after.inventory.holdings {
+    if id.1 == person and holding.confirmed_until is some(until) {
+      identical(after.roster, before.roster)
+        and (before.inventory.holdings.get(id) == holding
+          or until <= now + 24h * after.confirmation_days)
+    }
+  }
+
+  claim may_change(member, now, before, after)
+
+  prove before.roster.is_administrator(member)
+    or is_own_seat_change(member, before.roster, after.roster)
+  prove before.roster.is_administrator(member) or is_own_change(member, before, after)
+  prove new_confirmations_are_own(member, now, before, after)
+  prove none_outlasts_its_seat(before, after)
 }

@@ -19,6 +19,7 @@ fn is_allowed(member: Str, make_edit: fn(edit State)) -> Bool {
     register.inventory.put_entry("codes", Entry { kind: :paper_code, name: "Codes" })
     for person in ["admin", "bo", "cy"] { register.inventory.add_holding("codes", person) }
     register.inventory.set_confirmation("codes", "cy", Moment.epoch() + 1h)
+    register.inventory.set_confirmation("codes", "admin", Moment.epoch() + 1h)
   })
 
   var after = copy before, tx = saved_state.fake_tx(member, Moment.epoch())
@@ -78,6 +79,19 @@ test "a confirmation comes from its holder, and expires on time" {
 test "a trustee can't change who holds what, or retract another's confirmation" {
   expect not may_edit("bo", register => register.inventory.remove_holding("codes", "bo"))
   expect not may_edit("bo", register => register.inventory.retract_confirmations("cy"))
+}
+
+test "a confirmation ends with the seat that gave it" {
+  (retracts, is_refilled) = (each(false, true), each(false, true))
+  expect retracts == may_edit("ann", register => {
+    register.roster.set_role("bo", :administrator)
+    register.roster.remove("admin")
+    if retracts { register.inventory.retract_confirmations("admin") }
+    if is_refilled {
+      register.roster.invite("admin", Invitation { ..invitation(2), invited_by: "bo" })
+      register.roster.accept([2; 32], "dee", Moment.epoch())
+    }
+  })
 }
 
 test "each seat and invitation is for a recorded person" {

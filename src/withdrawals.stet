@@ -129,6 +129,7 @@ pub fn carry_out(edit register: Register, key: Key, accepted: [Key], now: Moment
   // A refusal changes nothing, and a success takes out just what the withdrawal is for.
   spec before = old register
   claim if fails { identical(register, before) }
+  claim register.has_only_old_confirmations(before)
   claim register.name == before.name and register.confirmation_days == before.confirmation_days
   claim if succeeds {
     before.inventory.withdrawals.get(key) is some(planned)

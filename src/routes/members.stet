@@ -35,10 +35,7 @@ fn log_out(caller: SignedIn<Text>, request: Request) -> Response {
 fn leave(caller: SignedIn<Text>, request: Request) -> Response {
   members.confirm_caller(request, caller, account.password_if_sent(request), database, grace: 600s)
   database.write(request, caller, (state, tx) => {
-    for membership in access.memberships(state, tx.user_id) {
-      access.give_up_seat(edit state, edit tx, membership.id)
-    }
-
+    access.give_up_every_seat(edit state, edit tx)
     members.remove_account(edit tx, caller.id, members.as_self(), database)
     http.empty(204)
   })

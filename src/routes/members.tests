@@ -1,5 +1,5 @@
 import server/scenarios { day, move_clock }
-import ../testing { set_up_circle, with_server }
+import ../testing { found_register, invite, set_up_circle, with_server }
 
 with scenarios
 
@@ -13,6 +13,21 @@ test "a trustee who closes their login loses their seat and their confirmations"
     expect bo.get("/registers").status() == 401
     expect ann.get("{register}/seats").int_at("seats.size") == 1
     expect ann.get("{register}/holdings").text_at("holdings.1.status") == "unconfirmed"
+  })
+}
+
+test "closing a login gives up its seats in every register, or in none" {
+  with_server(() => {
+    (ann, bo, first) = set_up_circle()
+    (own, last) = (found_register(bo), found_register(ann))
+    expect bo.post("/invitations/accept", invite(ann, last, "bo")).status() == 200
+
+    expect bo.delete("/me").text_at("error") == "last_administrator"
+    expect bo.get("/registers").int_at("registers.size") == 3
+    expect bo.get("{first}/my/holdings").text_at("holdings.0.status") == "confirmed"
+
+    expect bo.delete(own).status() == 204 and bo.delete("/me").status() == 204
+    for register in [first, last] { expect ann.get("{register}/seats").int_at("seats.size") == 1 }
   })
 }
 

@@ -88,3 +88,26 @@ test "a trustee can give up their seat, and the last administrator can't" {
     expect ann.get("{register}/holdings").text_at("holdings.1.status") == "unconfirmed"
   })
 }
+
+test "however a seat is lost, whoever takes it next has to confirm afresh" {
+  with_server(() => {
+    (ann, bo, register) = set_up_circle()
+    expect ann.put("{register}/withdrawals/bo", `{"entry":"bo","on":"2027-03-03"}`).status() == 200
+    reply = match each(0..5) {
+      0 => bo.delete("{register}/my/seat")
+      1 => bo.delete("/me")
+      2 => ann.delete("{register}/seats/bo")
+      3 => ann.delete("{register}/entries/bo")
+      else => ann.post("{register}/withdrawals/bo/completion", `{}`)
+    }
+
+    expect reply.status() == 204
+
+    cy = sign_up("cy")
+    expect cy.post("/invitations/accept", invite(ann, register, "bo")).status() == 200
+    expect ann.put("{register}/objects/kit/holders/bo", "").status() == 204
+    expect cy.get("{register}/my/holdings").text_at("holdings.0.status") == "unconfirmed"
+    expect ann.get("{register}/recovery?lost=phone").json_at("recoverable") == "[]"
+    expect ann.get("{register}/my/holdings").text_at("holdings.0.status") == "confirmed"
+  })
+}
