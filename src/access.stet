@@ -14,7 +14,7 @@ import ./words { Key }
 // A register, and the seat in it of the member who asked.
 data Seated { register: Register, person: Key, role: Role }
 
-spec fn saved(state: State, id: Str) -> Register? {
+pub spec fn saved(state: State, id: Str) -> Register? {
   state.registers.row(id)?.read(private_rows.read_as(id))
 }
 
@@ -25,7 +25,7 @@ fn save(edit state: State, id: Str, take register: Register) {
   state.registers.put(id, Private(id, register))
 }
 
-spec fn has_seat(state: State, member: Str, id: Str) -> Bool {
+pub spec fn has_seat(state: State, member: Str, id: Str) -> Bool {
   saved(state, id) is some(register)
     and any _, seat in register.roster.seats { seat.member == member }
 }
@@ -52,6 +52,10 @@ fn seated(state: State, member: Str, id: Str) -> Seated {
   Seated { register, person, role }
 }
 
+pub fn not_administrator() -> error.Error {
+  error.forbidden("Only an administrator may do that.", code: "not_administrator")
+}
+
 fn administered(state: State, member: Str, id: Str) -> Register {
   claim if succeeds { result.roster.is_administrator(member) }
   claim succeeds
@@ -59,10 +63,7 @@ fn administered(state: State, member: Str, id: Str) -> Register {
       and any _, seat in register.roster.seats { seat == Seat { member, role: :administrator } })
 
   Seated { register, role, .. } = seated(state, member, id)
-  if role is not :administrator {
-    fail error.forbidden("Only an administrator may do that.", code: "not_administrator")
-  }
-
+  if role is not :administrator { fail not_administrator() }
   register
 }
 
@@ -105,7 +106,7 @@ pub fn delete_register(edit state: State, tx: Tx, id: Str) {
 pub data Membership { id: Text, name: Text, person: Key, role: Role }
 pub Membership is Json
 
-fn membership(state: State, member: Str, id: Str) -> Membership {
+pub fn membership(state: State, member: Str, id: Str) -> Membership {
   claim if succeeds { result.id == id }
 
   Seated { register, person, role } = seated(state, member, id)
@@ -143,7 +144,7 @@ pub fn own_holdings(
   now: Moment,
 ) -> List<HoldingView> {
   Seated { register, person, .. } = seated(state, caller.id, id)
-  register.inventory.view_holdings(now).filter(holding => holding.person == person)
+  register.inventory.view_holdings_of(person, now)
 }
 
 // Returns when the confirmation expires.

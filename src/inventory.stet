@@ -203,6 +203,7 @@ pub spec fn Inventory.differs_only_for(self, person: Key, before: Inventory) -> 
 
 pub fn Inventory.set_confirmation(edit self, object: Key, person: Key, until: Moment?) {
   claim succeeds == (old @holdings).has((object, person))
+  claim if fails error.Error(refusal) { identical(refusal, error.not_found()) }
   claim if succeeds {
     @holdings.get((object, person)) == Holding { confirmed_until: until }
   }
@@ -280,14 +281,43 @@ pub data HoldingView {
   confirmed_until: Moment?,
 }
 
-pub fn Inventory.view_holdings(self, now: Moment) -> List<HoldingView> {
-  @holdings.map(((object, person), holding) => HoldingView {
+fn Inventory.view_of(self, id: (Key, Key), holding: Holding, now: Moment) -> HoldingView {
+  (object, person) = id
+  HoldingView {
     object,
     name: @entries[object].name,
     person,
     status: holding.status(now),
     confirmed_until: holding.confirmed_until,
-  })
+  }
+}
+
+pub fn Inventory.view_holdings(self, now: Moment) -> List<HoldingView> {
+  @holdings.map((id, holding) => @view_of(id, holding, now))
+}
+
+pub spec fn Inventory.held_by(self, person: Key) -> [MapEntry<(Key, Key), Holding>] {
+  @holdings.entry_list().filter(each => each.key.1 == person)
+}
+
+// The views show just this person's holdings, in the order that they were recorded.
+pub spec fn Inventory.are_views_of(self, person: Key, views: [HoldingView], now: Moment) -> Bool {
+  views.size == @held_by(person).size and every at, held in @held_by(person) {
+    @entries.get(held.key.0) is some(entry)
+      and views[at] == HoldingView {
+        object: held.key.0,
+        name: entry.name,
+        person,
+        status: held.value.status(now),
+        confirmed_until: held.value.confirmed_until,
+      }
+  }
+}
+
+pub fn Inventory.view_holdings_of(self, person: Key, now: Moment) -> List<HoldingView> {
+  claim @are_views_of(person, result, now)
+
+  @holdings.filter((id, _) => id.1 == person).map((id, holding) => @view_of(id, holding, now))
 }
 
 fn check_room(count: Int, limit: Int) {

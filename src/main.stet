@@ -10,6 +10,7 @@
 // - A withdrawal or a deletion takes out more than it's for. See the claims of `carry_out` and
 //   `Register.remove_entry`.
 // - Someone reads a register that they don't administer. Only access.stet can open one for a route.
+// - A reply to a trustee depends on what they don't hold. privacy.stet proves that it doesn't.
 // - Someone changes what isn't theirs. `State.rules` refuses that, whichever route tries.
 //   It's also proved that no route breaks this rule, or those on confirmations.
 
@@ -23,6 +24,7 @@ import server/members
 import server/private_rows
 import server/saved_state
 import ./access
+import ./privacy
 import ./register { Register }
 import ./routes/entries
 import ./routes/holdings

@@ -110,6 +110,38 @@ test "a trustee can't tell that there's a device which they don't hold" with sce
   })
 }
 
+test "a trustee can't tell who else holds their object, what it opens or what's planned"
+    with scenarios {
+  set_time_limit(5m)
+  two_worlds.run(with_server, worlds => {
+    ann = sign_up("ann")
+    register = found_register(ann)
+    bo = add_trustee(ann, register, "bo")
+    confirmation = "{register}/my/holdings/kit/confirmation"
+    add_entry(ann, register, "kit", "paper_code", "kit")
+    expect ann.put("{register}/objects/kit/holders/bo", "").status() == 204
+    expect bo.post(confirmation, "").status() == 200
+
+    _ = worlds.secretly(owner: ann, outsiders: [bo], () => {
+      expect ann.put("{register}/objects/kit/holders/ann", "").status() == 204
+      expect ann.post(confirmation, "").status() == 200
+      for (key, withdrawal) in [
+        ("kit", `{"entry":"kit","on":"2027-03-02"}`),
+        ("bo", `{"entry":"bo","on":"2027-03-02"}`),
+        ("handover", `{"entry":"kit","holder":"bo","on":"2027-03-02"}`),
+      ] {
+        expect ann.put("{register}/withdrawals/{key}", withdrawal).status() == 200
+      }
+
+      add_entry(ann, register, "vault", "account", "vault")
+      ann.put("{register}/accounts/vault/combinations/kit", `{"needs":["kit","bo"]}`)
+    })
+
+    _ = bo.get("{register}/my/holdings")
+    try_keyed_writes(bo, register, "kit")
+  })
+}
+
 // The two-worlds tests can't make up these requests by themselves.
 fn try_keyed_writes(outsider: TestClient, register: Str, key: Str) {
   _ = outsider.delete("{register}/entries/{key}")
