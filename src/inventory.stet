@@ -132,6 +132,11 @@ pub fn Inventory.remove_entry(edit self, key: Key) {
 }
 
 pub fn Inventory.put_combination(edit self, account: Key, key: Key, combination: Combination) {
+  claim if succeeds { @combinations.get((account, key)) == combination }
+  claim every id: (Key, Key) {
+    id == (account, key) or @combinations.get(id) == (old @combinations).get(id)
+  }
+
   @check_is(account, :account)
   if not combination.needs.all(need => @entries.has(need)) {
     fail error.bad_request("Record each need as an entry first.", code: "unknown_entry")
@@ -142,6 +147,11 @@ pub fn Inventory.put_combination(edit self, account: Key, key: Key, combination:
 }
 
 pub fn Inventory.remove_combination(edit self, account: Key, key: Key) {
+  claim succeeds == (old @combinations).has((account, key))
+  claim every id: (Key, Key) {
+    @combinations.get(id) == if id == (account, key) { none } else { (old @combinations).get(id) }
+  }
+
   _ = error.found(@combinations.get((account, key)))
   @combinations.retain((id, _) => id != (account, key))
 }
@@ -251,6 +261,11 @@ pub fn Inventory.plan_withdrawal(edit self, key: Key, withdrawal: Withdrawal) {
 }
 
 pub fn Inventory.cancel_withdrawal(edit self, key: Key) {
+  claim succeeds == (old @withdrawals).has(key)
+  claim every id: Key {
+    @withdrawals.get(id) == if id == key { none } else { (old @withdrawals).get(id) }
+  }
+
   _ = error.found(@withdrawals.get(key))
   @withdrawals.retain((other, _) => other != key)
 }

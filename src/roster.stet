@@ -115,6 +115,11 @@ pub fn Roster.accept(edit self, code_hash: CodeHash, member: Str, now: Moment) {
 }
 
 pub fn Roster.set_role(edit self, person: Key, role: Role) {
+  claim if succeeds { @seats.get(person)?.role == role }
+  claim every other: Key {
+    other == person or @seats.get(other) == (old @seats).get(other)
+  }
+
   seat = error.found(@seats.get(person))
   if role is :trustee {
     @check_has_other_administrator(person)
