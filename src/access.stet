@@ -192,6 +192,7 @@ pub fn retract_confirmation(edit state: State, tx: Tx, id: Str, object: Key) {
 }
 
 pub fn give_up_seat(edit state: State, edit tx: Tx, id: Str) {
+  claim if (old state).is_valid() { state.is_valid() }
   claim if succeeds { is_fair_edit(old state, state, tx.user_id, tx.now, id) }
   claim if succeeds {
     has_seat(old state, tx.user_id, id) and not has_seat(state, tx.user_id, id)
@@ -208,6 +209,8 @@ pub fn give_up_seat(edit state: State, edit tx: Tx, id: Str) {
 
 pub fn give_up_every_seat(edit state: State, edit tx: Tx) {
   for each in memberships(state, tx.user_id) {
+    invariant if (old state).is_valid() { state.is_valid() }
+
     // A register changes at most once, since the member then has no seat in it.
     invariant every id: Text {
       identical(state.registers.row(id), (old state).registers.row(id))

@@ -27,6 +27,18 @@ pub fn Register.new(
   Register { name, confirmation_days, inventory, roster: Roster(founder.key, member) }
 }
 
+// Each seat and invitation is for a recorded person, and nobody without a seat has a confirmation.
+pub spec fn Register.is_valid(self) -> Bool {
+  (every person: Key {
+    if @roster.seats.has(person) or @roster.invitations.has(person) {
+      @inventory.entries.get(person)?.kind == :person
+    }
+  })
+    and every (_, person), holding in @inventory.holdings {
+      holding.confirmed_until is none or @roster.seats.has(person)
+    }
+}
+
 // Each confirmation was there before, and its holder's seat hasn't changed.
 pub spec fn Register.has_only_old_confirmations(self, before: Register) -> Bool {
   every id, holding in @inventory.holdings {
@@ -65,6 +77,7 @@ pub fn Register.unseat(edit self, person: Key) {
     == old (@inventory.entries.get(person)?.kind == :person
       and @roster.has_other_administrator(person))
   claim @has_only_old_confirmations(old self)
+  claim if (old self).is_valid() { @is_valid() }
   claim @inventory.differs_only_for(person, old @inventory)
   claim if succeeds {
     @roster.lacks_just(old @roster, person) and every (_, holder), holding in @inventory.holdings {

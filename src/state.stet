@@ -85,8 +85,22 @@ pub State is saved_state.Stored {
       registers.count_by(it => it.member, tx.user_id) <= 20,
       message: "You already belong to 20 registers.",
     )
+
+    // Only the tests that break a rule on purpose skip this proof.
+    if not tx.skips_proof {
+      proved require if before.is_valid() { after.is_valid() }
+    }
   }
 }
+
+// A new server starts like this, and every change keeps it so.
+pub spec fn State.is_valid(self) -> Bool {
+  every id: Text {
+    if @registers.row(id)?.read(private_rows.read_as(id)) is some(register) { register.is_valid() }
+  }
+}
+
+pub proof fn new_state_is_valid() { claim State {}.is_valid() }
 
 // Nothing has changed but this member's own seat and confirmations.
 spec fn is_own_change(member: Str, before: Register, after: Register) -> Bool {
