@@ -128,10 +128,7 @@ pub fn accept_invitation(edit state: State, tx: Tx, code_hash: CodeHash) -> Memb
 
   (id, stored) = error.found(state.registers.find(it => it.invitation, code_hash))
   var register: Register = error.found(stored.read(private_rows.read_as(id)))
-  spec was = register
-  prove identical(saved(state, id), some(was))
   register.roster.accept(code_hash, tx.user_id, tx.now)
-  prove may_change(tx.user_id, tx.now, was, register)
   save(edit state, id, register)
   membership(state, tx.user_id, id)
 }

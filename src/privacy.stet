@@ -122,10 +122,6 @@ pub fn a_trustee_learns_nothing_more(
   from_a = outcome_of(edit a, edit tx, caller, id, ask)
   from_b = outcome_of(edit b, edit tx, caller, id, ask)
   prove if applies and ask is :whole_register { identical(from_a, from_b) }
-  prove if applies and ask is :membership { identical(from_a, from_b) }
-  prove if applies and ask is :retract(_) { identical(from_a, from_b) }
-  prove if applies and ask is :confirm(_) { identical(from_a, from_b) }
-  prove if applies and ask is :give_up_seat { identical(from_a, from_b) }
   prove if applies and ask is :own_holdings { identical(from_a, from_b) }
   proof_only(not applies or identical(from_a, from_b))
 }

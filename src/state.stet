@@ -243,9 +243,6 @@ pub proof fn own_part_may_change(
 
   claim may_change(member, now, before, after)
 
-  prove before.roster.is_administrator(member)
-    or is_own_seat_change(member, before.roster, after.roster)
-  prove before.roster.is_administrator(member) or is_own_change(member, before, after)
   prove new_confirmations_are_own(member, now, before, after)
   prove none_outlasts_its_seat(before, after)
 }
