@@ -16,17 +16,21 @@
 2. Every step in a plan uses only things that we still hold, or that an earlier step opened.
 3. If there's a way back into an account, the service finds it.
 4. A report of single points of failure tests every person and object that we've recorded.
-5. An object counts as held only while its holder's own confirmation hasn't expired.
+5. An object counts as held only while its holder's own confirmation hasn't expired. A
+   confirmation ends with the seat that gave it.
 6. No withdrawal is carried out that leaves an account stranded without my saying so.
 7. Only our administrators see or change the register. A trustee sees and confirms only what they
    hold.
+8. A withdrawal or a deletion takes out only what it's for, and what refers to that. A refused one
+   changes nothing.
 
 ## Other rules
 - A person counts as available unless they're lost. They need no seat and no confirmation.
 - Nobody can confirm for someone else, not even an administrator.
 - A confirmation's expiry is fixed when it's given, so changing `confirmation_days` affects only
   later ones.
-- Someone who loses their seat, or closes their login, loses their confirmations too.
+- Closing a login gives up all of its seats, and so its confirmations.
+- A trustee also sees the register's name, and can tell `confirmation_days` from their own expiry.
 - Any entry can be lost, including an account, which can't then be opened in that scenario.
 - A loss that isn't a recorded entry gets 400, and isn't skipped.
 - An entry's kind can't change. Names and notes are one line, of up to 100 and 200 characters.

@@ -90,24 +90,60 @@ A register may have 500 entries, 1,000 combinations of up to 10 needs, 1,000 hol
 planned withdrawals. A member may have seats in 20 registers.
 
 ## What's proved, and what's tested
-**Proved, for every register,** of the functions that work out the reports:
+Each proof is about calls that return, and trusts the library that stores the data and signs members
+in. A panic fails its request, and a change that panics isn't saved.
+
+**Proved of every route,** and also checked before each change is saved (src/state.stet):
+- Only an administrator changes or deletes a register. Anyone else can only take an offered seat as
+  a trustee, give up their own seat, or change their own confirmations.
+- A confirmation comes only from the member in its holder's seat, and lasts no more than the
+  register's number of days. It ends when that seat is emptied or goes to another member. The
+  service can't tell who is behind a login, so an administrator could invite a second one of her own.
+- Each seat and invitation is for a recorded person.
+
+**Proved of the functions that work out the reports,** for every register:
 - Each step in a plan contacts a person, takes an object from a holder whose confirmation hasn't
   expired, or opens an account with one whole recorded combination. It gets nothing that's lost, and
   uses only what earlier steps got.
 - An account is called recoverable exactly when such a plan for it exists, and the plan that's
   returned opens it. Accounts that only unlock each other are never recoverable.
-- The report of single points of failure tries every entry, and lists for each exactly the other
-  accounts that can be recovered with it and not without it.
-- Removing an entry never leaves a shortened combination, or a combination, holding or withdrawal
-  that refers to it. A register always has an administrator.
+- The report of single points of failure has each entry once. It's in `single_points`, with exactly
+  the other accounts that can be recovered with it and not without it, or in `strand_nothing_more`
+  if there are none. `already_stranded` has exactly the accounts that can't be recovered now, and
+  `ignored_holdings` exactly the holdings with no current confirmation.
+- A planned withdrawal's check lists exactly the accounts and causes that are described above, for
+  an entry or a holder, on any day and with any other withdrawals planned.
+- A circle's `ways_in` are exactly its accounts' combinations that need none of them, and its
+  `stranded` exactly those of them that can't be recovered. Finding the circles is only tested.
+
+**Proved of the functions that edit a register:**
+- Deleting or withdrawing an entry removes it, with the combinations, holdings, planned withdrawals,
+  seat and invitations that refer to it, and nothing else. For a holder, it removes just that
+  holding and any plan to withdraw it. An account that's left stranded stays recorded.
+- A planned withdrawal is carried out unless it takes the last administrator or leaves an account
+  stranded that wasn't named. A refusal changes nothing, and `would_strand` lists just those accounts.
+- A register always has an administrator, and no member has two seats in it. Accepting an invitation
+  takes its code, before it expires, and gives only that person's seat, as a trustee.
+- An administrator is always let in to their register, and a seated holder can always confirm.
+
+**Proved of the functions that answer a trustee or an outsider** (src/privacy.stet). This covers
+asking for a whole register, one's membership or one's holdings, confirming, retracting and leaving.
+- What a trustee gets, even in a refusal, depends only on the register's name and number of days,
+  their own seat, and their own holdings with the objects' names.
+- Someone with no seat gets the same refusal, whether or not the register exists.
+
+That proof stops at src/access.stet. It trusts each handler to pass the real caller and add nothing,
+and says nothing of timing. It leaves out which registers are listed, accepting an invitation and
+closing a login. Tests run the whole server with and without a secret, and compare the replies.
 
 **Checked on every call:**
 - A withdrawal is carried out only if each account that's left is recoverable, or was named in
   `accept_stranded`. That this check lets no other through is proved.
-- A change isn't saved if someone other than an administrator changed more than their own seat and
-  confirmations, or if a confirmation isn't from its holder or lasts too long.
+- A member has seats in at most 20 registers, and a register stays within its four limits. None of
+  those is proved, and a test goes past each.
 
-**Only tested:** finding circles and the check of a planned withdrawal, both against a plain model;
-the reasons given for a stranded account; turning requests into arguments, and reports into JSON and
-text; that outsiders and trustees see nothing more than they should; and races, crashes and a
-failing disk. test/run.stet fills a register to its limits, where each report took under a second.
+**Only tested:** which accounts make a circle, against a plain model; the reasons given for a
+stranded account; the order of each list but a plan's steps; an invitation's seven days; that closing
+a login gives up all of its seats; turning requests into arguments, and reports into JSON and text;
+and races, crashes and a failing disk. The proved reports are compared with a plain model too.
+test/run.stet fills a register to its limits, where each report took under a second.
