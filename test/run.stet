@@ -1,8 +1,10 @@
 // Fills a register to every limit through the built server, kills it, and then asks for each
 // report. It runs in an empty folder, with the program's path in PROGRAM and its address in URL.
 import exec
+import io
 import json { Json }
 import settings
+import tasks
 import web
 
 // These make 500 entries and 1,000 holdings.
@@ -31,7 +33,7 @@ fn send(api: web.Client, method: Str, path: Url, body: Str) {
 
 fn fill(api: web.Client, id: Str) {
   for (kind, count) in [("person", people), ("device", objects), ("account", accounts)] {
-    entry = json.object().put("kind", kind).put("name", "n".repeat(100)).finish()
+    entry = json.object().put("kind", kind).put("name", "🔑".repeat(100)).finish()
     for i in 0..count {
       send(api, "PUT", "/registers/{id}/entries/{key(kind, i)}", entry)
     }
@@ -56,7 +58,7 @@ fn fill(api: web.Client, id: Str) {
       if step < at { key("account", at - step - 1) } else { key("device", step) }
     })
 
-    body = json.object().put("needs", needs).put("note", "n".repeat(200)).finish()
+    body = json.object().put("needs", needs).put("note", "🔑".repeat(200)).finish()
     send(
       api,
       "PUT",
@@ -90,6 +92,16 @@ fn check_is_full(api: web.Client, path: Url, body: Str) {
   }
 }
 
+// Each confirmation saves the whole register, which is about 2 MB. So these write about 3 GB, and
+// the store has to drop the old copies as it goes.
+fn check_disk_use(api: web.Client, id: Str) {
+  _ = tasks.map_index(1_500, max_tasks: 8, i => {
+    send(api, "POST", "/registers/{id}/my/holdings/{key("device", i % objects)}/confirmation", "")
+    megabytes = io.list("data").sum(file => file.stat.size) / 1_000_000
+    if megabytes > 100 { panic("one register takes {megabytes} MB of disk after {i} changes") }
+  })
+}
+
 fn main() {
   url = settings.url("URL") else panic("URL isn't set")
   var api = web.Client { site: web.site(url) }, server = start()
@@ -101,6 +113,7 @@ fn main() {
     json.object().put("name", "Food bank").object("administrator", founder).finish(),
   ).id
   fill(api, id)
+  check_disk_use(api, id)
 
   // The register is really on the disk.
   _ = exec.stop(server, :kill, 0s)
