@@ -23,6 +23,7 @@ import server/http
 import server/members
 import server/private_rows
 import server/saved_state
+import server/slots
 import ./access
 import ./privacy
 import ./register { Register }
@@ -45,6 +46,9 @@ claim never uses private_rows.read_as except [
 
 // No route can carry out a withdrawal without its check.
 claim never uses Register.withdraw except [withdrawals.carry_out]
+
+// Changes to registers take turns, or they could fill the disk.
+claim before saved_state.Database.write(_, _, _, _) inside slots.run_when_free { true }
 
 fn add_routes(edit router: http.Router<Text>) {
   member_routes.add_routes(edit router)

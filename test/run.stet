@@ -98,7 +98,9 @@ fn check_disk_use(api: web.Client, id: Str) {
   _ = tasks.map_index(1_500, max_tasks: 8, i => {
     send(api, "POST", "/registers/{id}/my/holdings/{key("device", i % objects)}/confirmation", "")
     megabytes = io.list("data").sum(file => file.stat.size) / 1_000_000
-    if megabytes > 100 { panic("one register takes {megabytes} MB of disk after {i} changes") }
+    if megabytes > 100 {
+      panic("one register takes {megabytes} MB of disk after {i} changes")
+    }
   })
 }
 
