@@ -47,3 +47,5 @@
 - A register's last administrator can't step down, be withdrawn or close their login. They have to
   appoint another, or delete the register.
 - A register in which you have no seat gets 404. A trustee gets 403 from an administrator's routes.
+- Changes are saved one at a time, and members take turns. One that has waited ten seconds gets 503
+  `busy`, and isn't saved.

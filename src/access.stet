@@ -8,7 +8,7 @@ import server/saved_state { Tx }
 import ./inventory { Holding, HoldingView }
 import ./register { Register }
 import ./roster { CodeHash, Role, Seat }
-import ./state { database, State, may_change, own_part_may_change }
+import ./state { State, may_change, own_part_may_change, write_in_turn }
 import ./words { Key }
 
 // A register, and the seat in it of the member who asked.
@@ -82,7 +82,7 @@ pub fn write(
   id: Str,
   change: saved_state.Edit<Register, Response>,
 ) -> Response {
-  database.write(request, caller, (state, tx) => {
+  write_in_turn(request, caller, (state, tx) => {
     var register = administered(state, tx.user_id, id)
     seats_before = register.roster.seats
     response = change(edit register, edit tx)

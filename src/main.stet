@@ -13,6 +13,7 @@
 // - A reply to a trustee depends on what they don't hold. privacy.stet proves that it doesn't.
 // - Someone changes what isn't theirs. `State.rules` refuses that, whichever route tries.
 //   It's also proved that no route breaks this rule, or those on confirmations.
+// - Changes overlap, which can fill the disk. Each waits its turn in `state.write_in_turn`.
 
 import cores
 import settings

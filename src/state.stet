@@ -1,7 +1,10 @@
 // The stored data, and the rules that it follows. Rows are kept in memory, and each change is
 // synced to a log on disk before its response is sent.
+import error
+import server/http { Request, Response, SignedIn }
 import server/private_rows { Private }
 import server/saved_state { Tx }
+import server/slots
 import server/store
 import ./inventory { Inventory }
 import ./register { Register }
@@ -29,6 +32,17 @@ pub RegisterIndexes is store.Indexes<Text, Private<Register>> {
 }
 
 pub const database = saved_state.Database<State>.new()
+
+// Makes a route's change, once no other is under way. A change saves a whole register, and if
+// several overlap, the log grows faster than the store rewrites it. Waiting members take turns.
+pub inline fn write_in_turn(
+  request: Request,
+  caller: SignedIn<Text>,
+  change: saved_state.Edit<State, Response>,
+) -> Response {
+  slots.run_when_free("changes", () => 1, 10s, () => database.write(request, caller, change))
+    else fail error.unavailable("Too many changes are waiting.", code: "busy")
+}
 
 pub State is saved_state.Stored {
   keeps_members = true

@@ -1,10 +1,8 @@
 // Fills a register to every limit through the built server, kills it, and then asks for each
 // report. It runs in an empty folder, with the program's path in PROGRAM and its address in URL.
 import exec
-import io
 import json { Json }
 import settings
-import tasks
 import web
 
 // These make 500 entries and 1,000 holdings.
@@ -16,7 +14,7 @@ data Joined is Json { token: Text }
 data Made is Json { id: Text }
 
 // Starts the server, and waits until it says that it's ready.
-fn start() -> exec.Child {
+pub fn start() -> exec.Child {
   program = settings.program("PROGRAM") else panic("PROGRAM isn't set")
   options = exec.Start { output: :pipe, error: :inherit, overrides: exec.any_environment() }
   :started(server) = exec.start(program, options) else panic("the server didn't start")
@@ -25,9 +23,9 @@ fn start() -> exec.Child {
 }
 
 // A key of the greatest length.
-fn key(prefix: Str, number: Int) -> Text { prefix + number.zero_pad(40 - prefix.size) }
+pub fn key(prefix: Str, number: Int) -> Text { prefix + number.zero_pad(40 - prefix.size) }
 
-fn send(api: web.Client, method: Str, path: Url, body: Str) {
+pub fn send(api: web.Client, method: Str, path: Url, body: Str) {
   _ = api.request(path, web.Request { method, body: :bytes("application/json", body) })
 }
 
@@ -92,21 +90,10 @@ fn check_is_full(api: web.Client, path: Url, body: Str) {
   }
 }
 
-// Each confirmation saves the whole register, which is about 2 MB. So these write about 3 GB, and
-// the store has to drop the old copies as it goes.
-fn check_disk_use(api: web.Client, id: Str) {
-  _ = tasks.map_index(1_500, max_tasks: 8, i => {
-    send(api, "POST", "/registers/{id}/my/holdings/{key("device", i % objects)}/confirmation", "")
-    megabytes = io.list("data").sum(file => file.stat.size) / 1_000_000
-    if megabytes > 100 {
-      panic("one register takes {megabytes} MB of disk after {i} changes")
-    }
-  })
-}
-
-fn main() {
+// Signs Ann up and fills her register. Returns her client and the register's id.
+pub fn set_up() -> (web.Client, Text) {
   url = settings.url("URL") else panic("URL isn't set")
-  var api = web.Client { site: web.site(url) }, server = start()
+  var api = web.Client { site: web.site(url) }
   token = api.post_json<Joined>("/join", `{"name":"ann","password":"a long password"}`).token
   api.auth = web.bearer_from_secret(copy token, url)
   founder = json.object().put("key", key("person", 0)).put("name", "Ann")
@@ -115,7 +102,12 @@ fn main() {
     json.object().put("name", "Food bank").object("administrator", founder).finish(),
   ).id
   fill(api, id)
-  check_disk_use(api, id)
+  (api, id)
+}
+
+fn main() {
+  var server = start()
+  (api, id) = set_up()
 
   // The register is really on the disk.
   _ = exec.stop(server, :kill, 0s)

@@ -4,7 +4,7 @@ import server/http { Request, Response, SignedIn }
 import server/verbs { Verbs }
 import ../access
 import ../inventory { HoldingView }
-import ../state { database }
+import ../state { database, write_in_turn }
 import ../words { Key }
 
 pub fn add_routes(edit router: http.Router<Text>) {
@@ -63,7 +63,7 @@ fn list_own(caller: SignedIn<Text>, request: Request, id: Str) -> HoldingsReply 
 data ConfirmationReply is Json { confirmed_until: Moment }
 
 fn confirm(caller: SignedIn<Text>, request: Request, id: Str, object: Key) -> Response {
-  database.write(request, caller, (state, tx) => {
+  write_in_turn(request, caller, (state, tx) => {
     confirmed_until = access.confirm_holding(edit state, tx, id, object)
     http.json_of(200, ConfirmationReply { confirmed_until })
   })
@@ -71,7 +71,7 @@ fn confirm(caller: SignedIn<Text>, request: Request, id: Str, object: Key) -> Re
 
 // For a holder who can no longer find it.
 fn retract(caller: SignedIn<Text>, request: Request, id: Str, object: Key) -> Response {
-  database.write(request, caller, (state, tx) => {
+  write_in_turn(request, caller, (state, tx) => {
     access.retract_confirmation(edit state, tx, id, object)
     http.empty(204)
   })

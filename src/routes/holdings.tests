@@ -1,5 +1,5 @@
 import tasks
-import server/scenarios { TestClient, day, move_clock }
+import server/scenarios { TestClient, day, move_clock, set_disk_fault, wait }
 import ../testing { add_entry, add_trustee, found_register, sign_up, with_server }
 
 with scenarios
@@ -88,5 +88,21 @@ test "whatever fails, each acknowledged confirmation is kept" {
     for i, reply in replies {
       if reply.end is :status(200) { expect saved.text_at("holdings.{i}.status") == "confirmed" }
     }
+  })
+}
+
+test "one member's burst of changes is all saved, and doesn't hold up another's" {
+  with_server(() => {
+    (ann, bo, register) = set_up()
+    set_disk_fault(:slow(100ms))
+    times = tasks.map_index(41, i => {
+      (holder, object) = if i < 40 { (bo, "codes") } else { (ann, "phone") }
+      if i == 40 { wait(500ms) }
+      began = Clock.monotonic()
+      expect holder.post("{register}/my/holdings/{object}/confirmation", "").status() == 200
+      Clock.monotonic() - began
+    })
+
+    expect times[40] < 1s
   })
 }

@@ -4,7 +4,7 @@ import server/http { Anyone, NoLimit, Request, Response, SignedIn }
 import server/members
 import server/verbs { Verbs }
 import ../access
-import ../state { database }
+import ../state { database, write_in_turn }
 
 pub fn add_routes(edit router: http.Router<Text>) {
   router.write("POST /logout", log_out)
@@ -34,7 +34,7 @@ fn log_out(caller: SignedIn<Text>, request: Request) -> Response {
 // register's last administrator, who has to hand that over or delete it first.
 fn leave(caller: SignedIn<Text>, request: Request) -> Response {
   members.confirm_caller(request, caller, account.password_if_sent(request), database, grace: 600s)
-  database.write(request, caller, (state, tx) => {
+  write_in_turn(request, caller, (state, tx) => {
     access.give_up_every_seat(edit state, edit tx)
     members.remove_account(edit tx, caller.id, members.as_self(), database)
     http.empty(204)

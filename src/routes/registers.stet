@@ -5,7 +5,7 @@ import server/private_rows { Private }
 import server/verbs { Verbs }
 import ../access { Membership }
 import ../register { ConfirmationDays, Founder, Register }
-import ../state { database }
+import ../state { database, write_in_turn }
 import ../words { Key, Name }
 
 pub fn add_routes(edit router: http.Router<Text>) {
@@ -29,7 +29,7 @@ fn reply_for(id: Str, register: Register) -> RegisterReply {
 }
 
 fn create(caller: SignedIn<Text>, request: Request, new: NewRegister) -> Response {
-  database.write(request, caller, (state, tx) => {
+  write_in_turn(request, caller, (state, tx) => {
     id = tx.new_id()
     register = Register(new.name, new.confirmation_days, new.administrator, tx.user_id)
     state.registers.insert(id, Private(id, register))
@@ -65,7 +65,7 @@ fn change_settings(
 }
 
 fn delete(caller: SignedIn<Text>, request: Request, id: Str) -> Response {
-  database.write(request, caller, (state, tx) => {
+  write_in_turn(request, caller, (state, tx) => {
     access.delete_register(edit state, tx, id)
     http.empty(204)
   })

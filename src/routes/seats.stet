@@ -6,7 +6,7 @@ import server/http { Created, Reply, Request, Response, SignedIn }
 import server/verbs { Verbs }
 import ../access
 import ../roster { Invitation, Role, invitation_lifetime }
-import ../state { database }
+import ../state { database, write_in_turn }
 import ../words { Key }
 
 pub fn add_routes(edit router: http.Router<Text>) {
@@ -61,7 +61,7 @@ fn create_invitation(caller: SignedIn<Text>, request: Request, id: Str, person: 
 data Acceptance is Json { code: Text }
 
 fn accept(caller: SignedIn<Text>, request: Request, acceptance: Acceptance) -> Response {
-  database.write(request, caller, (state, tx) => {
+  write_in_turn(request, caller, (state, tx) => {
     http.json_of(200, access.accept_invitation(edit state, tx, sha256.sha256(acceptance.code)))
   })
 }
@@ -89,7 +89,7 @@ fn unseat(caller: SignedIn<Text>, request: Request, id: Str, person: Key) -> Res
 }
 
 fn give_up_seat(caller: SignedIn<Text>, request: Request, id: Str) -> Response {
-  database.write(request, caller, (state, tx) => {
+  write_in_turn(request, caller, (state, tx) => {
     access.give_up_seat(edit state, edit tx, id)
     http.empty(204)
   })
