@@ -29,6 +29,17 @@ test "a misspelled loss or account is refused" {
   })
 }
 
+test "a loss under a misspelled name is refused" {
+  with_server(() => {
+    (ann, _, register) = set_up_circle()
+    for query in [
+      "loss=phone&loss=kit", "lost%5B%5D=phone", "lost=phone&Lost=kit", "lost=phone&kit",
+    ] {
+      expect ann.get("{register}/recovery?{query}").status() == 400
+    }
+  })
+}
+
 test "nothing is recoverable once the confirmations have expired" {
   with_server(() => {
     (ann, _, register) = set_up_circle()
