@@ -1,3 +1,4 @@
+import url
 import server/scenarios { day, move_clock }
 import ../testing { set_up_circle, with_server }
 
@@ -36,6 +37,21 @@ test "a loss under a misspelled name is refused" {
       "loss=phone&loss=kit", "lost%5B%5D=phone", "lost=phone&Lost=kit", "lost=phone&kit",
     ] {
       expect ann.get("{register}/recovery?{query}").status() == 400
+    }
+  })
+}
+
+test "whatever is added to a report's query changes its answer, or is refused" (other: Text) {
+  with_server(() => {
+    (ann, _, register) = set_up_circle()
+    for report in ["recovery", "recovery.txt", "circles", "single-points"] {
+      usual = ann.get("{register}/{report}")
+      expect usual.status() == 200
+      for name in ["lost", "account", other, "lost" + other] {
+        query = url.build_query([url.Param { name, value: "vault" }])
+        reply = ann.get("{register}/{report}?{query}")
+        expect reply.status() == 400 or (reply.status() == 200 and reply.body != usual.body)
+      }
     }
   })
 }
