@@ -32,7 +32,8 @@
 - Closing a login gives up all of its seats, and so its confirmations.
 - A trustee also sees the register's name, and can tell `confirmation_days` from their own expiry.
 - Any entry can be lost, including an account, which can't then be opened in that scenario.
-- A loss that isn't a recorded entry gets 400, and isn't skipped.
+- A loss that isn't a recorded entry gets 400, and isn't skipped. So does a query parameter that
+  `/recovery`, `/recovery.txt`, `/circles` or `/single-points` doesn't take.
 - An entry's kind can't change. Names and notes are one line, of up to 100 and 200 characters.
 - A combination may need its own account. That's reported as a circle.
 - Deleting an entry or a holder records what's already gone, so it isn't checked for stranding.

@@ -3,6 +3,7 @@
 // What must never happen, and what stops it. Check every change against these.
 // - Accounts that only unlock each other count as recoverable, a plan uses what isn't at hand, or a
 //   way back in is missed. The claims in reach.stet and recovery.stet rule those out.
+// - A report skips a loss that it was asked about. routes/reports.stet refuses what it can't use.
 // - A report of single points of failure skips an entry. See the claims in single_points.stet.
 // - An object counts without its holder's current confirmation. `recovery.ways_at` claims that it
 //   doesn't, and `State.rules` refuses a confirmation from anyone else, or that outlasts its seat.

@@ -1,6 +1,7 @@
 // The routes that work out what a loss would strand.
 import error
 import json { Json }
+import url
 import server/http { Request, Response, SignedIn }
 import server/verbs { Verbs }
 import ../access
@@ -30,6 +31,14 @@ fn check_losses(inventory: Inventory, lost: [Key]) {
   }
 }
 
+// The library skips the names that a query's record lacks, so ?loss=phone would lose nothing.
+fn check_query(request: Request, names: [Str]) {
+  query = request.target().cut('?').1 else return
+  if not url.parse_query(query).all(param => names.has(param.name)) {
+    fail error.bad_request("This report has no such parameter.", code: "unknown_parameter")
+  }
+}
+
 // This reads ?lost=phone&lost=ann&account=email. With no account, it's about all of them.
 data Scenario is http.Query { lost: List<Key> = [], account: Key? }
 
@@ -55,6 +64,7 @@ fn show_recovery(
   id: Str,
   scenario: Scenario,
 ) -> RecoveryReply {
+  check_query(request, ["lost", "account"])
   now = Clock.now()
   database.read(request, state => {
     found = scenario.recover(access.read_register(state, caller, id).inventory, now)
@@ -73,6 +83,7 @@ fn print_recovery(
   id: Str,
   scenario: Scenario,
 ) -> Response {
+  check_query(request, ["lost", "account"])
   now = Clock.now()
   http.text(200, database.read(request, state => {
     register = access.read_register(state, caller, id)
@@ -84,6 +95,7 @@ data Losses is http.Query { lost: List<Key> = [] }
 data CirclesReply is Json { lost: List<Key>, circles: List<Circle> }
 
 fn show_circles(caller: SignedIn<Text>, request: Request, id: Str, losses: Losses) -> CirclesReply {
+  check_query(request, ["lost"])
   now = Clock.now()
   database.read(request, state => {
     inventory = access.read_register(state, caller, id).inventory
@@ -94,6 +106,7 @@ fn show_circles(caller: SignedIn<Text>, request: Request, id: Str, losses: Losse
 
 // The reply is the proved summary as it is, so put any new logic there.
 fn show_single_points(caller: SignedIn<Text>, request: Request, id: Str) -> Summary {
+  check_query(request, [])
   now = Clock.now()
   database.read(request, state => {
     single_points.summarize(access.read_register(state, caller, id).inventory, now)

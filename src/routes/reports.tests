@@ -48,7 +48,7 @@ test "whatever is added to a report's query changes its answer, or is refused" (
       usual = ann.get("{register}/{report}")
       expect usual.status() == 200
       for name in ["lost", "account", other, "lost" + other] {
-        query = url.build_query([url.Param { name, value: "vault" }])
+        query = url.build_query([url.Param { name, value: "email" }])
         reply = ann.get("{register}/{report}?{query}")
         expect reply.status() == 400 or (reply.status() == 200 and reply.body != usual.body)
       }
