@@ -49,3 +49,11 @@ test "a plan says why each account is stranded" {
 
     """
 }
+
+test "a plan that uses the spare phone doesn't read as if it used the lost one" {
+  var inventory = food_bank()
+  inventory.put_entry("old-phone", Entry { kind: :device, name: "Office phone" })
+  text = printed(inventory, ["old-phone"])
+  expect text.contains("Without Office phone [old-phone]\n")
+  expect text.contains("3. Get Office phone [phone] from Ann (step 1).\n")
+}
