@@ -1,7 +1,7 @@
 import ./inventory { Entry }
 import ./recovery
 import ./register { Founder }
-import ./samples { food_bank, today }
+import ./samples { Thing, World, food_bank, today }
 
 fn printed(inventory: Inventory, lost: [Key]) -> Text {
   empty = Register("Food bank", 180, Founder { key: "ann", name: "Ann" }, "member")
@@ -56,4 +56,42 @@ test "a plan that uses the spare phone doesn't read as if it used the lost one" 
   text = printed(inventory, ["old-phone"])
   expect text.contains("Without Office phone [old-phone]\n")
   expect text.contains("3. Get Office phone [phone] from Ann (step 1).\n")
+}
+
+// What each of a plan's lines is about, as a reader would take it, who overlooks case and padding.
+fn subjects(text: Str) -> List<Text> {
+  text.lines().filter_map(line => {
+    words = line.lower_ascii().words().map(word => Text(word.trim_chars(".")))
+    first = try words.first()
+    from = if first == "without" or first == "-" {
+      1
+    } else if first[0].is_digit() {
+      2
+    } else {
+      return none
+    }
+
+    rest = words[from..]
+    end = rest.find_where(word => word is "from" | "with" | "is" | "has") else rest.size
+    rest[..end].join(" ")
+  })
+}
+
+type Choice = Int where 0 <= it <= 3
+
+test "whatever they're named, a reader can tell a plan's entries apart" (
+  world: World,
+  choices: [Choice; 8],
+  lost: Thing,
+) {
+  var inventory = world.inventory()
+  names: List<Text> = ["Sam", "sam", " Sam ", "Spare"]
+  for i, thing in Thing.all {
+    inventory.put_entry(thing.key, Entry { kind: thing.kind, name: names[choices[i]] })
+  }
+
+  found = recovery.recover(inventory, today, [lost.key], inventory.accounts())
+  var mentioned = Set.of(found.steps.map(step => step.gives) + inventory.accounts())
+  mentioned.add(lost.key)
+  expect Set.of(subjects(printed(inventory, [lost.key]))).size == mentioned.size
 }
