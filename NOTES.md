@@ -35,6 +35,7 @@
 - A loss that isn't a recorded entry gets 400, and isn't skipped. So does a query parameter that
   `/recovery`, `/recovery.txt`, `/circles` or `/single-points` doesn't take.
 - An entry's kind can't change. Names and notes are one line, of up to 100 and 200 characters.
+- Entries may share a name. A printed plan then adds each one's key, as in `Phone [old-phone]`.
 - A combination may need its own account. That's reported as a circle.
 - Deleting an entry or a holder records what's already gone, so it isn't checked for stranding.
   Deleting an entry also deletes each combination that needs it, whole.
