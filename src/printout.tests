@@ -95,3 +95,7 @@ test "whatever they're named, a reader can tell a plan's entries apart" (
   mentioned.add(lost.key)
   expect Set.of(subjects(printed(inventory, [lost.key]))).size == mentioned.size
 }
+
+test "a new register's plan says that there's nothing to recover" {
+  expect printed(Inventory(), []).ends_with("Steps\nNo accounts are recorded.\n")
+}
