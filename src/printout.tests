@@ -1,7 +1,7 @@
 import ./inventory { Entry }
 import ./recovery
 import ./register { Founder }
-import ./samples { Thing, World, food_bank, today }
+import ./samples { Thing, World, can_get, food_bank, today }
 
 fn printed(inventory: Inventory, lost: [Key]) -> Text {
   empty = Register("Food bank", 180, Founder { key: "ann", name: "Ann" }, "member")
@@ -98,4 +98,16 @@ test "whatever they're named, a reader can tell a plan's entries apart" (
 
 test "a new register's plan says that there's nothing to recover" {
   expect printed(Inventory(), []).ends_with("Steps\nNo accounts are recorded.\n")
+}
+
+test "a plan says that there's no way back in just when it has accounts, and all are stranded" (
+  world: World,
+) {
+  var inventory = world.inventory()
+  for account in inventory.accounts().first_items(each(0..=4)) { inventory.remove_entry(account) }
+
+  accounts = inventory.accounts()
+  is_locked_out =
+    not accounts.is_empty() and not accounts.any(key => can_get(inventory, today, key, []))
+  expect printed(inventory, []).contains("There's no way back in.") == is_locked_out
 }
