@@ -14,7 +14,11 @@ pub fn text_of(register: Register, now: Moment, lost: [Key], recovery: Recovery)
   if not lost.is_empty() { text.add("Without {listed(lost.map(key => labels[key]))}\n") }
 
   text.add("\nSteps\n")
-  if recovery.steps.is_empty() { text.add("There's no way back in.\n") }
+  if recovery.steps.is_empty() {
+    has_accounts = not recovery.stranded.is_empty()
+    text.add(if has_accounts { "There's no way back in.\n" } else { "No accounts are recorded.\n" })
+  }
+
   var numbers = Map<Key, Int>()
   for at, step in recovery.steps {
     numbers[step.gives] = at + 1
