@@ -1,5 +1,5 @@
 import server/scenarios { kill, start }
-import ../testing { sign_up, with_server }
+import ../testing { set_up_circle, sign_up, with_server }
 
 with scenarios
 
@@ -20,5 +20,16 @@ test "an administrator makes, renames and deletes a register" {
 
     expect ann.delete("/registers/{id}").status() == 204
     expect ann.get("/registers/{id}").status() == 404
+  })
+}
+
+test "repeating a request shows nothing of a register that has been deleted" {
+  with_server(() => {
+    (ann, _, register) = set_up_circle()
+    plan = ann.with_header("idempotency-key", "k")
+      .new_request("PUT", "{register}/withdrawals/a", `{"entry":"phone","on":"2027-06-01"}`)
+    expect plan.send().contains("vault")
+    expect ann.delete(register).status() == 204
+    expect not plan.send().contains("vault")
   })
 }
