@@ -111,3 +111,26 @@ test "however a seat is lost, whoever takes it next has to confirm afresh" {
     expect ann.get("{register}/my/holdings").text_at("holdings.0.status") == "confirmed"
   })
 }
+
+test "however an administrator loses access, repeating a request doesn't get its old reply" {
+  with_server(() => {
+    (ann, bo, register) = set_up_circle()
+    expect ann.put("{register}/seats/bo/role", administrator).status() == 204
+    plan = bo.with_header("idempotency-key", "k")
+      .new_request("PUT", "{register}/withdrawals/bo", `{"entry":"bo","on":"2027-06-01"}`)
+    first = plan.send()
+    expect first.status() == 200 and plan.send().body == first.body
+
+    reply = match each(0..6) {
+      0 => bo.delete("{register}/my/seat")
+      1 => ann.put("{register}/seats/bo/role", trustee)
+      2 => ann.delete("{register}/seats/bo")
+      3 => ann.delete("{register}/entries/bo")
+      4 => ann.post("{register}/withdrawals/bo/completion", `{}`)
+      else => ann.delete(register)
+    }
+
+    expect reply.status() == 204
+    expect plan.send().text_at("error") == "already_done"
+  })
+}
