@@ -51,3 +51,5 @@
 - A register in which you have no seat gets 404. A trustee gets 403 from an administrator's routes.
 - Changes are saved one at a time, and members take turns. One that has waited ten seconds gets 503
   `busy`, and isn't saved.
+- A write that repeats an `idempotency-key` within a day gets the first reply. It gets 409
+  `already_done` if the caller has since lost a seat or changed role, even by a register's deletion.

@@ -97,8 +97,9 @@ pub fn write(
   })
 }
 
-pub fn delete_register(edit state: State, tx: Tx, id: Str) {
-  _ = administered(state, tx.user_id, id)
+pub fn delete_register(edit state: State, edit tx: Tx, id: Str) {
+  register = administered(state, tx.user_id, id)
+  for _, seat in register.roster.seats { tx.withhold_stored_responses(seat.member) }
   state.registers.remove(id)
 }
 

@@ -66,7 +66,7 @@ fn change_settings(
 
 fn delete(caller: SignedIn<Text>, request: Request, id: Str) -> Response {
   write_in_turn(request, caller, (state, tx) => {
-    access.delete_register(edit state, tx, id)
+    access.delete_register(edit state, edit tx, id)
     http.empty(204)
   })
 }
