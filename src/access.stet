@@ -127,6 +127,12 @@ pub fn accept_invitation(edit state: State, tx: Tx, code_hash: CodeHash) -> Memb
     is_fair_edit(old state, state, tx.user_id, tx.now, result.id)
   }
 
+  claim if succeeds {
+    saved(old state, result.id) is some(before) and any _, invitation in before.roster.invitations {
+      invitation.code_hash == code_hash and tx.now < invitation.expires
+    }
+  }
+
   (id, stored) = error.found(state.registers.find(it => it.invitation, code_hash))
   var register: Register = error.found(stored.read(private_rows.read_as(id)))
   register.roster.accept(code_hash, tx.user_id, tx.now)

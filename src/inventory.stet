@@ -86,6 +86,17 @@ pub fn Inventory.check_is(self, key: Key, kind: Kind) {
 
 // Adds an entry, or renames one.
 pub fn Inventory.put_entry(edit self, key: Key, entry: Entry) {
+  claim succeeds
+    == old (if @entries.get(key) is some(was) {
+      was.kind == entry.kind
+    } else {
+      @entries.size < 500
+    })
+
+  claim every id: Key {
+    @entries.get(id) == if succeeds and id == key { some(entry) } else { (old @entries).get(id) }
+  }
+
   match @kind_of(key) {
     some(kind) => if kind != entry.kind {
       fail error.conflict("An entry's kind can't change.", code: "other_kind")
@@ -132,6 +143,10 @@ pub fn Inventory.remove_entry(edit self, key: Key) {
 }
 
 pub fn Inventory.put_combination(edit self, account: Key, key: Key, combination: Combination) {
+  claim succeeds
+    == old (@entries.get(account)?.kind == :account
+      and (every need in combination.needs { @entries.has(need) })
+      and (@combinations.has((account, key)) or @combinations.size < 1_000))
   claim if succeeds { @combinations.get((account, key)) == combination }
   claim every id: (Key, Key) {
     id == (account, key) or @combinations.get(id) == (old @combinations).get(id)
@@ -158,6 +173,16 @@ pub fn Inventory.remove_combination(edit self, account: Key, key: Key) {
 
 // Keeps the confirmation, if they already hold it.
 pub fn Inventory.add_holding(edit self, object: Key, person: Key) {
+  claim succeeds
+    == old (@entries.get(person)?.kind == :person
+      and @entries.get(object)?.kind.is_object == true
+      and (@holdings.has((object, person)) or @holdings.size < 1_000))
+  claim every id: (Key, Key) {
+    was = (old @holdings).get(id)
+    is_new = succeeds and id == (object, person) and was is none
+    @holdings.get(id) == if is_new { some(Holding {}) } else { was }
+  }
+
   @check_is(person, :person)
   if @kind_of(object)?.is_object != true {
     fail error.new(404, "There's no such object.", code: "not_found")
@@ -244,6 +269,15 @@ pub fn Inventory.retract_confirmations(edit self, person: Key) {
 }
 
 pub fn Inventory.plan_withdrawal(edit self, key: Key, withdrawal: Withdrawal) {
+  claim succeeds
+    == old (@entries.has(withdrawal.entry)
+      and (if withdrawal.holder is some(holder) { @holdings.has((withdrawal.entry, holder)) })
+      and (@withdrawals.has(key) or @withdrawals.size < 100))
+  claim every id: Key {
+    @withdrawals.get(id)
+      == if succeeds and id == key { some(withdrawal) } else { (old @withdrawals).get(id) }
+  }
+
   // Planning takes nothing out.
   claim identical(@entries, old @entries) and identical(@combinations, old @combinations)
   claim identical(@holdings, old @holdings)

@@ -27,6 +27,7 @@ import server/private_rows
 import server/saved_state
 import server/slots
 import ./access
+import ./inventory { Inventory }
 import ./privacy
 import ./register { Register }
 import ./routes/entries
@@ -48,6 +49,7 @@ claim never uses private_rows.read_as except [
 
 // No route can carry out a withdrawal without its check.
 claim never uses Register.withdraw except [withdrawals.carry_out]
+claim never uses Inventory.withdraw except [withdrawals.carry_out, withdrawals.risks]
 
 // Changes to registers take turns, or they could fill the disk.
 claim before saved_state.Database.write(_, _, _, _) inside slots.run_when_free { true }
