@@ -1,4 +1,5 @@
-import ./inventory { Combination }
+import random
+import ./inventory { Combination, Entry }
 import ./samples { Thing, World, can_get, food_bank, today }
 
 test "the email and the vault are a circle, and the bank that depends on them isn't in it" {
@@ -67,4 +68,38 @@ test "a way in may come from another circle, but can't need anything in its own"
   var inventory = food_bank()
   inventory.put_combination("bank", "app", Combination { needs: ["phone", "bank"] })
   expect find(inventory, today, [])[0].ways_in == [WayIn { account: "bank", combination: "branch" }]
+}
+
+// A small world has no room for long circles, or for several that lead to one another.
+test "the circles among 30 accounts agree with a table of who depends on whom" (seed: u64) {
+  keys: List<Key> = List.filled_by(30, i => i.zero_pad(2))
+  var inventory = Inventory(), depends = [[false; 30]; 30], rng = random.new(seed)
+  for key in keys {
+    inventory.put_entry(key, Entry { kind: :account, name: "Account" })
+  }
+
+  for i in 0..rng.below(40) {
+    (account, needs) = (rng.below(30), List.filled_by(1 + rng.below(3), _ => rng.below(30)))
+    inventory.put_combination(keys[account], "{i}", Combination {
+      needs: needs.map(at => keys[at]),
+    })
+
+    for need in needs { depends[account][need] = true }
+  }
+
+  for via in 0..30 {
+    for a in 0..30 {
+      for b in 0..30 {
+        if depends[a][via] and depends[via][b] { depends[a][b] = true }
+      }
+    }
+  }
+
+  found = find(inventory, today, [])
+  for a in 0..30 {
+    for b in 0..30 {
+      shared = found.count(circle => circle.accounts.has(keys[a]) and circle.accounts.has(keys[b]))
+      expect shared == if depends[a][b] and depends[b][a] { 1 } else { 0 }
+    }
+  }
 }

@@ -55,3 +55,28 @@ test "a recovery agrees with the model, and has no idle step" (world: World, thi
       or recovery.steps.any(later => later.needs.has(step.gives))
   }
 }
+
+test "each of a stranded account's combinations lacks just what the model can't get" (
+  world: World,
+  things: [Thing?; 2],
+) {
+  (inventory, lost) = (world.inventory(), things.filter_map(thing => thing?.key))
+  for stranded in after_losing(inventory, today, lost).stranded {
+    own = inventory.combinations.filter(((account, _), _) => account == stranded.account)
+    expect stranded.is_lost == lost.has(stranded.account)
+    expect stranded.combinations.map(each => (stranded.account, each.combination)) == own.keys()
+    for blocked in stranded.combinations {
+      needs = own[(stranded.account, blocked.combination)].needs
+      expect blocked.missing.map(each => each.key)
+        == needs.filter(need => not can_get(inventory, today, need, lost))
+      for missing in blocked.missing {
+        kind = inventory.entries[missing.key].kind
+        expect match missing.reason {
+          :lost => lost.has(missing.key)
+          :not_held => not lost.has(missing.key) and kind.is_object
+          :stranded => not lost.has(missing.key) and kind is :account
+        }
+      }
+    }
+  }
+}

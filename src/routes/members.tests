@@ -1,5 +1,6 @@
+import tasks
 import server/scenarios { day, move_clock }
-import ../testing { found_register, invite, set_up_circle, with_server }
+import ../testing { found_register, invite, set_up_circle, sign_up, with_server }
 
 with scenarios
 
@@ -37,5 +38,19 @@ test "the last administrator can't close her login while the register exists" {
     expect ann.delete("/me").text_at("error") == "last_administrator"
     expect ann.delete(register).status() == 204
     expect ann.delete("/me").status() == 204
+  })
+}
+
+test "a login that's closed while it accepts an invitation is left with no seat" {
+  with_server(() => {
+    (ann, bo) = (sign_up("ann"), sign_up("bo"))
+    register = found_register(ann)
+    code = invite(ann, register, "bo")
+    replies = simulate(only: [], () => tasks.map_index(2, i => {
+      if i == 0 { bo.delete("/me") } else { bo.post("/invitations/accept", code) }
+    }))
+
+    expect replies[0].status() == 204
+    expect ann.get("{register}/seats").int_at("seats.size") == 1
   })
 }
