@@ -10,6 +10,18 @@
 - **May trustees read the plans?** The register is a map for an attacker, so they may not. They
   see only what they hold. The administrator can print a plan for them, or appoint a second
   administrator.
+- **Should anyone be able to join?** They can, and each login may store about 40 MB. When memory is
+  full nobody can add anything, though reports and removals work. Each change also saves its whole
+  register, so hundreds of connections that change a full one take gigabytes of disk a minute. For
+  the open internet, joining would need an invitation, and a register a row for each of its parts.
+- **Must a confirmation be safe from the administrator?** She hands out the invitation codes, so she
+  can seat a second login of her own and confirm as a trustee. `GET /seats` shows each seat's login.
+  Stopping that takes an identity that she doesn't control, such as a sign-in at another site.
+- **Should renaming an object end its confirmations?** It doesn't, so that mending a typo strands
+  nothing. But if she reuses a key for a new phone or new codes, they count as confirmed.
+- **What if the lost phone was logged in to this service?** Its session lasts up to 30 days, and a
+  member can't change their password or end their other sessions. They have to hand over their
+  registers and close the login. The alternative is a route for a new password, which ends them all.
 
 ## Rules that must always hold
 1. Accounts that only unlock each other never count as recoverable.
@@ -42,6 +54,10 @@
 - Where several combinations work, a plan uses the first that it finds, which may not be the shortest.
 - A planned withdrawal changes no other report until it's carried out, even once it's overdue. It
   can be carried out early. Its day is in UTC.
+- A withdrawal's check looks no further than its own day. If it makes a later one unsafe, that shows
+  in the later one's check, in `GET /withdrawals`.
+- Carrying out a withdrawal goes by the register as it is then, so other plans and confirmations that
+  are about to expire don't stop it.
 - Carrying out a withdrawal needs consent for accounts that were stranded before it, too.
 - An invitation works once, for seven days. A new one for the same person replaces it, and it ends
   if its sender stops being an administrator. It makes a trustee, who can then be promoted.

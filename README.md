@@ -9,6 +9,9 @@ Build it with `stet build`, and run `tmp/main`. It listens on 127.0.0.1:8080 and
 data/. `HOST`, `PORT` and `DATA` change those. There's no password reset, and the service can be
 lost like anything else, so appoint a second administrator and keep a printed plan.
 
+Anyone who can reach the service can join, and a hostile member can fill its memory or its disk. So
+keep it on a private network, or behind a proxy that limits sign-ups and each client's connections.
+
 ## An example
 The email's recovery codes are in the vault, whose own recovery needs the email.
 
@@ -117,6 +120,9 @@ in. A panic fails its request, and a change that panics isn't saved.
   `stranded` exactly those of them that can't be recovered. Finding the circles is only tested.
 
 **Proved of the functions that edit a register:**
+- An entry, a combination, a holder or a planned withdrawal is recorded as it's given. It's refused
+  only if it refers to something that's unrecorded or of the wrong kind, changes an entry's kind, or
+  is new and the register has reached its limit of those.
 - Deleting or withdrawing an entry removes it, with the combinations, holdings, planned withdrawals,
   seat and invitations that refer to it, and nothing else. For a holder, it removes just that
   holding and any plan to withdraw it. An account that's left stranded stays recorded.
@@ -139,11 +145,11 @@ closing a login. Tests run the whole server with and without a secret, and compa
 **Checked on every call:**
 - A withdrawal is carried out only if each account that's left is recoverable, or was named in
   `accept_stranded`. That this check lets no other through is proved.
-- A member has seats in at most 20 registers, and a register stays within its four limits. None of
-  those is proved, and a test goes past each.
+- A member has seats in at most 20 registers. That isn't proved, and a test goes past it.
 
 **Only tested:** which accounts make a circle, against a plain model; the reasons given for a
 stranded account; the order of each list but a plan's steps; an invitation's seven days; that closing
 a login gives up all of its seats; turning requests into arguments, and reports into JSON and text;
 and races, crashes and a failing disk. The proved reports are compared with a plain model too.
-test/run.stet fills a register to its limits, where each report took under a second.
+test/run.stet fills a register to its limits, where the slowest report took about a second.
+slow/disk.stet, which the gate doesn't run, checks the disk's use while eight clients change one.
