@@ -121,8 +121,8 @@ in. A panic fails its request, and a change that panics isn't saved.
 
 **Proved of the functions that edit a register:**
 - An entry, a combination, a holder or a planned withdrawal is recorded as it's given. It's refused
-  only if it refers to something that's unrecorded or of the wrong kind, changes an entry's kind, or
-  is new and the register has reached its limit of those.
+  exactly when it refers to something that's unrecorded or of the wrong kind, changes an entry's
+  kind, or is new and the register has reached its limit of those.
 - Deleting or withdrawing an entry removes it, with the combinations, holdings, planned withdrawals,
   seat and invitations that refer to it, and nothing else. For a holder, it removes just that
   holding and any plan to withdraw it. An account that's left stranded stays recorded.
