@@ -1,27 +1,10 @@
 # Notes
 
 ## Open questions about the spec
-- **What does "ignoring expired confirmations" mean?** It's read as "an expired confirmation is no
-  evidence". An object that nobody has confirmed lately counts as not held, in every report and
-  plan. The other reading, that expiry is overlooked, would call an account safe on old news.
-- **Does a withdrawal that strands an account have to be refused?** The spec only says "checked".
-  People leave whether or not it's safe, so it's refused until the administrator names each
-  account that it leaves stranded.
-- **May trustees read the plans?** The register is a map for an attacker, so they may not. They
-  see only what they hold. The administrator can print a plan for them, or appoint a second
-  administrator.
-- **Should anyone be able to join?** They can, and each login may store about 40 MB. When memory is
-  full nobody can add anything, though reports and removals work. Each change also saves its whole
-  register, so hundreds of connections that change a full one take gigabytes of disk a minute. For
-  the open internet, joining would need an invitation, and a register a row for each of its parts.
-- **Must a confirmation be safe from the administrator?** She hands out the invitation codes, so she
-  can seat a second login of her own and confirm as a trustee. `GET /seats` shows each seat's login.
-  Stopping that takes an identity that she doesn't control, such as a sign-in at another site.
-- **Should renaming an object end its confirmations?** It doesn't, so that mending a typo strands
-  nothing. But if she reuses a key for a new phone or new codes, they count as confirmed.
-- **What if the lost phone was logged in to this service?** Its session lasts up to 30 days, and a
-  member can't change their password or end their other sessions. They have to hand over their
-  registers and close the login. The alternative is a route for a new password, which ends them all.
+- **Should a member be able to end their other sessions without changing their password?** Wrong
+  guesses by a member who's signed in are counted for the member, and not for the token. So whoever
+  has a lost phone can keep `POST /me/password` at 429 by guessing without a pause. Logging in still
+  works, so a route that logs out everywhere would stop them.
 
 ## Rules that must always hold
 1. Accounts that only unlock each other never count as recoverable.
@@ -35,8 +18,23 @@
    hold.
 8. A withdrawal or a deletion takes out only what it's for, and what refers to that. A refused one
    changes nothing.
+9. Once I've changed my password, no token or unused invitation that I had before lets anyone in.
+10. Changing a password changes no seat, role or confirmation.
 
 ## Other rules
+- An expired confirmation is no evidence, in any report or plan.
+- A withdrawal that strands accounts is refused until the administrator names each of them.
+- Trustees don't read plans. An administrator can print one for them.
+- Anyone who can reach the service may join. It's for a private network, so the disk that hundreds
+  of connections can take is an accepted limit, and a register is stored as one row.
+- Administrators are trusted not to pose as trustees, though they hand out the invitation codes.
+- Renaming an object keeps its confirmations.
+- Changing a password always takes the current one. If that's wrong or missing, it gets 403
+  `bad_password`. After five wrong guesses each waits, as at logging in. After ten, a member gets one
+  try every 30 seconds, and 429 for the rest. Guesses at `DELETE /me` count too.
+- A new password that joining would refuse gets the same 400. That includes the member's own name.
+- A new password ends the invitations that its member sent, in every register, and nobody else's
+  invitations or tokens. A refused call changes nothing.
 - A person counts as available unless they're lost. They need no seat and no confirmation.
 - Nobody can confirm for someone else, not even an administrator.
 - A confirmation's expiry is fixed when it's given, so changing `confirmation_days` affects only
@@ -66,6 +64,6 @@
   appoint another, or delete the register.
 - A register in which you have no seat gets 404. A trustee gets 403 from an administrator's routes.
 - Changes are saved one at a time, and members take turns. One that has waited ten seconds gets 503
-  `busy`, and isn't saved.
+  `busy`, and isn't saved. A new password doesn't wait for a turn.
 - A write that repeats an `idempotency-key` within a day gets the first reply. It gets 409
   `already_done` if the caller has since lost a seat or changed role, even by a register's deletion.

@@ -49,7 +49,8 @@ The last plan has these steps:
 
 ## Routes
 Bodies are JSON, and `?` marks an optional field. An error is `{"error": code, "message": text}`.
-You choose each key, of up to 40 lower-case letters, digits and hyphens.
+You choose each key, of up to 40 lower-case letters, digits and hyphens. Renaming an object keeps
+its confirmations, so a new phone or a new set of codes needs a new key.
 
 | For any member | |
 |-|-|
