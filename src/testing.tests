@@ -68,3 +68,27 @@ pub fn set_up_circle() -> (TestClient, TestClient, Text) {
 
   (ann, bo, register)
 }
+
+// The register at the end of README.md's example, where Ann's phone is the only way into the email
+// and the vault. Returns Ann and its path.
+pub fn set_up_example() -> (TestClient, Text) {
+  ann = as_user("ann")
+    .with_login(anonymous().post("/join", `{"name":"ann","password":"a long password"}`))
+  register = found_register(ann)
+  add_entry(ann, register, "email", "account", "Email")
+  add_entry(ann, register, "vault", "account", "Vault")
+  add_entry(ann, register, "phone", "device", "Office phone")
+  for (path, body) in [
+    ("accounts/email/combinations/codes", `{"needs":["vault"]}`),
+    ("accounts/vault/combinations/reset", `{"needs":["email"]}`),
+    ("accounts/email/combinations/sms", `{"needs":["phone"],"note":"Ask for a text"}`),
+    ("objects/phone/holders/ann", ""),
+  ] {
+    expect ann.put("{register}/{path}", body).status() == 204
+  }
+
+  expect ann.post("{register}/my/holdings/phone/confirmation", "").status() == 200
+  withdrawal = `{"entry":"phone","on":"2027-06-01"}`
+  expect ann.put("{register}/withdrawals/old-phone", withdrawal).status() == 200
+  (ann, register)
+}

@@ -1,6 +1,6 @@
 import url
 import server/scenarios { day, move_clock }
-import ../testing { set_up_circle, with_server }
+import ../testing { set_up_circle, set_up_example, with_server }
 
 with scenarios
 
@@ -71,6 +71,17 @@ test "a recovery can be printed" {
     printed = ann.get("{register}/recovery.txt?lost=phone")
     expect printed.header("content-type").starts_with("text/plain")
     expect printed.body.ends_with("4. Open Email with Vault (step 3).\n")
+  })
+}
+
+test "a confirmed holder who is lost isn't called unconfirmed" {
+  with_server(() => {
+    (ann, register) = set_up_example()
+    expect ann.get("{register}/recovery.txt?lost=ann").body
+      .contains(`Combination "sms" lacks Office phone (confirmed holder lost).`)
+    expect ann.get("{register}/recovery?lost=ann").json_at("stranded.0.combinations")
+      == `[{"combination":"codes","missing":[{"key":"vault","reason":"stranded"}]},`
+        + `{"combination":"sms","missing":[{"key":"phone","reason":"holder_lost"}]}]`
   })
 }
 
