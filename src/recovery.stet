@@ -64,6 +64,21 @@ pub data Stranded { account: Key, is_lost: Bool, combinations: List<Blocked> }
 
 pub data Recovery { recoverable: List<Key>, stranded: List<Stranded>, steps: List<Way> }
 
+spec fn has_confirmed(person: Key, object: Key, inventory: Inventory, now: Moment) -> Bool {
+  inventory.holdings.get((object, person))?.confirmed_until is some(until) and now < until
+}
+
+// What each reason tells its reader. At most one of them is true of an entry.
+spec fn Missing.is_true(self, inventory: Inventory, now: Moment, lost: [Key]) -> Bool {
+  kind = inventory.entries.get(@key)?.kind
+  is_confirmed = any person: Key { has_confirmed(person, @key, inventory, now) }
+  match @reason {
+    :lost => lost.has(@key)
+    :not_held => not lost.has(@key) and kind?.is_object == true and not is_confirmed
+    :stranded => not lost.has(@key) and kind == :account
+  }
+}
+
 // Works out which of these accounts can be opened without what's lost, and how.
 pub fn recover(inventory: Inventory, now: Moment, lost: [Key], accounts: [Key]) -> Recovery {
   spec ways = ways_at(inventory, now)
@@ -73,6 +88,15 @@ pub fn recover(inventory: Inventory, now: Moment, lost: [Key], accounts: [Key]) 
     result.recoverable.has(account) == is_reachable(account, ways, lost)
       and result.stranded.any(each => each.account == account)
         == not is_reachable(account, ways, lost)
+  }
+
+  // Whatever a stranded account is said to lack is out of reach, for the reason that's given.
+  claim every account in result.stranded {
+    every blocked in account.combinations {
+      every missing in blocked.missing {
+        not is_reachable(missing.key, ways, lost) and missing.is_true(inventory, now, lost)
+      }
+    }
   }
 
   found = reach.explore(ways_at(inventory, now), lost)

@@ -71,9 +71,10 @@ test "each of a stranded account's combinations lacks just what the model can't 
         == needs.filter(need => not can_get(inventory, today, need, lost))
       for missing in blocked.missing {
         kind = inventory.entries[missing.key].kind
+        was_at_hand = can_get(inventory, today, missing.key, [])
         expect match missing.reason {
           :lost => lost.has(missing.key)
-          :not_held => not lost.has(missing.key) and kind.is_object
+          :not_held => not lost.has(missing.key) and kind.is_object and not was_at_hand
           :stranded => not lost.has(missing.key) and kind is :account
         }
       }
