@@ -20,6 +20,8 @@
    changes nothing.
 9. Once I've changed my password, no token or unused invitation that I had before lets anyone in.
 10. Changing a password changes no seat, role or confirmation.
+11. Each reason that's given for a stranded account is true of the register and the losses that I
+    asked about.
 
 ## Other rules
 - An expired confirmation is no evidence, in any report or plan.

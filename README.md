@@ -86,6 +86,10 @@ The rest are under `/registers/:id`.
 | `GET /withdrawals` | Each one, checked afresh |
 | `POST /withdrawals/:key/completion` | `{accept_stranded?}` carries it out, or gets 409 `would_strand` with the `accounts` |
 
+Each thing that a stranded account lacks has a `reason`. If it isn't itself `lost`, an account is
+`stranded`. An object is `not_held` if nobody has a current confirmation of it, so it needs
+confirming. It's `holder_lost` if all who have one are lost, so it needs another holder.
+
 A withdrawal's check lists each account that would be stranded afterward, with the first `cause`
 that's enough: `already_stranded`, `this_withdrawal`, `other_withdrawals` planned for that day or
 earlier, or `expiring_confirmations` that won't last until that day ends.
@@ -111,6 +115,8 @@ in. A panic fails its request, and a change that panics isn't saved.
   uses only what earlier steps got.
 - An account is called recoverable exactly when such a plan for it exists, and the plan that's
   returned opens it. Accounts that only unlock each other are never recoverable.
+- Whatever a stranded account is said to lack is out of reach, and the reason that's given is true
+  of the register and the losses. That nothing it lacks is left out is only tested.
 - The report of single points of failure has each entry once. It's in `single_points`, with exactly
   the other accounts that can be recovered with it and not without it, or in `strand_nothing_more`
   if there are none. `already_stranded` has exactly the accounts that can't be recovered now, and
@@ -148,7 +154,7 @@ closing a login. Tests run the whole server with and without a secret, and compa
   `accept_stranded`. That this check lets no other through is proved.
 - A member has seats in at most 20 registers. That isn't proved, and a test goes past it.
 
-**Only tested:** which accounts make a circle, against a plain model; the reasons given for a
+**Only tested:** which accounts make a circle, against a plain model; which needs are listed for a
 stranded account; the order of each list but a plan's steps; an invitation's seven days; that closing
 a login gives up all of its seats; turning requests into arguments, and reports into JSON and text;
 and races, crashes and a failing disk. The proved reports are compared with a plain model too.

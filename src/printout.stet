@@ -62,9 +62,10 @@ fn explanation(stranded: Stranded, labels: Map<Key, Text>) -> Text {
 }
 
 table describe(reason: Reason) -> Str {
-  :lost     => "lost"
-  :not_held => "no confirmed holder"
-  :stranded => "stranded"
+  :lost        => "lost"
+  :not_held    => "no confirmed holder"
+  :holder_lost => "confirmed holder lost"
+  :stranded    => "stranded"
 }
 
 // What to call each entry. That's its name, and also its key if another has the same name.

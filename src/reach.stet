@@ -30,7 +30,7 @@ pub spec fn is_reachable(key: Key, ways: [Way], lost: [Key]) -> Bool {
 }
 
 // No way leads any further than `reached`.
-spec fn is_closed(reached: Set<Key>, ways: [Way], lost: [Key]) -> Bool {
+pub spec fn is_closed(reached: Set<Key>, ways: [Way], lost: [Key]) -> Bool {
   every way in ways {
     reached.has(way.gives) or lost.has(way.gives) or any need in way.needs { not reached.has(need) }
   }
@@ -44,6 +44,7 @@ pub fn explore(ways: [Way], lost: [Key]) -> Reach {
   claim is_plan(result.steps, ways, lost)
   claim every key: Key { result.reached.has(key) == gets(result.steps, key) }
   claim every key: Key { result.reached.has(key) == is_reachable(key, ways, lost) }
+  claim is_closed(result.reached, ways, lost)
 
   users = users_by_need(ways)
   var reached = Set<Key>(), steps = List<Way>()

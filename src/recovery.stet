@@ -53,8 +53,8 @@ pub fn ways_at(inventory: Inventory, now: Moment) -> List<Way> {
   ways
 }
 
-// `not_held` is for an object whose holders are all lost, or have no current confirmation.
-pub type Reason = lost | not_held | stranded
+// `Missing.is_true` says what each of these means.
+pub type Reason = lost | not_held | holder_lost | stranded
 
 pub data Missing { key: Key, reason: Reason }
 pub data Blocked { combination: Key, missing: List<Missing> }
@@ -64,17 +64,25 @@ pub data Stranded { account: Key, is_lost: Bool, combinations: List<Blocked> }
 
 pub data Recovery { recoverable: List<Key>, stranded: List<Stranded>, steps: List<Way> }
 
-spec fn has_confirmed(person: Key, object: Key, inventory: Inventory, now: Moment) -> Bool {
-  inventory.holdings.get((object, person))?.confirmed_until is some(until) and now < until
+// Someone other than these people has a current confirmation of the object.
+spec fn has_holder(object: Key, inventory: Inventory, now: Moment, besides: [Key]) -> Bool {
+  any (held, person), holding in inventory.holdings {
+    held == object
+      and not besides.has(person)
+      and holding.confirmed_until is some(until)
+      and now < until
+  }
 }
 
 // What each reason tells its reader. At most one of them is true of an entry.
 spec fn Missing.is_true(self, inventory: Inventory, now: Moment, lost: [Key]) -> Bool {
   kind = inventory.entries.get(@key)?.kind
-  is_confirmed = any person: Key { has_confirmed(person, @key, inventory, now) }
+  is_confirmed = has_holder(@key, inventory, now, [])
   match @reason {
     :lost => lost.has(@key)
     :not_held => not lost.has(@key) and kind?.is_object == true and not is_confirmed
+    :holder_lost =>
+      not lost.has(@key) and is_confirmed and not has_holder(@key, inventory, now, lost)
     :stranded => not lost.has(@key) and kind == :account
   }
 }
@@ -100,11 +108,12 @@ pub fn recover(inventory: Inventory, now: Moment, lost: [Key], accounts: [Key]) 
   }
 
   found = reach.explore(ways_at(inventory, now), lost)
+  confirmed = confirmed_objects(inventory, now)
   recoverable = accounts.filter(account => found.reached.has(account))
   stranded = accounts.filter(account => not found.reached.has(account)).map(account => Stranded {
     account,
     is_lost: lost.has(account),
-    combinations: explain(inventory, account, found.reached, lost),
+    combinations: explain(inventory, account, found.reached, confirmed, lost),
   })
 
   steps = reach.steps_toward(recoverable, found.steps)
@@ -133,7 +142,33 @@ pub proof fn accounts_that_only_unlock_each_other_are_stranded(
   reach.a_closed_circle_is_out_of_reach(circle, ways_at(inventory, now), lost)
 }
 
-fn explain(inventory: Inventory, account: Key, reached: Set<Key>, lost: [Key]) -> List<Blocked> {
+// The objects that anyone has a current confirmation of, even someone who's lost.
+fn confirmed_objects(inventory: Inventory, now: Moment) -> Set<Key> {
+  claim every object: Key { result.has(object) == has_holder(object, inventory, now, []) }
+
+  var objects = Set<Key>()
+  for (object, _), holding in inventory.holdings {
+    if holding.status(now) is :confirmed { objects.add(object) }
+  }
+
+  objects
+}
+
+fn explain(
+  inventory: Inventory,
+  account: Key,
+  reached: Set<Key>,
+  confirmed: Set<Key>,
+  lost: [Key],
+) -> List<Blocked> {
+  claim every blocked in result {
+    every missing in blocked.missing {
+      inventory.entries.has(missing.key)
+        and not reached.has(missing.key)
+        and missing.reason == reason_for(inventory, missing.key, confirmed, lost)
+    }
+  }
+
   inventory.combinations.filter_map(((opens, key), combination) => {
     if opens != account { return none }
     missing = combination.needs.filter(need => not reached.has(need))
@@ -141,17 +176,19 @@ fn explain(inventory: Inventory, account: Key, reached: Set<Key>, lost: [Key]) -
       combination: key,
       missing: missing.map(need => Missing {
         key: need,
-        reason: reason_for(inventory, need, lost),
+        reason: reason_for(inventory, need, confirmed, lost),
       }),
     }
   })
 }
 
-fn reason_for(inventory: Inventory, missing: Key, lost: [Key]) -> Reason {
+fn reason_for(inventory: Inventory, missing: Key, confirmed: Set<Key>, lost: [Key]) -> Reason {
   if lost.has(missing) {
     :lost
   } else if inventory.kind_of(missing) == :account {
     :stranded
+  } else if confirmed.has(missing) {
+    :holder_lost  // If anyone who confirmed it were left, it wouldn't be missing.
   } else {
     :not_held
   }

@@ -21,7 +21,7 @@ test "without the phone or its holder, the email and the vault only unlock each 
   recovery = after_losing(food_bank(), today, [lost])
   expect recovery.recoverable.is_empty() and recovery.steps.is_empty()
 
-  reason: Reason = if lost == "phone" { :lost } else { :not_held }
+  reason: Reason = if lost == "phone" { :lost } else { :holder_lost }
   expect recovery.stranded[1] == Stranded {
     account: "email",
     is_lost: false,
@@ -37,6 +37,14 @@ test "a paper code helps only while it's confirmed" {
   inventory.set_confirmation("kit", "bo", today + 1h)
   expect order(after_losing(inventory, today, ["ann"])) == ["bo", "kit", "vault", "email", "bank"]
   expect after_losing(inventory, today + 1h, ["ann"]).recoverable.is_empty()
+}
+
+test "a lost holder is the reason only until their confirmation expires" {
+  expiry = today + 24h * 30
+  now = each(expiry - 1ms, expiry)
+  reason: Reason = if now < expiry { :holder_lost } else { :not_held }
+  expect after_losing(food_bank(), now, ["ann"]).stranded[1].combinations[1].missing
+    == [Missing { key: "phone", reason }]
 }
 
 test "a lost account opens nothing, even if its combination is at hand" {
@@ -75,6 +83,7 @@ test "each of a stranded account's combinations lacks just what the model can't 
         expect match missing.reason {
           :lost => lost.has(missing.key)
           :not_held => not lost.has(missing.key) and kind.is_object and not was_at_hand
+          :holder_lost => not lost.has(missing.key) and kind.is_object and was_at_hand
           :stranded => not lost.has(missing.key) and kind is :account
         }
       }

@@ -1,6 +1,6 @@
 import url
-import server/scenarios { day, move_clock }
-import ../testing { set_up_circle, set_up_example, with_server }
+import server/scenarios { TestClient, day, move_clock }
+import ../testing { add_trustee, set_up_circle, set_up_example, with_server }
 
 with scenarios
 
@@ -82,6 +82,43 @@ test "a confirmed holder who is lost isn't called unconfirmed" {
     expect ann.get("{register}/recovery?lost=ann").json_at("stranded.0.combinations")
       == `[{"combination":"codes","missing":[{"key":"vault","reason":"stranded"}]},`
         + `{"combination":"sms","missing":[{"key":"phone","reason":"holder_lost"}]}]`
+  })
+}
+
+// Why the example's email lacks the phone.
+fn phone_reason(admin: TestClient, register: Str, query: Str) -> Text {
+  admin.get("{register}/recovery{query}").text_at("stranded.0.combinations.1.missing.0.reason")
+}
+
+test "an object that's lost with its holder is called lost" {
+  with_server(() => {
+    (ann, register) = set_up_example()
+    expect phone_reason(ann, register, "?lost=ann&lost=phone") == "lost"
+  })
+}
+
+test "an unconfirmed object isn't held, whether or not its holder is lost" {
+  with_server(() => {
+    (ann, register) = set_up_example()
+    expect ann.delete("{register}/my/holdings/phone/confirmation").status() == 204
+    for query in ["", "?lost=ann"] {
+      expect phone_reason(ann, register, query) == "not_held"
+      expect ann.get("{register}/recovery.txt{query}").body
+        .contains(`Combination "sms" lacks Office phone (no confirmed holder).`)
+    }
+  })
+}
+
+test "a second holder helps only once they've confirmed" {
+  with_server(() => {
+    (ann, register) = set_up_example()
+    bob = add_trustee(ann, register, "bob")
+    expect ann.put("{register}/objects/phone/holders/bob", "").status() == 204
+    expect phone_reason(ann, register, "?lost=ann") == "holder_lost"
+
+    expect bob.post("{register}/my/holdings/phone/confirmation", "").status() == 200
+    expect ann.get("{register}/recovery?lost=ann").json_at("stranded") == "[]"
+    expect phone_reason(ann, register, "?lost=ann&lost=bob") == "holder_lost"
   })
 }
 
