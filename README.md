@@ -55,6 +55,7 @@ its confirmations, so a new phone or a new set of codes needs a new key.
 | For any member | |
 |-|-|
 | `POST /join`, `POST /login` | `{name, password}` returns a bearer `token` |
+| `POST /me/password` | `{password, new_password}` returns a new `token`, and ends all your others |
 | `POST /logout`, `DELETE /me` | Closing a login takes `{password}`, ten minutes after logging in |
 | `POST /registers` | `{name, administrator: {key, name}, confirmation_days?}`, which is 180 by default |
 | `GET /registers` | Those in which you have a seat |

@@ -2,7 +2,7 @@
 import json
 import server/access_test { Customer }
 import server/request_search
-import server/scenarios { TestClient, anonymous, kill, start }
+import server/scenarios { TestClient, anonymous, as_user, kill, start }
 import server/two_worlds
 import ./testing { add_entry, add_trustee, found_register, invite, log_in, sign_up, with_server }
 
@@ -20,10 +20,17 @@ test "a register is made once for each idempotency key, even across a crash" wit
   })
 }
 
+// Gives a member the same password again, and returns a client with their new token.
+fn renewed(client: TestClient) -> TestClient {
+  password = "{client.name} password"
+  body = json.object().put("password", password).put("new_password", password).finish()
+  as_user(client.name).with_login(client.post("/me/password", body))
+}
+
 // Creates one organization. The next three tests find each route by themselves. If one of them
 // can't make a request work, send that route one here.
 fn set_up_customer(name: Str) -> Customer {
-  admin = sign_up(name)
+  admin = renewed(sign_up(name))
   register = found_register(admin)
   (trustee, deputy) =
     (add_trustee(admin, register, "{name}-trustee"), add_trustee(admin, register, "{name}-deputy"))
@@ -83,7 +90,7 @@ test "nobody else can tell that Ann has a register" with scenarios {
   set_time_limit(5m)
   two_worlds.run(with_server, worlds => {
     // Every word in this scene is tried in every input of every route, so keep it small.
-    (ann, bo) = (sign_up("ann"), sign_up("bo"))
+    (ann, bo) = (sign_up("ann"), renewed(sign_up("bo")))
     own = found_register(bo)
     try_keyed_writes(bo, own, "phone")
     _ = bo.delete("{own}/my/seat")
@@ -100,7 +107,7 @@ test "a trustee can't tell that there's a device which they don't hold" with sce
   two_worlds.run(with_server, worlds => {
     ann = sign_up("ann")
     register = found_register(ann)
-    bo = add_trustee(ann, register, "bo")
+    bo = renewed(add_trustee(ann, register, "bo"))
     _ = worlds.secretly(
       owner: ann,
       outsiders: [bo],
@@ -116,7 +123,7 @@ test "a trustee can't tell who else holds their object, what it opens or what's 
   two_worlds.run(with_server, worlds => {
     ann = sign_up("ann")
     register = found_register(ann)
-    bo = add_trustee(ann, register, "bo")
+    bo = renewed(add_trustee(ann, register, "bo"))
     confirmation = "{register}/my/holdings/kit/confirmation"
     add_entry(ann, register, "kit", "paper_code", "kit")
     expect ann.put("{register}/objects/kit/holders/bo", "").status() == 204

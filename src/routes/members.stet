@@ -1,4 +1,6 @@
-// Signing up, logging in and out, and closing a login.
+// Signing up, logging in and out, changing a password and closing a login.
+import error
+import unicode
 import server/account
 import server/http { Anyone, NoLimit, Request, Response, SignedIn }
 import server/members
@@ -13,6 +15,7 @@ pub fn add_routes(edit router: http.Router<Text>) {
   router.with(members.slow, group => {
     group.write("POST /join", join)
     group.write("POST /login", log_in)
+    group.write("POST /me/password", change_password)
     group.write("DELETE /me", leave)
   })
 }
@@ -29,6 +32,32 @@ fn log_in(_: Anyone<NoLimit>, request: Request) -> Response {
 fn log_out(caller: SignedIn<Text>, request: Request) -> Response {
   members.log_out(request, caller, database)
 }
+
+// The library checks the current password, ends all of the member's sessions and begins a new one.
+fn change_password(caller: SignedIn<Text>, request: Request) -> Response {
+  (current, new) = (account.password_if_sent(request), account.password_in(request, "new_password"))
+  check_is_not_name(caller, request)
+  members.new_password(request, caller, current, new, database, (_, member) => member.to_response())
+}
+
+// The library applies this one of its rules only on joining.
+fn check_is_not_name(caller: SignedIn<Text>, request: Request) {
+  name = error.found(database.members().get(caller.id)).name
+
+  // A password may have a NUL, which `text_in` refuses. No name has one.
+  password = account.text_in(request, "new_password") catch error.Error { status: 400, .. } {
+    return
+  }
+
+  if folded(password) == folded(name) {
+    fail error.bad_request(
+      "the password can't be the name that you sign in with",
+      code: "bad_password",
+    )
+  }
+}
+
+fn folded(text: Str) -> Text { unicode.fold_full(unicode.nfc(unicode.trim(text))) }
 
 // Ten minutes after logging in, a member has to send their password to do this. It's refused to a
 // register's last administrator, who has to hand that over or delete it first.

@@ -1,6 +1,9 @@
+import json
 import tasks
-import server/scenarios { day, move_clock }
-import ../testing { found_register, invite, set_up_circle, sign_up, with_server }
+import server/scenarios {
+  Reply, TestClient, anonymous, as_user, day, move_clock, power_loss, start, wait,
+}
+import ../testing { found_register, invite, set_up_circle, set_up_example, sign_up, with_server }
 
 with scenarios
 
@@ -52,5 +55,121 @@ test "a login that's closed while it accepts an invitation is left with no seat"
 
     expect replies[0].status() == 204
     expect ann.get("{register}/seats").int_at("seats.size") == 1
+  })
+}
+
+const old_password = "a long password"
+const new_password = "another long one"
+
+fn send_change(client: TestClient, from: Str = old_password, to: Str = new_password) -> Reply {
+  client.post("/me/password", json.object().put("password", from).put("new_password", to).finish())
+}
+
+fn credentials(name: Str, password: Str) -> Text {
+  json.object().put("name", name).put("password", password).finish()
+}
+
+fn log_in_as_ann(password: Str) -> Reply {
+  anonymous().post("/login", credentials("ann", password))
+}
+
+test "a new password ends every earlier token and the old password, even after a restart" {
+  with_server(() => {
+    (first, register) = set_up_example()
+    holdings = first.get("{register}/holdings").body
+    second = as_user("ann").with_login(log_in_as_ann(old_password))
+    reply = send_change(second)
+    expect reply.status() == 200
+    third = as_user("ann").with_login(reply)
+
+    if each(false, true) {
+      power_loss()
+      start([])
+    }
+
+    expect [first, second, third].map(ann => ann.get("/registers").status()) == [401, 401, 200]
+    expect send_change(second, from: new_password).status() == 401
+    expect log_in_as_ann(old_password).status() == 401
+    expect log_in_as_ann(new_password).status() == 200
+    expect third.get("{register}/holdings").body == holdings
+    expect third.get("{register}/recovery").json_at("recoverable") == `["email","vault"]`
+  })
+}
+
+test "a refused change of password leaves the token, the password and an invitation working" {
+  with_server(() => {
+    (ann, register) = set_up_example()
+    code = invite(ann, register, "bob")
+    for reply in [
+      send_change(ann, from: "a wrong password"),
+      ann.post("/me/password", `{"new_password":"another long one"}`),
+    ] {
+      expect reply.status() == 403 and reply.text_at("error") == "bad_password"
+    }
+
+    expect send_change(ann, to: "short").status() == 400
+    expect ann.post("/me/password", `{"password":"a long password"}`).status() == 400
+    expect send_change(anonymous()).status() == 401
+
+    expect ann.get("/registers").status() == 200
+    expect log_in_as_ann(old_password).status() == 200
+    expect log_in_as_ann(new_password).status() == 401
+    expect sign_up("bob").post("/invitations/accept", code).status() == 200
+  })
+}
+
+test "a new password is refused just when joining would refuse it, and in the same words" {
+  passwords: List<Text> = [
+    "",
+    "seven 7",
+    "eight 88",
+    "iloveyou",
+    "ab".repeat(2_048),
+    "ab".repeat(2_049),
+    "with a \u{0} in it",
+    "Renée Strauss",
+    " RENÉE STRAUSS\u{a0}",
+    "rene\u{301}e strauß",
+    "Renee Strauss",
+    "Renée  Strauss",
+    "Ｒenée Strauss",
+  ]
+  password = each(passwords)
+  with_server(() => {
+    renee = as_user("renee")
+      .with_login(anonymous().post("/join", credentials("Renée Strauss", old_password)))
+    changed = send_change(renee, to: password)
+    latest = if changed.status() == 200 { as_user("renee").with_login(changed) } else { renee }
+    expect latest.delete("/me").status() == 204
+
+    joined = anonymous().post("/join", credentials("Renée Strauss", password))
+    expect changed.status() == joined.status()
+    if joined.status() != 200 { expect changed.body == joined.body }
+  })
+}
+
+test "guesses at a password are slowed as logins are, and hold up no other change" {
+  with_server(() => {
+    (ann, register) = set_up_example()
+    for _ in 0..5 { expect send_change(ann, from: "a guess").status() == 403 }
+
+    began = Clock.monotonic()
+    times = tasks.map_index(2, i => {
+      if i == 0 {
+        expect send_change(ann, from: "a guess").status() == 403
+      } else {
+        wait(100ms)
+        expect ann.post("{register}/my/holdings/phone/confirmation", "").status() == 200
+      }
+
+      Clock.monotonic() - began
+    })
+
+    expect times[0] > 1s and times[1] < 500ms
+
+    for _ in 6..10 { expect send_change(ann, from: "a guess").status() == 403 }
+    expect send_change(ann).status() == 429
+    wait(30s)
+    expect send_change(ann).status() == 200
   })
 }
