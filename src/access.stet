@@ -227,3 +227,56 @@ pub fn give_up_every_seat(edit state: State, edit tx: Tx) {
     give_up_seat(edit state, edit tx, each.id)
   }
 }
+
+// The register has lost the invitations that this member sent, and all else in it is as it was.
+spec fn lacks_just_invitations_from(member: Str, before: Register?, after: Register?) -> Bool {
+  was = before else return after is none
+  after is some(register)
+    and identical(register, Register { ..was, roster: register.roster })
+    and identical(register.roster.seats, was.roster.seats)
+    and every person: Key {
+      invitation = was.roster.invitations.get(person)
+      is_ended =
+        invitation is some(sent) and was.roster.seats.get(sent.invited_by)?.member == member
+      register.roster.invitations.get(person) == if is_ended { none } else { invitation }
+    }
+}
+
+// The register is saved only if it has one to end.
+fn end_invitations_in(edit state: State, member: Str, id: Str) {
+  claim succeeds == has_seat(old state, member, id)
+  claim if fails { identical(state, old state) }
+  claim state.registers.differs_only_at(old state.registers, id)
+  claim lacks_just_invitations_from(member, saved(old state, id), saved(state, id))
+
+  var seat = seated(state, member, id)
+  if not seat.register.roster.has_invitation_from(seat.person) { return }
+  seat.register.roster.end_invitations_from(seat.person)
+  save(edit state, id, seat.register)
+}
+
+pub fn end_own_invitations(edit state: State, tx: Tx) {
+  claim if succeeds {
+    every id: Text {
+      lacks_just_invitations_from(tx.user_id, saved(old state, id), saved(state, id))
+    }
+  }
+
+  claim every id: Text {
+    has_seat(old state, tx.user_id, id)
+      or identical(state.registers.row(id), (old state).registers.row(id))
+  }
+
+  ids = state.registers.all_with_key(it => it.member, tx.user_id).keys()
+  for at, id in ids {
+    invariant every other: Text {
+      if ids[..at].has(other) {
+        lacks_just_invitations_from(tx.user_id, saved(old state, other), saved(state, other))
+      } else {
+        identical(state.registers.row(other), (old state).registers.row(other))
+      }
+    }
+
+    end_invitations_in(edit state, tx.user_id, id)
+  }
+}

@@ -3,6 +3,7 @@
 // What must never happen, and what stops it. Check every change against these.
 // - Accounts that only unlock each other count as recoverable, a plan uses what isn't at hand, or a
 //   way back in is missed. The claims in reach.stet and recovery.stet rule those out.
+// - A reason that's given for a stranded account isn't true. See the claims of `recovery.recover`.
 // - A report skips a loss that it was asked about. routes/reports.stet refuses what it can't use.
 // - A report of single points of failure skips an entry. See the claims in single_points.stet.
 // - An object counts without its holder's current confirmation. `recovery.ways_at` claims that it
@@ -14,7 +15,11 @@
 // - A reply to a trustee depends on what they don't hold. privacy.stet proves that it doesn't.
 // - Someone changes what isn't theirs. `State.rules` refuses that, whichever route tries.
 //   It's also proved that no route breaks this rule, or those on confirmations.
-// - Changes overlap, which can fill the disk. Each waits its turn in `state.write_in_turn`.
+// - A token or an unused invitation outlasts its member's password. `members.new_password` ends the
+//   tokens, and `access.end_own_invitations` runs in the same change.
+// - A new password changes a seat, a role or a confirmation. See the claim of that last function.
+// - Changes overlap, which can fill the disk. Each waits its turn in `state.write_in_turn`, but for
+//   a new password, which saves a register at most once for each invitation.
 
 import cores
 import settings
@@ -51,7 +56,7 @@ claim never uses private_rows.read_as except [
 claim never uses Register.withdraw except [withdrawals.carry_out]
 claim never uses Inventory.withdraw except [withdrawals.carry_out, withdrawals.risks]
 
-// Changes to registers take turns, or they could fill the disk.
+// Changes to registers take turns, or they could fill the disk. A new password's is left out.
 claim before saved_state.Database.write(_, _, _, _) inside slots.run_when_free { true }
 
 fn add_routes(edit router: http.Router<Text>) {

@@ -72,6 +72,14 @@ pub fn Roster.invite(edit self, person: Key, invitation: Invitation) {
   @invitations[person] = invitation
 }
 
+pub fn Roster.has_invitation_from(self, sender: Key) -> Bool {
+  @invitations.any((_, invitation) => invitation.invited_by == sender)
+}
+
+pub fn Roster.end_invitations_from(edit self, sender: Key) {
+  @invitations.retain((_, invitation) => invitation.invited_by != sender)
+}
+
 // A member may take a trustee's seat that was offered, or give up their own.
 pub spec fn is_own_seat_change(member: Str, before: Roster, after: Roster) -> Bool {
   every person: Key {
@@ -123,7 +131,7 @@ pub fn Roster.set_role(edit self, person: Key, role: Role) {
   seat = error.found(@seats.get(person))
   if role is :trustee {
     @check_has_other_administrator(person)
-    @invitations.retain((_, invitation) => invitation.invited_by != person)
+    @end_invitations_from(person)
   }
 
   @seats[person] = Seat { ..seat, role }

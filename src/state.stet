@@ -24,6 +24,8 @@ pub data RegisterIndexes { member: store.Index<Text>, invitation: store.Index<Co
 
 pub RegisterIndexes is store.Indexes<Text, Private<Register>> {
   fn add_keys(edit self, _id: Text, stored: Private<Register>) {
+    claim every _, seat in stored.read_for_index(@member).roster.seats { @member.has(seat.member) }
+
     for _, seat in stored.read_for_index(@member).roster.seats { @member.add(seat.member) }
     for _, invitation in stored.read_for_index(@invitation).roster.invitations {
       @invitation.add_unique(invitation.code_hash)

@@ -4,6 +4,7 @@ import unicode
 import server/account
 import server/http { Anyone, NoLimit, Request, Response, SignedIn }
 import server/members
+import server/saved_state { Draft }
 import server/verbs { Verbs }
 import ../access
 import ../state { database, write_in_turn }
@@ -34,10 +35,15 @@ fn log_out(caller: SignedIn<Text>, request: Request) -> Response {
 }
 
 // The library checks the current password, ends all of the member's sessions and begins a new one.
+// It also makes a guesser wait, so this takes no turn, or a guess would hold up everyone's changes.
+// A register is saved only to end an invitation, and making that took a turn.
 fn change_password(caller: SignedIn<Text>, request: Request) -> Response {
   (current, new) = (account.password_if_sent(request), account.password_in(request, "new_password"))
   check_is_not_name(caller, request)
-  members.new_password(request, caller, current, new, database, (_, member) => member.to_response())
+  members.new_password(request, caller, current, new, database, (Draft { state, tx }, member) => {
+    access.end_own_invitations(edit state, tx)
+    member.to_response()
+  })
 }
 
 // The library applies this one of its rules only on joining.

@@ -3,7 +3,10 @@ import tasks
 import server/scenarios {
   Reply, TestClient, anonymous, as_user, day, move_clock, power_loss, start, wait,
 }
-import ../testing { found_register, invite, set_up_circle, set_up_example, sign_up, with_server }
+import ../testing {
+  add_entry, add_trustee, found_register, invite, set_up_circle, set_up_example, sign_up,
+  with_server,
+}
 
 with scenarios
 
@@ -171,5 +174,40 @@ test "guesses at a password are slowed as logins are, and hold up no other chang
     expect send_change(ann).status() == 429
     wait(30s)
     expect send_change(ann).status() == 200
+  })
+}
+
+test "a new password ends the invitations that its member sent, in every register, and no others" {
+  with_server(() => {
+    (ann, register) = set_up_example()
+    (bob, cyd, dee) = (add_trustee(ann, register, "bob"), sign_up("cyd"), sign_up("dee"))
+    expect ann.put("{register}/seats/bob/role", `{"role":"administrator"}`).status() == 204
+    from_ann = [invite(ann, register, "cyd"), invite(ann, found_register(ann), "cyd")]
+    from_bob = invite(bob, register, "dee")
+    seats = ann.get("{register}/seats").json_at("seats")
+    expect send_change(ann).status() == 200
+
+    unknown = cyd.post("/invitations/accept", `{"code":"unknown"}`)
+    for code in from_ann {
+      reply = cyd.post("/invitations/accept", code)
+      expect reply.status() == 404 and reply.body == unknown.body
+    }
+
+    listed = bob.get("{register}/seats")
+    expect listed.json_at("seats") == seats and listed.text_at("seats.1.role") == "administrator"
+    expect listed.int_at("invitations.size") == 1
+      and listed.text_at("invitations.0.person") == "dee"
+    expect dee.post("/invitations/accept", from_bob).status() == 200
+  })
+}
+
+test "a trustee's new password keeps their seat and confirmation, and others' invitations" {
+  with_server(() => {
+    (ann, bo, register) = set_up_circle()
+    _ = invite(ann, register, "cy")
+    (seats, holdings) = (ann.get("{register}/seats").body, bo.get("{register}/my/holdings").body)
+    renewed = as_user("bo").with_login(send_change(bo, from: "bo password"))
+    expect ann.get("{register}/seats").body == seats
+    expect renewed.get("{register}/my/holdings").body == holdings
   })
 }
