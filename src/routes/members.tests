@@ -211,3 +211,82 @@ test "a trustee's new password keeps their seat and confirmation, and others' in
     expect renewed.get("{register}/my/holdings").body == holdings
   })
 }
+
+test "an invitation or a login that races with a new password doesn't outlast it" {
+  with_server(() => {
+    (phone, register) = set_up_example()
+    (ann, thief) = (as_user("ann").with_login(log_in_as_ann(old_password)), sign_up("thief"))
+    add_entry(ann, register, "bob", "person", "Bob")
+    replies = simulate(only: [], () => tasks.map_index(3, i => match i {
+      0 => send_change(ann)
+      1 => phone.post("{register}/seats/bob/invitation", "")
+      else => log_in_as_ann(old_password)
+    }))
+
+    (changed, invited, logged_in) = (replies[0], replies[1], replies[2])
+    expect as_user("ann").with_login(changed).get("{register}/seats").json_at("invitations") == "[]"
+    if invited.status() == 201 {
+      code = json.object().put("code", invited.text_at("code")).finish()
+      expect thief.post("/invitations/accept", code).status() == 404
+    }
+
+    if logged_in.status() == 200 {
+      expect as_user("ann").with_login(logged_in).get("/registers").status() == 401
+    }
+  })
+}
+
+test "an invitation that was on its way when the password changed isn't made" {
+  with_server(() => {
+    (ann, register) = set_up_example()
+    add_entry(ann, register, "bob", "person", "Bob")
+    replies = tasks.map_index(2, i => {
+      if i == 0 {
+        return ann.with_slow_body(400ms).post("{register}/seats/bob/invitation", `{   }`)
+      }
+
+      wait(100ms)
+      send_change(ann)
+    })
+
+    expect replies[0].status() == 401
+    expect as_user("ann").with_login(replies[1]).get("{register}/seats").json_at("invitations")
+      == "[]"
+  })
+}
+
+test "of two changes of password at once, just one works" {
+  with_server(() => {
+    (ann, _) = set_up_example()
+    passwords = [new_password, "a third long one"]
+    replies = simulate(only: [], () => tasks.map_index(2, i => send_change(ann, to: passwords[i])))
+    expect replies.count(reply => reply.status() == 200) == 1
+
+    for i, reply in replies {
+      has_won = reply.status() == 200
+      expect log_in_as_ann(passwords[i]).status() == if has_won { 200 } else { 401 }
+      if has_won {
+        expect as_user("ann").with_login(reply).get("/registers").status() == 200
+      }
+    }
+  })
+}
+
+test "whatever fails, the old password, token and invitation all end or all stay" {
+  with_server(() => {
+    (ann, register) = set_up_example()
+    (bob, code) = (sign_up("bob"), invite(ann, register, "bob"))
+    reply = simulate(() => send_change(ann))
+
+    is_changed = log_in_as_ann(new_password).status() == 200
+    if reply.end is :status(200) { expect is_changed }
+    if reply.end is :status(400..=499 | 507) { expect not is_changed }
+    old_ways_in = [
+      log_in_as_ann(old_password),
+      ann.get("/registers"),
+      bob.post("/invitations/accept", code),
+    ]
+    expect old_ways_in.map(way => way.status())
+      == if is_changed { [401, 401, 404] } else { [200, 200, 200] }
+  })
+}
