@@ -96,13 +96,33 @@ pub fn set_up() -> (web.Client, Text) {
   var api = web.Client { site: web.site(url) }
   token = api.post_json<Joined>("/join", `{"name":"ann","password":"a long password"}`).token
   api.auth = web.bearer_from_secret(copy token, url)
+  id = add_full_register(api)
+  (api, id)
+}
+
+// Returns its id.
+pub fn add_full_register(api: web.Client) -> Text {
   founder = json.object().put("key", key("person", 0)).put("name", "Ann")
   id = api.post_json<Made>(
     "/registers",
     json.object().put("name", "Food bank").object("administrator", founder).finish(),
   ).id
   fill(api, id)
-  (api, id)
+  id
+}
+
+// Fails unless a new password ends the invitations that Ann sends in each of these registers.
+pub fn check_new_password(take api: web.Client, ids: [Text]) {
+  for id in ids {
+    for i in 1..people {
+      send(api, "POST", "/registers/{id}/seats/{key("person", i)}/invitation", "")
+    }
+  }
+
+  url = settings.url("URL") else panic("URL isn't set")
+  body = `{"password":"a long password","new_password":"another long one"}`
+  api.auth = web.bearer_from_secret(api.post_json<Joined>("/me/password", body).token, url)
+  for id in ids { check_count(api, "/registers/{id}/seats", "invitations", 0) }
 }
 
 fn main() {
@@ -135,6 +155,8 @@ fn main() {
   // That made room for an object, but not for another holding.
   send(api, "PUT", "/registers/{id}/entries/extra", `{"kind":"device","name":"Extra"}`)
   check_is_full(api, "/registers/{id}/objects/extra/holders/{key("person", 0)}", "")
+
+  check_new_password(api, [id])
 
   if exec.stop(server, :term, 10s) is not :exited(0) { panic("the server didn't stop cleanly") }
 }
