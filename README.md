@@ -12,6 +12,15 @@ lost like anything else, so appoint a second administrator and keep a printed pl
 Anyone who can reach the service can join, and a hostile member can fill its memory or its disk. So
 keep it on a private network, or behind a proxy that limits sign-ups and each client's connections.
 
+## If a phone that was logged in is lost
+1. Log in somewhere else, and change your password with `POST /me/password`. That ends all of your
+   earlier tokens, and each invitation of yours that hasn't been accepted.
+2. In each register that you administer, read `GET /seats` for logins that you don't know, and remove
+   them with `DELETE /seats/:person`. Whoever had the phone may already have taken a seat.
+
+Wrong guesses at your password are slowed, and the phone's count as yours. If you get 429, try again
+in 30 seconds. Someone who keeps guessing from the phone can keep you waiting.
+
 ## An example
 The email's recovery codes are in the vault, whose own recovery needs the email.
 
@@ -138,6 +147,8 @@ in. A panic fails its request, and a change that panics isn't saved.
   stranded that wasn't named. A refusal changes nothing, and `would_strand` lists just those accounts.
 - A register always has an administrator, and no member has two seats in it. Accepting an invitation
   takes its code, before it expires, and gives only that person's seat, as a trustee.
+- Ending a member's invitations takes out each one that they sent, in every register, and changes
+  nothing else there: no seat, role, confirmation or other member's invitation.
 - An administrator is always let in to their register, and a seated holder can always confirm.
 
 **Proved of the functions that answer a trustee or an outsider** (src/privacy.stet). This covers
@@ -147,8 +158,9 @@ asking for a whole register, one's membership or one's holdings, confirming, ret
 - Someone with no seat gets the same refusal, whether or not the register exists.
 
 That proof stops at src/access.stet. It trusts each handler to pass the real caller and add nothing,
-and says nothing of timing. It leaves out which registers are listed, accepting an invitation and
-closing a login. Tests run the whole server with and without a secret, and compare the replies.
+and says nothing of timing. It leaves out which registers are listed, accepting an invitation,
+changing a password and closing a login. Tests run the whole server with and without a secret, and
+compare the replies.
 
 **Checked on every call:**
 - A withdrawal is carried out only if each account that's left is recoverable, or was named in
@@ -157,7 +169,11 @@ closing a login. Tests run the whole server with and without a secret, and compa
 
 **Only tested:** which accounts make a circle, against a plain model; which needs are listed for a
 stranded account; the order of each list but a plan's steps; an invitation's seven days; that closing
-a login gives up all of its seats; turning requests into arguments, and reports into JSON and text;
-and races, crashes and a failing disk. The proved reports are compared with a plain model too.
-test/run.stet fills a register to its limits, where the slowest report took about a second.
-slow/disk.stet, which the gate doesn't run, checks the disk's use while eight clients change one.
+a login gives up all of its seats; that a new password follows the rules for joining, and ends the
+old password, tokens and invitations together or not at all; turning requests into arguments, and
+reports into JSON and text; and races, crashes and a failing disk. The proved reports are compared
+with a plain model too. test/run.stet fills a register to its limits, where the slowest report took
+about a second.
+
+The gate doesn't run the scripts in slow/. disk.stet checks the disk's use while eight clients change
+a full register, and password.stet changes a password that has invitations in 20 of them.
