@@ -260,5 +260,4 @@ pub proof fn own_part_may_change(
   claim may_change(member, now, before, after)
 
   prove new_confirmations_are_own(member, now, before, after)
-  prove none_outlasts_its_seat(before, after)
 }
