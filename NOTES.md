@@ -1,27 +1,30 @@
 # Notes
 
 ## Open questions about the spec
-- **Should a member be able to end their other sessions without changing their password?** Wrong
-  guesses by a member who's signed in are counted for the member, and not for the token. So whoever
-  has a lost phone can keep `POST /me/password` at 429 by guessing without a pause. Logging in still
-  works, so a route that logs out everywhere would stop them.
+None.
 
 ## Rules that must always hold
 1. Accounts that only unlock each other never count as recoverable.
 2. Every step in a plan uses only things that we still hold, or that an earlier step opened.
 3. If there's a way back into an account, the service finds it.
-4. A report of single points of failure tests every person and object that we've recorded.
+4. A report of single points of failure tests every person, object and place that we've recorded.
 5. An object counts as held only while its holder's own confirmation hasn't expired. A
    confirmation ends with the seat that gave it.
 6. No withdrawal is carried out that leaves an account stranded without my saying so.
 7. Only our administrators see or change the register. A trustee sees and confirms only what they
    hold.
-8. A withdrawal or a deletion takes out only what it's for, and what refers to that. A refused one
-   changes nothing.
+8. A withdrawal or a deletion takes out only what it's for, and what refers to that. For a place,
+   that includes the confirmations of every object inside. A refused one changes nothing.
 9. Once I've changed my password, no token or unused invitation that I had before lets anyone in.
 10. Changing a password changes no seat, role or confirmation.
 11. Each reason that's given for a stranded account is true of the register and the losses that I
     asked about.
+12. No plan takes anything from a place until earlier steps have opened it and every place around it.
+13. Giving a place to something that had none never makes a stranded account recoverable.
+14. No place is inside itself, however indirectly.
+15. Trustees see nothing of places.
+16. Once I've logged out everywhere, no token that I had before lets anyone in, and nothing else has
+    changed. Wrong guesses at my password never delay that.
 
 ## Other rules
 - An expired confirmation is no evidence, in any report or plan.
@@ -37,6 +40,15 @@
 - A new password that joining would refuse gets the same 400. That includes the member's own name.
 - A new password ends the invitations that its member sent, in every register, and nobody else's
   invitations or tokens. A refused call changes nothing.
+- Logging out everywhere leaves the count of wrong guesses as it is.
+- Clearing the place of something that has none gets 204. If both keys are wrong in putting something
+  in a place, the path's 404 comes first.
+- An account's combination routes give 404 for a place, and a place's do for an account.
+- Whether a place is shut depends only on its own combinations. So one that's lost, or inside one
+  that doesn't open, is in `shut_places` only if none of them can be met, and prints what they lack.
+- `shut_places` has every shut place, even with `?account=`. A plan opens only the places it uses.
+- Circles are in the order of their first keys, counting both `accounts` and `through`.
+- When a place is deleted or withdrawn, a trustee sees that their confirmation has ended, but not why.
 - A person counts as available unless they're lost. They need no seat and no confirmation.
 - Nobody can confirm for someone else, not even an administrator.
 - A confirmation's expiry is fixed when it's given, so changing `confirmation_days` affects only
@@ -66,6 +78,6 @@
   appoint another, or delete the register.
 - A register in which you have no seat gets 404. A trustee gets 403 from an administrator's routes.
 - Changes are saved one at a time, and members take turns. One that has waited ten seconds gets 503
-  `busy`, and isn't saved. A new password doesn't wait for a turn.
+  `busy`, and isn't saved. A new password doesn't wait for a turn, and nor does logging out.
 - A write that repeats an `idempotency-key` within a day gets the first reply. It gets 409
   `already_done` if the caller has since lost a seat or changed role, even by a register's deletion.
