@@ -81,3 +81,4 @@ None.
   `busy`, and isn't saved. A new password doesn't wait for a turn, and nor does logging out.
 - A write that repeats an `idempotency-key` within a day gets the first reply. It gets 409
   `already_done` if the caller has since lost a seat or changed role, even by a register's deletion.
+  Logging out everywhere ignores the key, and always ends the tokens.

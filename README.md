@@ -13,13 +13,13 @@ Anyone who can reach the service can join, and a hostile member can fill its mem
 keep it on a private network, or behind a proxy that limits sign-ups and each client's connections.
 
 ## If a phone that was logged in is lost
-1. Log in somewhere else, and change your password with `POST /me/password`. That ends all of your
-   earlier tokens, and each invitation of yours that hasn't been accepted.
-2. In each register that you administer, read `GET /seats` for logins that you don't know, and remove
+1. Log in somewhere else, and send `POST /logout/everywhere`. That ends all of your tokens, including
+   the phone's and the one you just got. Wrong guesses at your password never delay it.
+2. Log in again, and change your password with `POST /me/password`. That ends all of your earlier
+   tokens, and each invitation of yours that hasn't been accepted. If you get 429, someone was
+   guessing from the phone, so try again in 30 seconds.
+3. In each register that you administer, read `GET /seats` for logins that you don't know, and remove
    them with `DELETE /seats/:person`. Whoever had the phone may already have taken a seat.
-
-Wrong guesses at your password are slowed, and the phone's count as yours. If you get 429, try again
-in 30 seconds. Someone who keeps guessing from the phone can keep you waiting.
 
 ## An example
 The email's recovery codes are in the vault, whose own recovery needs the email.
@@ -65,6 +65,7 @@ its confirmations, so a new phone or a new set of codes needs a new key.
 |-|-|
 | `POST /join`, `POST /login` | `{name, password}` returns a bearer `token` |
 | `POST /me/password` | `{password, new_password}` returns a new `token`, and ends all your others |
+| `POST /logout/everywhere` | Ends all of your tokens, and nothing else. It takes no password |
 | `POST /logout`, `DELETE /me` | Closing a login takes `{password}`, ten minutes after logging in |
 | `POST /registers` | `{name, administrator: {key, name}, confirmation_days?}`, which is 180 by default |
 | `GET /registers` | Those in which you have a seat |

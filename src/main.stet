@@ -18,8 +18,10 @@
 // - A token or an unused invitation outlasts its member's password. `members.new_password` ends the
 //   tokens, and `access.end_own_invitations` runs in the same change.
 // - A new password changes a seat, a role or a confirmation. See the claim of that last function.
+// - A token outlasts logging out everywhere, or a guesser delays that. `log_out_everywhere` in
+//   routes/members.stet checks no password and waits for no turn.
 // - Changes overlap, which can fill the disk. Each waits its turn in `state.write_in_turn`, but for
-//   a new password, which saves a register at most once for each invitation.
+//   a new password, which saves a register at most once for each invitation, and logging out.
 
 import cores
 import settings

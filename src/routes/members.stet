@@ -11,6 +11,7 @@ import ../state { database, write_in_turn }
 
 pub fn add_routes(edit router: http.Router<Text>) {
   router.write("POST /logout", log_out)
+  router.write("POST /logout/everywhere", log_out_everywhere)
 
   // These hash a password, so they get a longer time limit.
   router.with(members.slow, group => {
@@ -32,6 +33,14 @@ fn log_in(_: Anyone<NoLimit>, request: Request) -> Response {
 
 fn log_out(caller: SignedIn<Text>, request: Request) -> Response {
   members.log_out(request, caller, database)
+}
+
+// Whoever has a lost phone mustn't be able to hold this off, by queuing changes or by using an
+// idempotency key first. So it takes no turn and no key. It saves no register.
+fn log_out_everywhere(caller: SignedIn<Text>) {
+  database.change(caller, (_, tx) => {
+    members.end_sessions(edit tx, caller.id, members.as_self(), database)
+  })
 }
 
 // The library checks the current password, ends all of the member's sessions and begins a new one.

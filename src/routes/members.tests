@@ -1,7 +1,7 @@
 import json
 import tasks
 import server/scenarios {
-  Reply, TestClient, anonymous, as_user, day, move_clock, power_loss, start, wait,
+  Reply, TestClient, anonymous, as_user, day, move_clock, power_loss, set_disk_fault, start, wait,
 }
 import ../testing {
   add_entry, add_trustee, found_register, invite, set_up_circle, set_up_example, sign_up,
@@ -288,5 +288,77 @@ test "whatever fails, the old password, token and invitation all end or all stay
     ]
     expect old_ways_in.map(way => way.status())
       == if is_changed { [401, 401, 404] } else { [200, 200, 200] }
+  })
+}
+
+test "logging out everywhere stops a guesser, and ends nothing but the member's tokens" {
+  with_server(() => {
+    (phone, register) = set_up_example()
+    (bob, code) = (add_trustee(phone, register, "bob"), invite(phone, register, "cyd"))
+    (seats, holdings) = (phone.get("{register}/seats").body, phone.get("{register}/holdings").body)
+    for _ in 0..10 { expect send_change(phone, from: "a guess").status() == 403 }
+    expect send_change(phone, from: "a guess").status() == 429
+    last_guess = Clock.monotonic()
+
+    laptop = as_user("ann").with_login(log_in_as_ann(old_password))
+    expect anonymous().post("/logout/everywhere", "").status() == 401
+    expect laptop.post("/logout/everywhere", "").status() == 204
+    if each(false, true) {
+      power_loss()
+      start([])
+    }
+
+    expect [phone, laptop, bob].map(client => client.get("/registers").status()) == [401, 401, 200]
+    ann = as_user("ann").with_login(log_in_as_ann(old_password))
+    expect ann.get("{register}/seats").body == seats
+    expect ann.get("{register}/holdings").body == holdings
+    expect sign_up("cyd").post("/invitations/accept", code).status() == 200
+
+    // The phone's guesses no longer count against her.
+    wait(30s - (Clock.monotonic() - last_guess))
+    expect send_change(phone, from: "a guess").status() == 401
+    expect send_change(ann).status() == 200
+  })
+}
+
+test "neither guesses nor a burst of changes from the phone hold off logging out everywhere" {
+  with_server(() => {
+    (phone, register) = set_up_example()
+    laptop = as_user("ann").with_login(log_in_as_ann(old_password))
+    set_disk_fault(:slow(100ms))
+    _ = tasks.map_index(61, i => {
+      if i < 20 { return send_change(phone, from: "a guess") }
+      if i < 60 {
+        return phone.post("{register}/my/holdings/phone/confirmation", "")
+      }
+
+      wait(500ms)
+      began = Clock.monotonic()
+      reply = laptop.post("/logout/everywhere", "")
+      expect reply.status() == 204 and Clock.monotonic() - began < 1s
+      reply
+    })
+  })
+}
+
+test "logging out everywhere ends the tokens even if its idempotency key has been used" {
+  with_server(() => {
+    _ = set_up_example()
+    for _ in 0..2 {
+      ann = as_user("ann").with_login(log_in_as_ann(old_password))
+      expect ann.with_header("idempotency-key", "k").post("/logout/everywhere", "").status() == 204
+      expect ann.get("/registers").status() == 401
+    }
+  })
+}
+
+test "whatever fails, logging out everywhere ends all of the tokens or none" {
+  with_server(() => {
+    (phone, _) = set_up_example()
+    laptop = as_user("ann").with_login(log_in_as_ann(old_password))
+    reply = simulate(() => laptop.post("/logout/everywhere", ""))
+
+    statuses = [phone, laptop].map(client => client.get("/registers").status())
+    expect statuses == [401, 401] or (statuses == [200, 200] and reply.end is not :status(204))
   })
 }
