@@ -1,4 +1,4 @@
-// The people, objects and accounts of one organization, and how they depend on each other.
+// The people, objects, places and accounts of one organization, and how they depend on each other.
 import error
 import time { Date }
 import server/store
@@ -16,13 +16,14 @@ pub table Kind | is_object: Bool {
   paper_code   | true
   memorized    | true
   account      | false
+  place        | false
 }
 
 pub data Entry { kind: Kind, name: Name }
 
 pub type Needs = List<Key> where 1 <= it.size <= 10, "must list 1 to 10 keys"
 
-// Entries that together open an account.
+// Entries that together open an account or a place.
 pub data Combination { needs: Needs, note: Note? = none }
 
 // That a person is meant to have an object. It counts only while they've confirmed that they do.
@@ -43,14 +44,16 @@ pub data Withdrawal { entry: Key, holder: Key?, on: Date }
 
 pub type Inventory {
   pub readonly entries: Map<Key, Entry> = Map(),
-  pub readonly combinations: Map<(Key, Key), Combination> = Map(),  // by account and its own key
+  pub readonly combinations: Map<(Key, Key), Combination> = Map(),  // by what it opens, and its key
   pub readonly holdings: Map<(Key, Key), Holding> = Map(),          // by object and person
   pub readonly withdrawals: Map<Key, Withdrawal> = Map(),
 }
-  // A combination opens an account, and needs only what's recorded.
-  claim every (account, _), combination in @combinations {
-    @entries.get(account)?.kind == :account
-      and every need in combination.needs { @entries.has(need) }
+  // A combination opens an account or a place. It needs only what's recorded, and never a place.
+  claim every (opens, _), combination in @combinations {
+    (@entries.get(opens)?.kind == :account or @entries.get(opens)?.kind == :place)
+      and every need in combination.needs {
+        @entries.has(need) and @entries.get(need)?.kind != :place
+      }
   }
 
   // Only a person holds, and only an object is held.
@@ -70,6 +73,11 @@ pub Inventory is Equal
 pub fn Inventory.new() -> Inventory { Inventory {} }
 
 pub fn Inventory.kind_of(self, key: Key) -> Kind? { @entries.get(key)?.kind }
+
+// For a reply's field that's named after a kind, and is left out for the others.
+pub fn Inventory.key_if(self, key: Key, kind: Kind) -> Key? {
+  if @kind_of(key) == kind { key } else { none }
+}
 
 pub fn Inventory.accounts(self) -> List<Key> {
   claim every key: Key { result.has(key) == (@entries.get(key)?.kind == :account) }
@@ -112,10 +120,10 @@ pub spec fn Inventory.lacks_just_entry(self, before: Inventory, gone: Key) -> Bo
   (every key: Key {
     @entries.get(key) == if key == gone { none } else { before.entries.get(key) }
   })
-    and (every account: Key, key: Key {
-      was = before.combinations.get((account, key))
-      is_gone = account == gone or was?.needs.has(gone) == true
-      @combinations.get((account, key)) == if is_gone { none } else { was }
+    and (every opens: Key, key: Key {
+      was = before.combinations.get((opens, key))
+      is_gone = opens == gone or was?.needs.has(gone) == true
+      @combinations.get((opens, key)) == if is_gone { none } else { was }
     })
     and (every object: Key, person: Key {
       was = before.holdings.get((object, person))
@@ -134,41 +142,43 @@ pub fn Inventory.remove_entry(edit self, key: Key) {
   claim every id, combination in @combinations { (old @combinations).get(id) == combination }
   claim @lacks_just_entry(old self, key)
 
-  @combinations.retain(
-    ((account, _), combination) => account != key and not combination.needs.has(key)
-  )
+  @combinations.retain(((opens, _), combination) => opens != key and not combination.needs.has(key))
   @withdrawals.retain((_, withdrawal) => withdrawal.entry != key and withdrawal.holder != key)
   @holdings.retain(((object, person), _) => object != key and person != key)
   @entries.retain((other, _) => other != key)
 }
 
-pub fn Inventory.put_combination(edit self, account: Key, key: Key, combination: Combination) {
+pub fn Inventory.put_combination(edit self, opens: Key, key: Key, combination: Combination) {
   claim succeeds
-    == old (@entries.get(account)?.kind == :account
-      and (every need in combination.needs { @entries.has(need) })
-      and (@combinations.has((account, key)) or @combinations.size < 1_000))
-  claim if succeeds { @combinations.get((account, key)) == combination }
+    == old (@entries.get(opens)?.kind is some(:account | :place)
+      and (every need in combination.needs { @entries.has(need) and @entries[need].kind != :place })
+      and (@combinations.has((opens, key)) or @combinations.size < 1_000))
+  claim if succeeds { @combinations.get((opens, key)) == combination }
   claim every id: (Key, Key) {
-    id == (account, key) or @combinations.get(id) == (old @combinations).get(id)
+    id == (opens, key) or @combinations.get(id) == (old @combinations).get(id)
   }
 
-  @check_is(account, :account)
+  if @kind_of(opens) is not some(:account | :place) { fail error.not_found() }
   if not combination.needs.all(need => @entries.has(need)) {
     fail error.bad_request("Record each need as an entry first.", code: "unknown_entry")
   }
 
-  if not @combinations.has((account, key)) { check_room(@combinations.size, max_combinations) }
-  @combinations[(account, key)] = combination
-}
-
-pub fn Inventory.remove_combination(edit self, account: Key, key: Key) {
-  claim succeeds == (old @combinations).has((account, key))
-  claim every id: (Key, Key) {
-    @combinations.get(id) == if id == (account, key) { none } else { (old @combinations).get(id) }
+  if combination.needs.any(need => @kind_of(need) == :place) {
+    fail error.bad_request("A combination can't need a place.", code: "unknown_entry")
   }
 
-  _ = error.found(@combinations.get((account, key)))
-  @combinations.retain((id, _) => id != (account, key))
+  if not @combinations.has((opens, key)) { check_room(@combinations.size, max_combinations) }
+  @combinations[(opens, key)] = combination
+}
+
+pub fn Inventory.remove_combination(edit self, opens: Key, key: Key) {
+  claim succeeds == (old @combinations).has((opens, key))
+  claim every id: (Key, Key) {
+    @combinations.get(id) == if id == (opens, key) { none } else { (old @combinations).get(id) }
+  }
+
+  _ = error.found(@combinations.get((opens, key)))
+  @combinations.retain((id, _) => id != (opens, key))
 }
 
 // Keeps the confirmation, if they already hold it.

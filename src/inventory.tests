@@ -52,6 +52,18 @@ test "a full register takes edits, but nothing new" {
   }
 }
 
+test "places' combinations and accounts' share one limit" {
+  var inventory = with_email()
+  inventory.put_entry("office", Entry { kind: :place, name: "Office" })
+  combination = Combination { needs: ["ann"] }
+  for i in 2..1_000 { inventory.put_combination("office", "{i}", combination) }
+
+  expect inventory.put_combination(each("email", "office"), "new", combination) fails error.Error {
+    status: 409,
+    ..,
+  }
+}
+
 test "a register takes 1,000 holdings, and another only when one has gone" {
   var inventory = with_email()
   for i in 0..25 {

@@ -36,11 +36,12 @@ fn set_up_customer(name: Str) -> Customer {
     (add_trustee(admin, register, "{name}-trustee"), add_trustee(admin, register, "{name}-deputy"))
   _ = admin.put("{register}/seats/{deputy.name}/role", `{"role":"administrator"}`)
   _ = invite(admin, register, "{name}-invited")
-  for kind in ["account", "device", "paper_code", "memorized"] {
+  for kind in ["account", "device", "paper_code", "memorized", "place"] {
     add_entry(admin, register, kind.replace("_", "-"), kind, "{name}'s {kind}")
   }
 
   _ = admin.put("{register}/accounts/account/combinations/usual", `{"needs":["device"]}`)
+  _ = admin.put("{register}/places/place/combinations/dial", `{"needs":["memorized"]}`)
   add_entry(admin, register, "{name}-vault", "account", "Vault")
   _ = admin.put(
     "{register}/accounts/{name}-vault/combinations/own",

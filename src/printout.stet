@@ -43,7 +43,7 @@ fn instruction(
   match inventory.entries[step.gives].kind {
     :person => "Contact {name}."
     :device | :paper_code | :memorized => "Get {name} from {used}."
-    :account => "Open {name} with {used}."
+    :account | :place => "Open {name} with {used}."
   }
 }
 

@@ -1,4 +1,5 @@
 // The routes by which an administrator records entries and combinations.
+import error
 import json { Json }
 import server/http { Request, Response, SignedIn }
 import server/verbs { Verbs }
@@ -11,12 +12,14 @@ pub fn add_routes(edit router: http.Router<Text>) {
   router.read("GET /registers/:id/entries", list)
   router.write("PUT /registers/:id/entries/:key", put_entry)
   router.write("DELETE /registers/:id/entries/:key", delete_entry)
-  router.write("PUT /registers/:id/accounts/:account/combinations/:key", put_combination)
-  router.write("DELETE /registers/:id/accounts/:account/combinations/:key", delete_combination)
+  router.write("PUT /registers/:id/accounts/:account/combinations/:key", put_for_account)
+  router.write("DELETE /registers/:id/accounts/:account/combinations/:key", delete_for_account)
+  router.write("PUT /registers/:id/places/:place/combinations/:key", put_for_place)
+  router.write("DELETE /registers/:id/places/:place/combinations/:key", delete_for_place)
 }
 
 data EntryReply { key: Text, kind: Kind, name: Text }
-data CombinationReply { account: Text, key: Text, needs: List<Key>, note: Note? }
+data CombinationReply { account: Key?, place: Key?, key: Text, needs: List<Key>, note: Note? }
 data EntriesReply is Json { entries: List<EntryReply>, combinations: List<CombinationReply> }
 
 fn list(caller: SignedIn<Text>, request: Request, id: Str) -> EntriesReply {
@@ -28,8 +31,9 @@ fn list(caller: SignedIn<Text>, request: Request, id: Str) -> EntriesReply {
         kind: entry.kind,
         name: entry.name,
       }),
-      combinations: inventory.combinations.map(((account, key), combination) => {
-        CombinationReply { account, key, needs: combination.needs, note: combination.note }
+      combinations: inventory.combinations.map(((opens, key), combination) => {
+        (account, place) = (inventory.key_if(opens, :account), inventory.key_if(opens, :place))
+        CombinationReply { account, place, key, needs: combination.needs, note: combination.note }
       }),
     }
   })
@@ -60,7 +64,7 @@ fn delete_entry(caller: SignedIn<Text>, request: Request, id: Str, key: Key) -> 
 
 data NewCombination is Json { needs: Needs, note: Note? }
 
-fn put_combination(
+fn put_for_account(
   caller: SignedIn<Text>,
   request: Request,
   id: Str,
@@ -68,22 +72,68 @@ fn put_combination(
   key: Key,
   new: NewCombination,
 ) -> Response {
+  put_combination(caller, request, id, :account, account, key, new)
+}
+
+fn put_for_place(
+  caller: SignedIn<Text>,
+  request: Request,
+  id: Str,
+  place: Key,
+  key: Key,
+  new: NewCombination,
+) -> Response {
+  put_combination(caller, request, id, :place, place, key, new)
+}
+
+fn put_combination(
+  caller: SignedIn<Text>,
+  request: Request,
+  id: Str,
+  kind: Kind,
+  opens: Key,
+  key: Key,
+  new: NewCombination,
+) -> Response {
   access.write(request, caller, id, (register, _) => {
+    register.inventory.check_is(opens, kind)
     combination = Combination { needs: Set.of(new.needs).into_list(), note: new.note }
-    register.inventory.put_combination(account, key, combination)
+    register.inventory.put_combination(opens, key, combination)
     http.empty(204)
   })
 }
 
-fn delete_combination(
+fn delete_for_account(
   caller: SignedIn<Text>,
   request: Request,
   id: Str,
   account: Key,
   key: Key,
 ) -> Response {
+  delete_combination(caller, request, id, :account, account, key)
+}
+
+fn delete_for_place(
+  caller: SignedIn<Text>,
+  request: Request,
+  id: Str,
+  place: Key,
+  key: Key,
+) -> Response {
+  delete_combination(caller, request, id, :place, place, key)
+}
+
+fn delete_combination(
+  caller: SignedIn<Text>,
+  request: Request,
+  id: Str,
+  kind: Kind,
+  opens: Key,
+  key: Key,
+) -> Response {
   access.write(request, caller, id, (register, _) => {
-    register.inventory.remove_combination(account, key)
+    if register.inventory.kind_of(opens) != kind { fail error.not_found() }
+    register.inventory.remove_combination(opens, key)
     http.empty(204)
   })
 }
