@@ -2,6 +2,7 @@
 import error
 import time { Date }
 import server/store
+import ./places { is_inside }
 import ./words { Key, Name, Note }
 
 const max_entries = 500
@@ -10,13 +11,13 @@ const max_holdings = 1_000
 const max_withdrawals = 100
 
 // `memorized` is something that people know by heart, such as a password.
-pub table Kind | is_object: Bool {
-  person       | false
-  device       | true
-  paper_code   | true
-  memorized    | true
-  account      | false
-  place        | false
+pub table Kind | is_object: Bool | can_have_place: Bool {
+  person       | false           | false
+  device       | true            | true
+  paper_code   | true            | true
+  memorized    | true            | false
+  account      | false           | false
+  place        | false           | true
 }
 
 pub data Entry { kind: Kind, name: Name }
@@ -47,6 +48,7 @@ pub type Inventory {
   pub readonly combinations: Map<(Key, Key), Combination> = Map(),  // by what it opens, and its key
   pub readonly holdings: Map<(Key, Key), Holding> = Map(),          // by object and person
   pub readonly withdrawals: Map<Key, Withdrawal> = Map(),
+  pub readonly kept_in: Map<Key, Key> = Map(),  // the place that's directly around each thing
 }
   // A combination opens an account or a place. It needs only what's recorded, and never a place.
   claim every (opens, _), combination in @combinations {
@@ -65,6 +67,11 @@ pub type Inventory {
   claim every _, withdrawal in @withdrawals {
     @entries.has(withdrawal.entry)
       and if withdrawal.holder is some(person) { @holdings.has((withdrawal.entry, person)) }
+  }
+
+  // Only a device, a paper code or a place is kept somewhere, and only in a place.
+  claim every thing, place in @kept_in {
+    @entries.get(thing)?.kind.can_have_place == true and @entries.get(place)?.kind == :place
   }
 
 pub Inventory is store.Row
@@ -105,6 +112,8 @@ pub fn Inventory.put_entry(edit self, key: Key, entry: Entry) {
     @entries.get(id) == if succeeds and id == key { some(entry) } else { (old @entries).get(id) }
   }
 
+  claim identical(@kept_in, old @kept_in)
+
   match @kind_of(key) {
     some(kind) => if kind != entry.kind {
       fail error.conflict("An entry's kind can't change.", code: "other_kind")
@@ -133,6 +142,10 @@ pub spec fn Inventory.lacks_just_entry(self, before: Inventory, gone: Key) -> Bo
       was = before.withdrawals.get(key)
       @withdrawals.get(key) == if was?.entry == gone or was?.holder == gone { none } else { was }
     })
+    and (every thing: Key {
+      was = before.kept_in.get(thing)
+      @kept_in.get(thing) == if thing == gone or was == gone { none } else { was }
+    })
 }
 
 // A combination that needs the entry goes whole. Taking out just that need would make the account
@@ -145,7 +158,53 @@ pub fn Inventory.remove_entry(edit self, key: Key) {
   @combinations.retain(((opens, _), combination) => opens != key and not combination.needs.has(key))
   @withdrawals.retain((_, withdrawal) => withdrawal.entry != key and withdrawal.holder != key)
   @holdings.retain(((object, person), _) => object != key and person != key)
+  @kept_in.retain((thing, place) => thing != key and place != key)
   @entries.retain((other, _) => other != key)
+}
+
+// The thing has this place, or none, and everything else is as it was, including confirmations.
+pub spec fn Inventory.moves_just(self, before: Inventory, thing: Key, place: Key?) -> Bool {
+  identical(@entries, before.entries)
+    and identical(@combinations, before.combinations)
+    and identical(@holdings, before.holdings)
+    and identical(@withdrawals, before.withdrawals)
+    and every key: Key {
+      @kept_in.get(key) == if key == thing { place } else { before.kept_in.get(key) }
+    }
+}
+
+pub fn Inventory.set_place(edit self, thing: Key, place: Key) {
+  claim succeeds
+    == old (@entries.get(thing)?.kind is some(:device | :paper_code | :place)
+      and @entries.get(place)?.kind == :place
+      and place != thing
+      and not is_inside(@kept_in, place, thing))
+  claim if succeeds { @moves_just(old self, thing, place) } else { identical(self, old self) }
+
+  @check_can_have_place(thing)
+  if @kind_of(place) != :place {
+    fail error.bad_request("Record that place as an entry first.", code: "unknown_entry")
+  }
+
+  if place == thing or places.outermost(@kept_in, place, Set.of([thing])) is not none {
+    fail error.conflict("A place can't be inside itself.", code: "inside_itself")
+  }
+
+  @kept_in[thing] = place
+}
+
+pub fn Inventory.clear_place(edit self, thing: Key) {
+  claim succeeds == old (@entries.get(thing)?.kind is some(:device | :paper_code | :place))
+  claim if succeeds { @moves_just(old self, thing, none) } else { identical(self, old self) }
+
+  @check_can_have_place(thing)
+  @kept_in.retain((other, _) => other != thing)
+}
+
+fn Inventory.check_can_have_place(self, key: Key) {
+  if @kind_of(key)?.can_have_place != true {
+    fail error.new(404, "There's no such device, paper code or place.", code: "not_found")
+  }
 }
 
 pub fn Inventory.put_combination(edit self, opens: Key, key: Key, combination: Combination) {
@@ -217,6 +276,7 @@ pub spec fn Inventory.lacks_just_holding(
 ) -> Bool {
   identical(@entries, before.entries)
     and identical(@combinations, before.combinations)
+    and identical(@kept_in, before.kept_in)
     and (every id: (Key, Key) {
       @holdings.get(id) == if id == (object, person) { none } else { before.holdings.get(id) }
     })
@@ -239,6 +299,7 @@ pub spec fn Inventory.differs_only_for(self, person: Key, before: Inventory) -> 
   identical(@entries, before.entries)
     and identical(@combinations, before.combinations)
     and identical(@withdrawals, before.withdrawals)
+    and identical(@kept_in, before.kept_in)
     and @holdings.keys() == before.holdings.keys()
     and every id: (Key, Key) {
       @holdings.has(id) == before.holdings.has(id)
@@ -290,7 +351,7 @@ pub fn Inventory.plan_withdrawal(edit self, key: Key, withdrawal: Withdrawal) {
 
   // Planning takes nothing out.
   claim identical(@entries, old @entries) and identical(@combinations, old @combinations)
-  claim identical(@holdings, old @holdings)
+  claim identical(@holdings, old @holdings) and identical(@kept_in, old @kept_in)
 
   if not @entries.has(withdrawal.entry) {
     fail error.bad_request("There's no such entry to withdraw.", code: "unknown_entry")

@@ -4,7 +4,9 @@ import server/access_test { Customer }
 import server/request_search
 import server/scenarios { TestClient, anonymous, as_user, kill, start }
 import server/two_worlds
-import ./testing { add_entry, add_trustee, found_register, invite, log_in, sign_up, with_server }
+import ./testing {
+  add_entry, add_trustee, found_register, invite, keep_in, log_in, sign_up, with_server,
+}
 
 const new_register = `{"name":"Food bank","administrator":{"key":"ann","name":"Ann"}}`
 
@@ -42,6 +44,7 @@ fn set_up_customer(name: Str) -> Customer {
 
   _ = admin.put("{register}/accounts/account/combinations/usual", `{"needs":["device"]}`)
   _ = admin.put("{register}/places/place/combinations/dial", `{"needs":["memorized"]}`)
+  _ = keep_in(admin, register, "device", "place")
   add_entry(admin, register, "{name}-vault", "account", "Vault")
   _ = admin.put(
     "{register}/accounts/{name}-vault/combinations/own",
@@ -118,7 +121,7 @@ test "a trustee can't tell that there's a device which they don't hold" with sce
   })
 }
 
-test "a trustee can't tell who else holds their object, what it opens or what's planned"
+test "a trustee can't tell who else holds their object, where, what it opens or what's planned"
     with scenarios {
   set_time_limit(5m)
   two_worlds.run(with_server, worlds => {
@@ -141,6 +144,8 @@ test "a trustee can't tell who else holds their object, what it opens or what's 
         expect ann.put("{register}/withdrawals/{key}", withdrawal).status() == 200
       }
 
+      add_entry(ann, register, "safe", "place", "safe")
+      expect keep_in(ann, register, "kit", "safe").status() == 204
       add_entry(ann, register, "vault", "account", "vault")
       ann.put("{register}/accounts/vault/combinations/kit", `{"needs":["kit","bo"]}`)
     })
@@ -153,6 +158,8 @@ test "a trustee can't tell who else holds their object, what it opens or what's 
 // The two-worlds tests can't make up these requests by themselves.
 fn try_keyed_writes(outsider: TestClient, register: Str, key: Str) {
   _ = outsider.delete("{register}/entries/{key}")
+  _ = keep_in(outsider, register, key, key)
+  _ = outsider.delete("{register}/entries/{key}/place")
   _ = outsider.delete("{register}/seats/{key}")
   _ = outsider.post("{register}/seats/{key}/invitation", "")
   _ = outsider.post("{register}/my/holdings/{key}/confirmation", "")

@@ -125,6 +125,7 @@ spec fn is_own_change(member: Str, before: Register, after: Register) -> Bool {
     and after.inventory.entries == before.inventory.entries
     and after.inventory.combinations == before.inventory.combinations
     and after.inventory.withdrawals == before.inventory.withdrawals
+    and after.inventory.kept_in == before.inventory.kept_in
     and after.inventory.holdings.keys() == before.inventory.holdings.keys()
     and (every id, holding in after.inventory.holdings {
       before.inventory.holdings.get(id) == holding
@@ -155,10 +156,11 @@ fn is_allowed_change(member: Str, before: read Register?, after: read Register?)
 
 fn changes_only_own_confirmations(person: Key?, before: Inventory, after: Inventory) -> Bool {
   // A new field won't compile until it's listed here.
-  Inventory { entries, combinations, holdings, withdrawals } = after
+  Inventory { entries, combinations, holdings, withdrawals, kept_in } = after
   entries == before.entries
     and combinations == before.combinations
     and withdrawals == before.withdrawals
+    and kept_in == before.kept_in
     and holdings.keys() == before.holdings.keys()
     and holdings.all((id, holding) => id.1 == person or holding == before.holdings[id])
 }

@@ -17,6 +17,7 @@ fn is_allowed(member: Str, make_edit: fn(edit State)) -> Bool {
 
     register.roster.accept([0; 32], "bo", Moment.epoch())
     register.inventory.put_entry("codes", Entry { kind: :paper_code, name: "Codes" })
+    register.inventory.put_entry("safe", Entry { kind: :place, name: "Safe" })
     for person in ["admin", "bo", "cy"] { register.inventory.add_holding("codes", person) }
     register.inventory.set_confirmation("codes", "cy", Moment.epoch() + 1h)
     register.inventory.set_confirmation("codes", "admin", Moment.epoch() + 1h)
@@ -79,6 +80,12 @@ test "a confirmation comes from its holder, and expires on time" {
 test "a trustee can't change who holds what, or retract another's confirmation" {
   expect not may_edit("bo", register => register.inventory.remove_holding("codes", "bo"))
   expect not may_edit("bo", register => register.inventory.retract_confirmations("cy"))
+}
+
+test "only an administrator says where something is kept" {
+  member = each("ann", "bo")
+  expect may_edit(member, register => register.inventory.set_place("codes", "safe"))
+    == (member == "ann")
 }
 
 test "a confirmation ends with the seat that gave it" {

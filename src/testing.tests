@@ -1,6 +1,6 @@
 // Helpers for the scenes, which run the real server on a simulated network, disk and clock.
 import json
-import server/scenarios { TestClient, anonymous, as_user }
+import server/scenarios { Reply, TestClient, anonymous, as_user }
 import ./main
 
 pub fn with_server(scene: fn()) { scenarios.run(main.main, scene) }
@@ -91,4 +91,46 @@ pub fn set_up_example() -> (TestClient, Text) {
   withdrawal = `{"entry":"phone","on":"2027-06-01"}`
   expect ann.put("{register}/withdrawals/old-phone", withdrawal).status() == 200
   (ann, register)
+}
+
+// Gives the combination at this path a single need.
+pub fn set_need(admin: TestClient, path: Str, need: Str) {
+  expect admin.put(path, `{"needs":["` + need + `"]}`).status() == 204
+}
+
+pub fn keep_in(client: TestClient, register: Str, thing: Str, place: Str) -> Reply {
+  client.put("{register}/entries/{thing}/place", json.object().put("place", place).finish())
+}
+
+// That register, with a code sheet as a second way into the email. The sheet is in a safe whose
+// number Ann knows, and the safe and the phone are in the office. Returns Ann and its path.
+pub fn set_up_office() -> (TestClient, Text) {
+  (ann, register) = set_up_example()
+  expect ann.delete("{register}/withdrawals/old-phone").status() == 204
+  add_entry(ann, register, "number", "memorized", "Safe number")
+  add_entry(ann, register, "sheet", "paper_code", "Code sheet")
+  for object in ["number", "sheet"] {
+    expect ann.put("{register}/objects/{object}/holders/ann", "").status() == 204
+    expect ann.post("{register}/my/holdings/{object}/confirmation", "").status() == 200
+  }
+
+  add_entry(ann, register, "office", "place", "Office")
+  set_need(ann, "{register}/places/office/combinations/door", "ann")
+  add_entry(ann, register, "safe", "place", "Safe")
+  set_need(ann, "{register}/places/safe/combinations/dial", "number")
+  for (thing, place) in [("phone", "office"), ("safe", "office"), ("sheet", "safe")] {
+    expect keep_in(ann, register, thing, place).status() == 204
+  }
+
+  set_need(ann, "{register}/accounts/email/combinations/paper", "sheet")
+  (ann, register)
+}
+
+// Each entry that has a place, as in "sheet in safe".
+pub fn whereabouts(admin: TestClient, register: Str) -> List<Text> {
+  listed = json.parse(admin.get("{register}/entries").body)
+  listed.at("entries").items().filter_map(entry => {
+    place = try entry.at("place").opt_text()
+    "{entry.at("key").text()} in {place}"
+  })
 }

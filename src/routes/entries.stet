@@ -1,4 +1,4 @@
-// The routes by which an administrator records entries and combinations.
+// The routes by which an administrator records entries, their places and combinations.
 import error
 import json { Json }
 import server/http { Request, Response, SignedIn }
@@ -12,13 +12,15 @@ pub fn add_routes(edit router: http.Router<Text>) {
   router.read("GET /registers/:id/entries", list)
   router.write("PUT /registers/:id/entries/:key", put_entry)
   router.write("DELETE /registers/:id/entries/:key", delete_entry)
+  router.write("PUT /registers/:id/entries/:key/place", set_place)
+  router.write("DELETE /registers/:id/entries/:key/place", clear_place)
   router.write("PUT /registers/:id/accounts/:account/combinations/:key", put_for_account)
   router.write("DELETE /registers/:id/accounts/:account/combinations/:key", delete_for_account)
   router.write("PUT /registers/:id/places/:place/combinations/:key", put_for_place)
   router.write("DELETE /registers/:id/places/:place/combinations/:key", delete_for_place)
 }
 
-data EntryReply { key: Text, kind: Kind, name: Text }
+data EntryReply { key: Text, kind: Kind, name: Text, place: Key? }
 data CombinationReply { account: Key?, place: Key?, key: Text, needs: List<Key>, note: Note? }
 data EntriesReply is Json { entries: List<EntryReply>, combinations: List<CombinationReply> }
 
@@ -30,6 +32,7 @@ fn list(caller: SignedIn<Text>, request: Request, id: Str) -> EntriesReply {
         key,
         kind: entry.kind,
         name: entry.name,
+        place: inventory.kept_in.get(key),
       }),
       combinations: inventory.combinations.map(((opens, key), combination) => {
         (account, place) = (inventory.key_if(opens, :account), inventory.key_if(opens, :place))
@@ -58,6 +61,28 @@ fn put_entry(
 fn delete_entry(caller: SignedIn<Text>, request: Request, id: Str, key: Key) -> Response {
   access.write(request, caller, id, (register, _) => {
     register.remove_entry(key)
+    http.empty(204)
+  })
+}
+
+data NewPlace is Json { place: Key }
+
+fn set_place(
+  caller: SignedIn<Text>,
+  request: Request,
+  id: Str,
+  key: Key,
+  new: NewPlace,
+) -> Response {
+  access.write(request, caller, id, (register, _) => {
+    register.inventory.set_place(key, new.place)
+    http.empty(204)
+  })
+}
+
+fn clear_place(caller: SignedIn<Text>, request: Request, id: Str, key: Key) -> Response {
+  access.write(request, caller, id, (register, _) => {
+    register.inventory.clear_place(key)
     http.empty(204)
   })
 }

@@ -1,5 +1,9 @@
+import tasks
 import server/scenarios
-import ../testing { add_entry, found_register, set_up_example, sign_up, with_server }
+import ../testing {
+  add_entry, add_trustee, found_register, keep_in, set_up_example, set_up_office, sign_up,
+  whereabouts, with_server,
+}
 
 with scenarios
 
@@ -72,5 +76,97 @@ test "nobody holds a place, and no combination needs one" {
     }
 
     expect ann.get("{register}/entries").body == listed
+  })
+}
+
+test "a thing has one place, which outlasts renaming, and moving it keeps its confirmations" {
+  with_server(() => {
+    (ann, register) = set_up_office()
+    add_entry(ann, register, "sheet", "paper_code", "Sheet")
+    add_entry(ann, register, "safe", "place", "Strongbox")
+    expect whereabouts(ann, register) == ["phone in office", "sheet in safe", "safe in office"]
+
+    holdings = ann.get("{register}/holdings").body
+    expect keep_in(ann, register, "phone", "safe").status() == 204
+    for _ in 0..2 {
+      expect ann.delete("{register}/entries/sheet/place").status() == 204
+    }
+
+    expect whereabouts(ann, register) == ["phone in safe", "safe in office"]
+    expect ann.get("{register}/holdings").body == holdings
+  })
+}
+
+test "a new entry doesn't get the place or the contents of a deleted one with its key" {
+  with_server(() => {
+    (ann, register) = set_up_office()
+    expect ann.delete("{register}/entries/safe").status() == 204
+    add_entry(ann, register, "safe", "place", "New safe")
+    expect whereabouts(ann, register) == ["phone in office"]
+  })
+}
+
+test "nothing is put inside itself, or is or has a place if it's of the wrong kind" {
+  with_server(() => {
+    (ann, register) = set_up_office()
+    add_entry(ann, register, "box", "place", "Box")
+    expect keep_in(ann, register, "box", "safe").status() == 204
+    before = ["entries", "holdings"].map(list => ann.get("{register}/{list}").body)
+    for (thing, place) in [("office", "safe"), ("safe", "safe"), ("office", "box")] {
+      reply = keep_in(ann, register, thing, place)
+      expect reply.status() == 409 and reply.text_at("error") == "inside_itself"
+    }
+
+    for thing in ["number", "ann", "email", "unknown"] {
+      for place in ["safe", "vault"] { expect keep_in(ann, register, thing, place).status() == 404 }
+      expect ann.delete("{register}/entries/{thing}/place").status() == 404
+    }
+
+    for reply in [
+      keep_in(ann, register, "sheet", "vault"),
+      keep_in(ann, register, "sheet", "sheet"),
+      keep_in(ann, register, "sheet", "unknown"),
+      ann.put("{register}/accounts/email/combinations/visit", `{"needs":["office"]}`),
+    ] {
+      expect reply.status() == 400 and reply.text_at("error") == "unknown_entry"
+    }
+
+    expect ["entries", "holdings"].map(list => ann.get("{register}/{list}").body) == before
+  })
+}
+
+test "of two places that are put in each other at once, one is refused" {
+  with_server(() => {
+    (ann, register) = set_up_example()
+    keys = ["box", "bag"]
+    for key in keys { add_entry(ann, register, key, "place", key) }
+    statuses = simulate(
+      only: [],
+      () => tasks.map_index(2, i => keep_in(ann, register, keys[i], keys[1 - i]).status()),
+    )
+    expect statuses.sorted() == [204, 409] and whereabouts(ann, register).size == 1
+  })
+}
+
+test "a trustee can neither see nor change where their object is kept" {
+  with_server(() => {
+    (ann, register) = set_up_office()
+    bob = add_trustee(ann, register, "bob")
+    expect ann.put("{register}/objects/sheet/holders/bob", "").status() == 204
+    expect bob.post("{register}/my/holdings/sheet/confirmation", "").status() == 200
+    for reply in [
+      keep_in(bob, register, "sheet", "office"),
+      bob.delete("{register}/entries/sheet/place"),
+      bob.put("{register}/places/safe/combinations/dial", `{"needs":["bob"]}`),
+      bob.delete("{register}/places/safe/combinations/dial"),
+    ] {
+      expect reply.status() == 403
+    }
+
+    own = bob.get("{register}/my/holdings").body
+    expect keep_in(ann, register, "sheet", "office").status() == 204
+    expect bob.get("{register}/my/holdings").body == own
+    expect ann.delete("{register}/entries/sheet/place").status() == 204
+    expect bob.get("{register}/my/holdings").body == own
   })
 }
