@@ -124,7 +124,8 @@ pub fn Inventory.put_entry(edit self, key: Key, entry: Entry) {
   @entries[key] = entry
 }
 
-// The entry has gone, with all that refers to it, and everything else is as it was.
+// The entry has gone, with all that refers to it and the confirmations of all that was inside it.
+// Everything else is as it was.
 pub spec fn Inventory.lacks_just_entry(self, before: Inventory, gone: Key) -> Bool {
   (every key: Key {
     @entries.get(key) == if key == gone { none } else { before.entries.get(key) }
@@ -136,7 +137,14 @@ pub spec fn Inventory.lacks_just_entry(self, before: Inventory, gone: Key) -> Bo
     })
     and (every object: Key, person: Key {
       was = before.holdings.get((object, person))
-      @holdings.get((object, person)) == if object == gone or person == gone { none } else { was }
+      @holdings.get((object, person))
+        == if object == gone or person == gone or was is none {
+          none
+        } else if is_inside(before.kept_in, object, gone) {
+          some(Holding {})
+        } else {
+          was
+        }
     })
     and (every key: Key {
       was = before.withdrawals.get(key)
@@ -149,17 +157,37 @@ pub spec fn Inventory.lacks_just_entry(self, before: Inventory, gone: Key) -> Bo
 }
 
 // A combination that needs the entry goes whole. Taking out just that need would make the account
-// look easier to open than it is.
+// look easier to open than it is. So would keeping the confirmations of what was in a place, since
+// nobody has said where that is now.
 pub fn Inventory.remove_entry(edit self, key: Key) {
   claim not @entries.has(key)
   claim every id, combination in @combinations { (old @combinations).get(id) == combination }
   claim @lacks_just_entry(old self, key)
 
+  proof places.nothing_is_inside_an_empty_place(@kept_in, key)
+  if @kind_of(key) == :place { @retract_confirmations_of(places.contents(@kept_in, key)) }
   @combinations.retain(((opens, _), combination) => opens != key and not combination.needs.has(key))
   @withdrawals.retain((_, withdrawal) => withdrawal.entry != key and withdrawal.holder != key)
   @holdings.retain(((object, person), _) => object != key and person != key)
   @kept_in.retain((thing, place) => thing != key and place != key)
   @entries.retain((other, _) => other != key)
+}
+
+fn Inventory.retract_confirmations_of(edit self, objects: Set<Key>) {
+  claim every id: (Key, Key) {
+    was = (old @holdings).get(id)
+    @holdings.get(id) == if was is not none and objects.has(id.0) { some(Holding {}) } else { was }
+  }
+
+  ids = @holdings.keys()
+  for at, id in ids {
+    invariant every other: (Key, Key) {
+      is_done = ids[..at].has(other) and objects.has(other.0)
+      @holdings.get(other) == if is_done { some(Holding {}) } else { (old @holdings).get(other) }
+    }
+
+    if objects.has(id.0) { @holdings[id] = Holding {} }
+  }
 }
 
 // The thing has this place, or none, and everything else is as it was, including confirmations.

@@ -27,6 +27,40 @@ pub fn outermost(kept_in: Map<Key, Key>, thing: Key, among: Set<Key>) -> Key? {
   if among.has(direct) { direct } else { none }
 }
 
+// All that's inside the place, however deep. The time is linear in the size of `kept_in`.
+pub fn contents(kept_in: Map<Key, Key>, place: Key) -> Set<Key> {
+  claim every thing: Key { result.has(thing) == is_inside(kept_in, thing, place) }
+
+  var known = Map<Key, Bool>()
+  var inside = Set<Key>()
+  for thing, _ in kept_in {
+    invariant every key, answer in known { answer == is_inside(kept_in, key, place) }
+
+    if find_out(kept_in, thing, place, edit known) { inside.add(thing) }
+  }
+
+  prove every thing: Key { kept_in.has(thing) or not is_inside(kept_in, thing, place) } by {
+    look_outward(kept_in, thing)
+  }
+
+  inside
+}
+
+// Whether the thing is inside the place. `known` has the answers for the places passed so far.
+fn find_out(kept_in: Map<Key, Key>, thing: Key, place: Key, edit known: Map<Key, Bool>) -> Bool {
+  proved require every key, answer in known { answer == is_inside(kept_in, key, place) }
+  claim every key, answer in known { answer == is_inside(kept_in, key, place) }
+  claim result == is_inside(kept_in, thing, place)
+
+  proof look_outward(kept_in, thing)
+  direct = kept_in.get(thing) else return false
+  if direct == place { return true }
+  if known.get(direct) is some(answer) { return answer }
+  answer = find_out(kept_in, direct, place, edit known)
+  known[direct] = answer
+  answer
+}
+
 // A thing is inside its own place and each place around that, and no other.
 pub proof fn look_outward(kept_in: Map<Key, Key>, thing: Key) {
   claim every place: Key {
@@ -55,4 +89,10 @@ pub proof fn look_outward(kept_in: Map<Key, Key>, thing: Key) {
 
 proof fn within_is_inside(kept_in: Map<Key, Key>, thing: Key, place: Key, depth: Depth) {
   claim if is_within(kept_in, thing, place, depth.levels) { is_inside(kept_in, thing, place) }
+}
+
+pub proof fn nothing_is_inside_an_empty_place(kept_in: Map<Key, Key>, place: Key) {
+  claim if every _, direct in kept_in { direct != place } {
+    every thing: Key { not is_inside(kept_in, thing, place) }
+  }
 }

@@ -134,3 +134,9 @@ pub fn whereabouts(admin: TestClient, register: Str) -> List<Text> {
     "{entry.at("key").text()} in {place}"
   })
 }
+
+// Each holding's object and status, as in "sheet confirmed".
+pub fn confirmations(admin: TestClient, register: Str) -> List<Text> {
+  listed = json.parse(admin.get("{register}/holdings").body)
+  listed.at("holdings").items().map(each => "{each.at("object").text()} {each.at("status").text()}")
+}

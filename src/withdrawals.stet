@@ -1,7 +1,8 @@
 // Checks a planned withdrawal for the accounts that it would leave stranded.
 import error
 import time { Date }
-import ./inventory { Inventory, Withdrawal }
+import ./inventory { Holding, Inventory, Withdrawal }
+import ./places { is_inside }
 import ./reach { is_reachable }
 import ./recovery { ways_at }
 import ./register { Register }
@@ -72,7 +73,15 @@ spec fn is_due(planned: [Withdrawal], day: Date, entry: Key, holder: Key?) -> Bo
   }
 }
 
-// All that's due by this day has gone, and the other entries, combinations and holdings are left.
+// The thing is inside a place that's due to go, however far out.
+spec fn is_displaced(thing: Key, kept_in: Map<Key, Key>, planned: [Withdrawal], day: Date) -> Bool {
+  any each in planned {
+    each.holder is none and each.on <= day and is_inside(kept_in, thing, each.entry)
+  }
+}
+
+// All that's due by this day has gone, with the confirmations of what was inside it. The other
+// entries, combinations, holdings and places are left.
 spec fn lacks_just_due(
   left: Inventory,
   before: Inventory,
@@ -83,19 +92,32 @@ spec fn lacks_just_due(
     left.entries.get(key)
       == if is_due(planned, day, key, none) { none } else { before.entries.get(key) }
   })
-    and (every account: Key, key: Key {
-      was = before.combinations.get((account, key))
-      is_gone = is_due(planned, day, account, none)
+    and (every opens: Key, key: Key {
+      was = before.combinations.get((opens, key))
+      is_gone = is_due(planned, day, opens, none)
         or (was is some(combination)
           and any need in combination.needs { is_due(planned, day, need, none) })
-      left.combinations.get((account, key)) == if is_gone { none } else { was }
+      left.combinations.get((opens, key)) == if is_gone { none } else { was }
     })
     and (every object: Key, person: Key {
       is_gone = is_due(planned, day, object, none)
         or is_due(planned, day, person, none)
         or is_due(planned, day, object, person)
+      was = before.holdings.get((object, person))
       left.holdings.get((object, person))
-        == if is_gone { none } else { before.holdings.get((object, person)) }
+        == if is_gone or was is none {
+          none
+        } else if is_displaced(object, before.kept_in, planned, day) {
+          some(Holding {})
+        } else {
+          was
+        }
+    })
+    and (every thing: Key {
+      was = before.kept_in.get(thing)
+      is_gone = is_due(planned, day, thing, none)
+        or (was is some(place) and is_due(planned, day, place, none))
+      left.kept_in.get(thing) == if is_gone { none } else { was }
     })
 }
 

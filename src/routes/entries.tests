@@ -1,8 +1,8 @@
 import tasks
 import server/scenarios
 import ../testing {
-  add_entry, add_trustee, found_register, keep_in, set_up_example, set_up_office, sign_up,
-  whereabouts, with_server,
+  add_entry, add_trustee, confirmations, found_register, keep_in, set_up_example, set_up_office,
+  sign_up, whereabouts, with_server,
 }
 
 with scenarios
@@ -168,5 +168,21 @@ test "a trustee can neither see nor change where their object is kept" {
     expect bob.get("{register}/my/holdings").body == own
     expect ann.delete("{register}/entries/sheet/place").status() == 204
     expect bob.get("{register}/my/holdings").body == own
+  })
+}
+
+test "deleting a place ends the confirmations of all that's inside it, and no others" {
+  with_server(() => {
+    (ann, register) = set_up_office()
+    bob = add_trustee(ann, register, "bob")
+    expect ann.put("{register}/objects/sheet/holders/bob", "").status() == 204
+    expect bob.post("{register}/my/holdings/sheet/confirmation", "").status() == 200
+    (place, left, phone) =
+      each(("office", "sheet in safe", "unconfirmed"), ("safe", "phone in office", "confirmed"))
+    expect ann.delete("{register}/entries/{place}").status() == 204
+
+    expect whereabouts(ann, register) == [left]
+    expect confirmations(ann, register)
+      == ["phone {phone}", "number confirmed", "sheet unconfirmed", "sheet unconfirmed"]
   })
 }
