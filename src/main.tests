@@ -55,6 +55,8 @@ fn set_up_customer(name: Str) -> Customer {
     _ = holder.post("{register}/my/holdings/device/confirmation", "")
   }
 
+  _ = admin.put("{register}/objects/memorized/holders/{name}", "")
+  _ = admin.delete("{register}/objects/memorized/holders/{name}")
   retirement = json.object().put("entry", "{name}-vault").put("on", "2027-06-01").finish()
   _ = admin.put("{register}/withdrawals/retirement", retirement)
   handover =

@@ -3,7 +3,7 @@ import time
 import unicode
 import ./inventory { Inventory }
 import ./reach { Way }
-import ./recovery { Reason, Recovery, Stranded }
+import ./recovery { Missing, Recovery, Stranded }
 import ./register { Register }
 import ./words { Key }
 
@@ -31,7 +31,7 @@ pub fn text_of(register: Register, now: Moment, lost: [Key], recovery: Recovery)
   text
 }
 
-// Each thing that's used has the number of the step that got it.
+// Each thing that's used has the number of the step that got it. A place is the last of them.
 fn instruction(
   inventory: Inventory,
   step: Way,
@@ -39,7 +39,13 @@ fn instruction(
   numbers: Map<Key, Int>,
 ) -> Text {
   name = labels[step.gives]
-  used = listed(step.needs.map(need => "{labels[need]} (step {numbers[need]})"))
+  needs = step.needs.map(need => "{labels[need]} (step {numbers[need]})")
+  used = if inventory.kept_in.has(step.gives) {
+    "{listed(needs[..needs.size - 1])}, in {needs[needs.size - 1]}"
+  } else {
+    listed(needs)
+  }
+
   match inventory.entries[step.gives].kind {
     :person => "Contact {name}."
     :device | :paper_code | :memorized => "Get {name} from {used}."
@@ -54,18 +60,23 @@ fn explanation(stranded: Stranded, labels: Map<Key, Text>) -> Text {
 
   var text = "- {name}\n"
   for blocked in stranded.combinations {
-    missing = blocked.missing.map(each => "{labels[each.key]} ({describe(each.reason)})")
+    missing = blocked.missing.map(each => "{labels[each.key]} ({describe(each, labels)})")
     text.add("  Combination \"{blocked.combination}\" lacks {listed(missing)}.\n")
   }
 
   text
 }
 
-table describe(reason: Reason) -> Str {
-  :lost        => "lost"
-  :not_held    => "no confirmed holder"
-  :holder_lost => "confirmed holder lost"
-  :stranded    => "stranded"
+fn describe(missing: Missing, labels: Map<Key, Text>) -> Text {
+  state = match missing.reason {
+    :lost | :place_lost => "lost"
+    :not_held => "no confirmed holder"
+    :holder_lost => "confirmed holder lost"
+    :place_shut => "shut"
+    :stranded => "stranded"
+  }
+
+  if missing.place is some(place) { "{labels[place]} is {state}" } else { state }
 }
 
 // What to call each entry. That's its name, and also its key if another has the same name.

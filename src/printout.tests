@@ -81,7 +81,7 @@ type Choice = Int where 0 <= it <= 3
 
 test "whatever they're named, a reader can tell a plan's entries apart" (
   world: World,
-  choices: [Choice; 8],
+  choices: [Choice; 11],
   lost: Thing,
 ) {
   var inventory = world.inventory()

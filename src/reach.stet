@@ -1,6 +1,6 @@
-// Works out what can be reached, and in what order. People, objects and accounts are all just keys
-// here, and each has some ways to get it. Nothing is reached until a way to it has all its needs
-// met, so things that only lead to each other are never reached.
+// Works out what can be reached, and in what order. People, objects, places and accounts are all
+// just keys here, and each has some ways to get it. Nothing is reached until a way to it has all
+// its needs met, so things that only lead to each other are never reached.
 import ./words { Key, Note }
 
 // One way to get something, once all of its `needs` are at hand.

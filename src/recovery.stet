@@ -1,20 +1,29 @@
 // What stays reachable after a loss, and the steps that get back in.
 import ./inventory { Inventory }
+import ./places { is_inside }
 import ./reach { Way, gets, is_plan, is_reachable }
-import ./words { Key }
+import ./words { Key, Note }
+
+// These needs, and then the place where the thing is kept, if it has one.
+spec fn and_place(needs: [Key], thing: Key, inventory: Inventory) -> [Key] {
+  if inventory.kept_in.get(thing) is some(place) { needs + [place] } else { needs }
+}
 
 // The only ways to get anything: a person is there to be asked, an object comes from a person whose
-// confirmation hasn't expired, and an account opens with all of one of its combinations.
+// confirmation hasn't expired, and an account or a place opens with all of one of its combinations.
+// Whatever is kept in a place needs that too.
 pub spec fn is_way(way: Way, inventory: Inventory, now: Moment) -> Bool {
   (inventory.entries.get(way.gives)?.kind == :person and way.needs.is_empty())
     or (any (object, person), holding in inventory.holdings {
       way.gives == object
-        and way.needs == [person]
+        and way.needs == and_place([person], object, inventory)
         and holding.confirmed_until is some(until)
         and now < until
     })
-    or (any (account, _), combination in inventory.combinations {
-      way.gives == account and way.needs == combination.needs and way.note == combination.note
+    or (any (opens, _), combination in inventory.combinations {
+      way.gives == opens
+        and way.needs == and_place(combination.needs, opens, inventory)
+        and way.note == combination.note
     })
 }
 
@@ -22,7 +31,7 @@ pub spec fn offers(ways: [Way], key: Key, needs: [Key]) -> Bool {
   any way in ways { way.gives == key and way.needs == needs }
 }
 
-// Of an account's combinations, the one that was recorded first is tried first.
+// Of an entry's combinations, the one that was recorded first is tried first.
 pub fn ways_at(inventory: Inventory, now: Moment) -> List<Way> {
   claim every way in result { is_way(way, inventory, now) }
   claim every key, entry in inventory.entries {
@@ -30,11 +39,13 @@ pub fn ways_at(inventory: Inventory, now: Moment) -> List<Way> {
   }
 
   claim every (object, person), holding in inventory.holdings {
-    if holding.confirmed_until is some(until) and now < until { offers(result, object, [person]) }
+    if holding.confirmed_until is some(until) and now < until {
+      offers(result, object, and_place([person], object, inventory))
+    }
   }
 
-  claim every (account, _), combination in inventory.combinations {
-    offers(result, account, combination.needs)
+  claim every (opens, _), combination in inventory.combinations {
+    offers(result, opens, and_place(combination.needs, opens, inventory))
   }
 
   var ways = List<Way>()
@@ -43,20 +54,30 @@ pub fn ways_at(inventory: Inventory, now: Moment) -> List<Way> {
   }
 
   for (object, person), holding in inventory.holdings {
-    if holding.status(now) is :confirmed { ways.push(Way { gives: object, needs: [person] }) }
+    if holding.status(now) is :confirmed { ways.push(way_to(inventory, object, [person], none)) }
   }
 
-  for (account, _), combination in inventory.combinations {
-    ways.push(Way { gives: account, needs: combination.needs, note: combination.note })
+  for (opens, _), combination in inventory.combinations {
+    ways.push(way_to(inventory, opens, combination.needs, combination.note))
   }
 
   ways
 }
 
-// `Missing.is_true` says what each of these means.
-pub type Reason = lost | not_held | holder_lost | stranded
+fn way_to(inventory: Inventory, gives: Key, needs: [Key], note: Note?) -> Way {
+  claim result.gives == gives and result.note == note
+  claim result.needs == and_place(needs, gives, inventory)
 
-pub data Missing { key: Key, reason: Reason }
+  var way = Way { gives, needs, note }
+  if inventory.kept_in.get(gives) is some(place) { way.needs.push(place) }
+  way
+}
+
+// `Missing.is_true` says what each of these means.
+pub type Reason = lost | place_lost | not_held | holder_lost | place_shut | stranded
+
+// `place` is the outermost one that's lost or shut, if that's the reason.
+pub data Missing { key: Key, reason: Reason, place: Key? = none }
 pub data Blocked { combination: Key, missing: List<Missing> }
 
 // An account that can't be opened, and what each of its combinations lacks.
@@ -74,16 +95,39 @@ spec fn has_holder(object: Key, inventory: Inventory, now: Moment, besides: [Key
   }
 }
 
-// What each reason tells its reader. At most one of them is true of an entry.
-spec fn Missing.is_true(self, inventory: Inventory, now: Moment, lost: [Key]) -> Bool {
-  kind = inventory.entries.get(@key)?.kind
-  is_confirmed = has_holder(@key, inventory, now, [])
-  match @reason {
-    :lost => lost.has(@key)
-    :not_held => not lost.has(@key) and kind?.is_object == true and not is_confirmed
-    :holder_lost =>
-      not lost.has(@key) and is_confirmed and not has_holder(@key, inventory, now, lost)
-    :stranded => not lost.has(@key) and kind == :account
+// None of the place's combinations can be met. That's apart from whether it's lost, or where it is.
+spec fn is_shut(place: Key, inventory: Inventory, ways: [Way], lost: [Key]) -> Bool {
+  inventory.entries.get(place)?.kind == :place
+    and every (opens, _), combination in inventory.combinations {
+      opens != place or any need in combination.needs { not is_reachable(need, ways, lost) }
+    }
+}
+
+// What each reason tells its reader. An object's is the first of these that's true.
+spec fn Missing.is_true(self, inventory: Inventory, now: Moment, ways: [Way], lost: [Key]) -> Bool {
+  (kind, kept_in) = (inventory.entries.get(@key)?.kind, inventory.kept_in)
+  if lost.has(@key) {
+    @reason is :lost and @place is none
+  } else if kind?.is_object != true {
+    @reason is :stranded and @place is none and kind == :account
+  } else if any place in lost { is_inside(kept_in, @key, place) } {
+    @reason is :place_lost
+      and @place is some(place)
+      and is_inside(kept_in, @key, place)
+      and lost.has(place)
+      and every outer in lost { not is_inside(kept_in, place, outer) }
+  } else if not has_holder(@key, inventory, now, []) {
+    @reason is :not_held and @place is none
+  } else if not has_holder(@key, inventory, now, lost) {
+    @reason is :holder_lost and @place is none
+  } else {
+    @reason is :place_shut
+      and @place is some(place)
+      and is_inside(kept_in, @key, place)
+      and is_shut(place, inventory, ways, lost)
+      and every outer: Key {
+        not (is_inside(kept_in, place, outer) and is_shut(outer, inventory, ways, lost))
+      }
   }
 }
 
@@ -102,18 +146,19 @@ pub fn recover(inventory: Inventory, now: Moment, lost: [Key], accounts: [Key]) 
   claim every account in result.stranded {
     every blocked in account.combinations {
       every missing in blocked.missing {
-        not is_reachable(missing.key, ways, lost) and missing.is_true(inventory, now, lost)
+        not is_reachable(missing.key, ways, lost) and missing.is_true(inventory, now, ways, lost)
       }
     }
   }
 
   found = reach.explore(ways_at(inventory, now), lost)
-  confirmed = confirmed_objects(inventory, now)
+  shut = find_shut(inventory, found.reached)
+  out_of_reach = find_missing(inventory, now, lost, found.reached, Set.of(shut))
   recoverable = accounts.filter(account => found.reached.has(account))
   stranded = accounts.filter(account => not found.reached.has(account)).map(account => Stranded {
     account,
     is_lost: lost.has(account),
-    combinations: explain(inventory, account, found.reached, confirmed, lost),
+    combinations: explain(inventory, account, out_of_reach),
   })
 
   steps = reach.steps_toward(recoverable, found.steps)
@@ -142,54 +187,75 @@ pub proof fn accounts_that_only_unlock_each_other_are_stranded(
   reach.a_closed_circle_is_out_of_reach(circle, ways_at(inventory, now), lost)
 }
 
-// The objects that anyone has a current confirmation of, even someone who's lost.
-fn confirmed_objects(inventory: Inventory, now: Moment) -> Set<Key> {
-  claim every object: Key { result.has(object) == has_holder(object, inventory, now, []) }
+// The objects that someone other than these people has a current confirmation of.
+fn confirmed_objects(inventory: Inventory, now: Moment, besides: [Key]) -> Set<Key> {
+  claim every object: Key {
+    result.has(object) == has_holder(object, inventory, now, besides)
+  }
 
   var objects = Set<Key>()
-  for (object, _), holding in inventory.holdings {
-    if holding.status(now) is :confirmed { objects.add(object) }
+  for (object, person), holding in inventory.holdings {
+    if holding.status(now) is :confirmed and not besides.has(person) { objects.add(object) }
   }
 
   objects
 }
 
-fn explain(
+fn find_shut(inventory: Inventory, reached: Set<Key>) -> List<Key> {
+  var unlocked = Set<Key>()
+  for (opens, _), combination in inventory.combinations {
+    if combination.needs.all(need => reached.has(need)) { unlocked.add(opens) }
+  }
+
+  inventory.entries.keys().filter(key => inventory.kind_of(key) == :place and not unlocked.has(key))
+}
+
+// Why each entry that a combination could lack is out of reach. That's worked out once for each,
+// since a thousand combinations may need an object that's hundreds of places deep.
+fn find_missing(
   inventory: Inventory,
-  account: Key,
-  reached: Set<Key>,
-  confirmed: Set<Key>,
+  now: Moment,
   lost: [Key],
-) -> List<Blocked> {
+  reached: Set<Key>,
+  shut: Set<Key>,
+) -> Map<Key, Missing> {
+  (confirmed, held) =
+    (confirmed_objects(inventory, now, []), confirmed_objects(inventory, now, lost))
+  losses = Set.of(lost)
+  var missing = Map<Key, Missing>()
+  for key, entry in inventory.entries {
+    if reached.has(key) or entry.kind is :place { continue }
+    missing[key] = if losses.has(key) {
+      Missing { key, reason: :lost }
+    } else if entry.kind is :account {
+      Missing { key, reason: :stranded }
+    } else if places.outermost(inventory.kept_in, key, losses) is some(place) {
+      Missing { key, reason: :place_lost, place }
+    } else if not confirmed.has(key) {
+      Missing { key, reason: :not_held }
+    } else if not held.has(key) {
+      Missing { key, reason: :holder_lost }
+    } else {
+      Missing { key, reason: :place_shut, place: places.outermost(inventory.kept_in, key, shut) }
+    }
+  }
+
+  missing
+}
+
+// What each combination of an account or a place lacks.
+fn explain(inventory: Inventory, entry: Key, out_of_reach: Map<Key, Missing>) -> List<Blocked> {
   claim every blocked in result {
     every missing in blocked.missing {
-      inventory.entries.has(missing.key)
-        and not reached.has(missing.key)
-        and missing.reason == reason_for(inventory, missing.key, confirmed, lost)
+      any _, each in out_of_reach { each == missing }
     }
   }
 
   inventory.combinations.filter_map(((opens, key), combination) => {
-    if opens != account { return none }
-    missing = combination.needs.filter(need => not reached.has(need))
+    if opens != entry { return none }
     Blocked {
       combination: key,
-      missing: missing.map(need => Missing {
-        key: need,
-        reason: reason_for(inventory, need, confirmed, lost),
-      }),
+      missing: combination.needs.filter_map(need => out_of_reach.get(need)),
     }
   })
-}
-
-fn reason_for(inventory: Inventory, missing: Key, confirmed: Set<Key>, lost: [Key]) -> Reason {
-  if lost.has(missing) {
-    :lost
-  } else if inventory.kind_of(missing) == :account {
-    :stranded
-  } else if confirmed.has(missing) {
-    :holder_lost  // If anyone who confirmed it were left, it wouldn't be missing.
-  } else {
-    :not_held
-  }
 }

@@ -1,4 +1,4 @@
-import ./samples { Thing, World, can_get, food_bank, today }
+import ./samples { Thing, World, can_get, food_bank, food_bank_office, places_around, today }
 
 fn after_losing(inventory: Inventory, now: Moment, lost: [Key]) -> Recovery {
   recover(inventory, now, lost, inventory.accounts())
@@ -64,29 +64,75 @@ test "a recovery agrees with the model, and has no idle step" (world: World, thi
   }
 }
 
+fn is_shut_in_model(inventory: Inventory, now: Moment, lost: [Key], place: Key) -> Bool {
+  not inventory.combinations.any(((opens, _), combination) => {
+    opens == place and combination.needs.all(need => can_get(inventory, now, need, lost))
+  })
+}
+
+fn modeled_missing(inventory: Inventory, now: Moment, lost: [Key], key: Key) -> Missing {
+  (kind, around) = (inventory.entries[key].kind, places_around(inventory, key))
+  lost_place: Key? = around.last_where(place => lost.has(place))
+  shut_place: Key? = around.last_where(place => is_shut_in_model(inventory, now, lost, place))
+  holders =
+    inventory.view_holdings(now).filter(view => view.object == key and view.status is :confirmed)
+  reasons: List<(Reason, Bool, Key?)> = [
+    (:lost, lost.has(key), none),
+    (:place_lost, lost_place is not none, lost_place),
+    (:not_held, kind.is_object and holders.is_empty(), none),
+    (:holder_lost, kind.is_object and holders.all(view => lost.has(view.person)), none),
+    (:place_shut, shut_place is not none, shut_place),
+    (:stranded, kind is :account, none),
+  ]
+  (reason, _, place) = reasons.first_where(each => each.1) else panic("no reason is true")
+  Missing { key, reason, place }
+}
+
+fn modeled_lacks(inventory: Inventory, now: Moment, lost: [Key], entry: Key) -> List<Blocked> {
+  inventory.combinations.filter(((opens, _), _) => opens == entry).map(((_, key), combination) => {
+    lacked = combination.needs.filter(need => not can_get(inventory, now, need, lost))
+    Blocked {
+      combination: key,
+      missing: lacked.map(need => modeled_missing(inventory, now, lost, need)),
+    }
+  })
+}
+
+// Returns the reasons that came up.
+fn check_explanations(inventory: Inventory, now: Moment, lost: [Key]) -> List<Reason> {
+  recovery = after_losing(inventory, now, lost)
+  accounts = inventory.accounts().filter(key => not can_get(inventory, now, key, lost))
+  expect recovery.stranded == accounts.map(account => Stranded {
+    account,
+    is_lost: lost.has(account),
+    combinations: modeled_lacks(inventory, now, lost, account),
+  })
+
+  recovery.stranded
+    .flat_map(each => each.combinations)
+    .flat_map(each => each.missing)
+    .map(each => each.reason)
+}
+
 test "each of a stranded account's combinations lacks just what the model can't get" (
   world: World,
   things: [Thing?; 2],
 ) {
-  (inventory, lost) = (world.inventory(), things.filter_map(thing => thing?.key))
-  for stranded in after_losing(inventory, today, lost).stranded {
-    own = inventory.combinations.filter(((account, _), _) => account == stranded.account)
-    expect stranded.is_lost == lost.has(stranded.account)
-    expect stranded.combinations.map(each => (stranded.account, each.combination)) == own.keys()
-    for blocked in stranded.combinations {
-      needs = own[(stranded.account, blocked.combination)].needs
-      expect blocked.missing.map(each => each.key)
-        == needs.filter(need => not can_get(inventory, today, need, lost))
-      for missing in blocked.missing {
-        kind = inventory.entries[missing.key].kind
-        was_at_hand = can_get(inventory, today, missing.key, [])
-        expect match missing.reason {
-          :lost => lost.has(missing.key)
-          :not_held => not lost.has(missing.key) and kind.is_object and not was_at_hand
-          :holder_lost => not lost.has(missing.key) and kind.is_object and was_at_hand
-          :stranded => not lost.has(missing.key) and kind is :account
-        }
-      }
+  _ = check_explanations(world.inventory(), today, things.filter_map(thing => thing?.key))
+}
+
+test "every set of losses in the office gets the model's reasons, and each reason comes up" {
+  inventory = food_bank_office()
+  keys = inventory.entries.keys()
+  var seen = Set<Reason>()
+  for bits in 0..(1 << keys.size) {
+    var lost = List<Key>()
+    for at, key in keys {
+      if ((bits >> at) & 1) == 1 { lost.push(key) }
     }
+
+    for now in [today, today + 24h * 10] { seen.extend(check_explanations(inventory, now, lost)) }
   }
+
+  expect seen == Set.of(Reason.all)
 }

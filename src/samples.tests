@@ -1,4 +1,5 @@
 // Inventories for the tests of the reports, and a plain model to compare those with.
+import error
 import ./inventory { Combination, Entry, Inventory, Kind }
 import ./words { Key }
 
@@ -35,6 +36,24 @@ pub fn food_bank() -> Inventory {
   inventory
 }
 
+// That, with Bo's kit confirmed. It's in a safe whose number Ann knows, and the safe and the phone
+// are in an office that Bo opens.
+pub fn food_bank_office() -> Inventory {
+  var inventory = food_bank()
+  inventory.put_entry("number", Entry { kind: :memorized, name: "Safe number" })
+  inventory.put_entry("safe", Entry { kind: :place, name: "Safe" })
+  inventory.put_entry("office", Entry { kind: :place, name: "Office" })
+  inventory.add_holding("number", "ann")
+  inventory.set_confirmation("number", "ann", today + 24h * 30)
+  inventory.set_confirmation("kit", "bo", today + 24h * 10)
+  inventory.put_combination("safe", "dial", Combination { needs: ["number"] })
+  inventory.put_combination("office", "door", Combination { needs: ["bo"] })
+  inventory.set_place("kit", "safe")
+  inventory.set_place("safe", "office")
+  inventory.set_place("phone", "office")
+  inventory
+}
+
 // A small world has few entries, so that generated ones often depend on each other.
 pub table Thing | key: Key | kind: Kind {
   ann           | "ann"    | :person
@@ -45,15 +64,26 @@ pub table Thing | key: Key | kind: Kind {
   vault         | "vault"  | :account
   bank          | "bank"   | :account
   site          | "site"   | :account
+  office        | "office" | :place
+  safe          | "safe"   | :place
+  tin           | "tin"    | :place
 }
 
 type Bit = Int where 0 <= it <= 1
 type Account = Int where 4 <= it <= 7
+type Need = Int where 0 <= it <= 7
+type Place = Int where 8 <= it <= 10
 type Days = Int where -1 <= it <= 2
 
 pub data Held { object: Bit, person: Bit, days_left: Days? }
-pub data Opens { account: Account, first: Thing, second: Thing? }
-pub data World { held: [Held; 4], opens: [Opens?; 8] }
+pub data Opens { account: Account, first: Need, second: Need? }
+
+// A place opens to one of the people, or with any one thing.
+pub data Lock { person: Bit?, need: Need? }
+
+// `kept` is for the two objects, and then the three places.
+pub data Layout { locks: [Lock; 3], kept: [Place?; 5] }
+pub data World { held: [Held; 4], opens: [Opens?; 8], layout: Layout? }
 
 pub fn World.inventory(self) -> Inventory {
   var inventory = Inventory()
@@ -69,14 +99,41 @@ pub fn World.inventory(self) -> Inventory {
 
   for i, slot in @opens {
     opens = slot else continue
-    needs: List<Key> = [opens.first.key, (opens.second else opens.first).key]
+    needs: List<Key> = [Thing.all[opens.first].key, Thing.all[opens.second else opens.first].key]
     inventory.put_combination(Thing.all[opens.account].key, "{i}", Combination { needs })
   }
 
+  if @layout is some(layout) { layout.add_to(edit inventory) }
   inventory
 }
 
-// The model: a thing can be had if it isn't lost, and can be had without relying on itself.
+fn Layout.add_to(self, edit inventory: Inventory) {
+  for i, lock in @locks {
+    for j, need in [lock.person.map(at => Thing.all[at]), lock.need.map(at => Thing.all[at])] {
+      combination = Combination { needs: [need?.key else continue] }
+      inventory.put_combination(Thing.all[8 + i].key, "{j}", combination)
+    }
+  }
+
+  for i, thing in Thing.all.filter(each => each.kind.can_have_place) {
+    place = Thing.all[@kept[i] else continue].key
+    if place == thing.key or places_around(inventory, place).has(thing.key) {
+      expect inventory.set_place(thing.key, place) fails error.Error { status: 409, .. }
+    } else {
+      inventory.set_place(thing.key, place)
+    }
+  }
+}
+
+// From the innermost to the outermost.
+pub fn places_around(inventory: Inventory, thing: Key) -> List<Key> {
+  var around = List<Key>()
+  while inventory.kept_in.get(around.last() else thing) is some(place) { around.push(place) }
+  around
+}
+
+// The model: a thing can be had if it isn't lost, and it and each place around it can be had
+// without relying on itself.
 // `given_up` has the object and the person of each holding that no longer counts.
 pub fn can_get(
   inventory: Inventory,
@@ -88,10 +145,14 @@ pub fn can_get(
   if without.has(key) { return false }
   var excluded = copy without
   excluded.push(key)
+  for place in places_around(inventory, key) {
+    if not can_get(inventory, now, place, excluded, given_up) { return false }
+  }
+
   match inventory.entries[key].kind {
     :person => true
-    :account => inventory.combinations.any(((account, _), combination) => {
-      account == key
+    :account | :place => inventory.combinations.any(((opens, _), combination) => {
+      opens == key
         and combination.needs.all(need => can_get(inventory, now, need, excluded, given_up))
     })
     else => inventory.holdings.any(((object, person), holding) => {

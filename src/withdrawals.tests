@@ -1,4 +1,4 @@
-import ./samples { Thing, World, can_get, food_bank, today }
+import ./samples { Thing, World, can_get, food_bank, food_bank_office, today }
 
 fn in_days(days: Int, entry: Key, holder: Key? = none) -> Withdrawal {
   Withdrawal { entry, holder, on: time.date(today + 24h * days) }
@@ -124,11 +124,12 @@ test "any withdrawal on any day gets the model's causes" (world: World, others: 
 
 // Generated worlds seldom have two ways in, which the last two causes need.
 test "every pair of withdrawals gets the model's causes, and each cause comes up" {
+  start = each(with_two_ways_in(), food_bank_office())
   var seen = Set<Cause>()
   days = [-2, -1, 0, 9, 10, 30]
-  choices = days.flat_map(each => possible_withdrawals(with_two_ways_in(), each))
+  choices = days.flat_map(each => possible_withdrawals(start, each))
   for other in choices {
-    var inventory = with_two_ways_in()
+    var inventory = copy start
     inventory.plan_withdrawal("other", other)
     for withdrawal in choices {
       for now in [today, today + 24h * 30] {

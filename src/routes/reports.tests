@@ -1,6 +1,8 @@
 import url
 import server/scenarios { TestClient, day, move_clock }
-import ../testing { add_trustee, set_up_circle, set_up_example, with_server }
+import ../testing {
+  add_entry, add_trustee, set_need, set_up_circle, set_up_example, set_up_office, with_server,
+}
 
 with scenarios
 
@@ -149,5 +151,78 @@ test "single points of failure appear when a trustee's confirmation expires" {
     expect report.json_at("already_stranded") == "[]"
     expect report.int_at("ignored_holdings.size") == 1
     expect report.text_at("ignored_holdings.0.object") == "kit"
+  })
+}
+
+test "a plan opens each place before it takes anything from it" {
+  with_server(() => {
+    (ann, register) = set_up_office()
+    add_entry(ann, register, "ann", "person", "Ann")
+    plan = ann.get("{register}/recovery?lost=phone")
+    expect plan.json_at("recoverable") == `["email","vault"]` and plan.int_at("steps.size") == 7
+    expect plan.json_at("steps.3") == `{"get":"safe","using":["number","office"]}`
+    expect plan.json_at("steps.4") == `{"get":"sheet","using":["ann","safe"]}`
+    expect ann.get("{register}/recovery.txt?lost=phone").body.ends_with("""
+      Steps
+      1. Contact Ann.
+      2. Get Safe number from Ann (step 1).
+      3. Open Office with Ann (step 1).
+      4. Open Safe with Safe number (step 2), in Office (step 3).
+      5. Get Code sheet from Ann (step 1), in Safe (step 4).
+      6. Open Email with Code sheet (step 5).
+      7. Open Vault with Email (step 6).
+
+      """)
+  })
+}
+
+// What the email's combination `paper` lacks.
+fn lacked_sheet(admin: TestClient, register: Str, query: Str) -> Text {
+  admin.get("{register}/recovery{query}").json_at("stranded.0.combinations.2.missing.0")
+}
+
+test "one fire takes both ways in, so the office is a single point of failure" {
+  with_server(() => {
+    (ann, register) = set_up_office()
+    report = ann.get("{register}/single-points")
+    expect report.json_at("single_points")
+      == `[{"lost":"ann","kind":"person","strands":["email","vault"]},`
+        + `{"lost":"office","kind":"place","strands":["email","vault"]},`
+        + `{"lost":"email","kind":"account","strands":["vault"]}]`
+    expect report.json_at("strand_nothing_more") == `["vault","phone","number","sheet","safe"]`
+
+    for query in ["?lost=office", "?lost=office&lost=safe&lost=ann"] {
+      expect lacked_sheet(ann, register, query)
+        == `{"key":"sheet","reason":"place_lost","place":"office"}`
+      expect ann.get("{register}/recovery.txt{query}").body
+        .contains(`Combination "paper" lacks Code sheet (Office is lost).`)
+    }
+
+    expect lacked_sheet(ann, register, "?lost=ann") == `{"key":"sheet","reason":"holder_lost"}`
+  })
+}
+
+test "a shut safe keeps its sheet out of reach" {
+  with_server(() => {
+    (ann, register) = set_up_office()
+    query = "?lost=phone&lost=number"
+    expect ann.get("{register}/recovery{query}").int_at("stranded.size") == 2
+    expect lacked_sheet(ann, register, query)
+      == `{"key":"sheet","reason":"place_shut","place":"safe"}`
+    expect ann.get("{register}/recovery.txt{query}").body
+      .contains(`Combination "paper" lacks Code sheet (Safe is shut).`)
+  })
+}
+
+test "a safe doesn't open with what's in it, or with no combination" {
+  with_server(() => {
+    (ann, register) = set_up_office()
+    (dial, plan) = ("{register}/places/safe/combinations/dial", "{register}/recovery?lost=phone")
+    set_need(ann, dial, "sheet")
+    expect ann.get(plan).int_at("stranded.size") == 2
+    expect ann.delete(dial).status() == 204
+    expect ann.get(plan).int_at("stranded.size") == 2
+    expect ann.delete("{register}/entries/sheet/place").status() == 204
+    expect ann.get(plan).json_at("stranded") == "[]"
   })
 }

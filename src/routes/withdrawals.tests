@@ -1,6 +1,8 @@
 import tasks
-import server/scenarios { day, move_clock }
-import ../testing { add_entry, set_up_circle, with_server }
+import server/scenarios { day, move_clock, power_loss, start }
+import ../testing {
+  add_entry, confirmations, set_up_circle, set_up_office, whereabouts, with_server,
+}
 
 with scenarios
 
@@ -96,5 +98,33 @@ test "the last administrator has to hand over before she leaves" {
     expect ann.put("{register}/seats/bo/role", `{"role":"administrator"}`).status() == 204
     expect ann.post(completion, `{}`).status() == 204
     expect ann.get(register).status() == 404 and bo.get(register).status() == 200
+  })
+}
+
+test "withdrawing a place strands what its contents opened, until one of them is confirmed again" {
+  with_server(() => {
+    (ann, register) = set_up_office()
+    planned = "{register}/withdrawals/move"
+    expect ann.put(planned, `{"entry":"office","on":"2027-03-01"}`).json_at("stranded")
+      == `[{"account":"email","cause":"this_withdrawal"},{"account":"vault","cause":"this_withdrawal"}]`
+
+    refused = ann.post("{planned}/completion", `{}`)
+    expect refused.status() == 409 and refused.text_at("error") == "would_strand"
+    expect confirmations(ann, register)
+      == ["phone confirmed", "number confirmed", "sheet confirmed"]
+
+    expect ann.post("{planned}/completion", `{"accept_stranded":["email","vault"]}`).status() == 204
+    expect whereabouts(ann, register) == ["sheet in safe"]
+    expect confirmations(ann, register)
+      == ["phone unconfirmed", "number confirmed", "sheet unconfirmed"]
+
+    expect ann.post("{register}/my/holdings/sheet/confirmation", "").status() == 200
+    if each(false, true) {
+      power_loss()
+      start([])
+    }
+
+    expect ann.get("{register}/recovery").json_at("recoverable") == `["email","vault"]`
+    expect whereabouts(ann, register) == ["sheet in safe"]
   })
 }
