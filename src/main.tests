@@ -57,6 +57,11 @@ fn set_up_customer(name: Str) -> Customer {
 
   _ = admin.put("{register}/objects/memorized/holders/{name}", "")
   _ = admin.delete("{register}/objects/memorized/holders/{name}")
+  for path in ["accounts/account/combinations/spare", "places/place/combinations/spare"] {
+    _ = admin.put("{register}/{path}", `{"needs":["memorized"]}`)
+    _ = admin.delete("{register}/{path}")
+  }
+
   retirement = json.object().put("entry", "{name}-vault").put("on", "2027-06-01").finish()
   _ = admin.put("{register}/withdrawals/retirement", retirement)
   handover =

@@ -3,7 +3,7 @@ import time
 import unicode
 import ./inventory { Inventory }
 import ./reach { Way }
-import ./recovery { Missing, Recovery, Stranded }
+import ./recovery { Blocked, Missing, Recovery }
 import ./register { Register }
 import ./words { Key }
 
@@ -27,7 +27,16 @@ pub fn text_of(register: Register, now: Moment, lost: [Key], recovery: Recovery)
   }
 
   if not recovery.stranded.is_empty() { text.add("\nStranded\n") }
-  for stranded in recovery.stranded { text.add(explanation(stranded, labels)) }
+  for stranded in recovery.stranded {
+    if stranded.is_lost {
+      text.add("- {labels[stranded.account]} is lost.\n")
+    } else {
+      text.add(explanation(stranded.account, stranded.combinations, labels))
+    }
+  }
+
+  if not recovery.shut_places.is_empty() { text.add("\nShut\n") }
+  for shut in recovery.shut_places { text.add(explanation(shut.place, shut.combinations, labels)) }
   text
 }
 
@@ -53,13 +62,12 @@ fn instruction(
   }
 }
 
-fn explanation(stranded: Stranded, labels: Map<Key, Text>) -> Text {
-  name = labels[stranded.account]
-  if stranded.is_lost { return "- {name} is lost.\n" }
-  if stranded.combinations.is_empty() { return "- {name} has no recorded combination.\n" }
+fn explanation(entry: Key, combinations: [Blocked], labels: Map<Key, Text>) -> Text {
+  name = labels[entry]
+  if combinations.is_empty() { return "- {name} has no recorded combination.\n" }
 
   var text = "- {name}\n"
-  for blocked in stranded.combinations {
+  for blocked in combinations {
     missing = blocked.missing.map(each => "{labels[each.key]} ({describe(each, labels)})")
     text.add("  Combination \"{blocked.combination}\" lacks {listed(missing)}.\n")
   }

@@ -93,6 +93,7 @@ test "whatever they're named, a reader can tell a plan's entries apart" (
   found = recovery.recover(inventory, today, [lost.key], inventory.accounts())
   var mentioned = Set.of(found.steps.map(step => step.gives) + inventory.accounts())
   mentioned.add(lost.key)
+  mentioned.extend(found.shut_places.map(shut => shut.place))
   expect Set.of(subjects(printed(inventory, [lost.key]))).size == mentioned.size
 }
 

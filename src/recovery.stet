@@ -83,7 +83,15 @@ pub data Blocked { combination: Key, missing: List<Missing> }
 // An account that can't be opened, and what each of its combinations lacks.
 pub data Stranded { account: Key, is_lost: Bool, combinations: List<Blocked> }
 
-pub data Recovery { recoverable: List<Key>, stranded: List<Stranded>, steps: List<Way> }
+// A place none of whose combinations can be met, and what each of them lacks.
+pub data Shut { place: Key, combinations: List<Blocked> }
+
+pub data Recovery {
+  recoverable: List<Key>,
+  stranded: List<Stranded>,
+  steps: List<Way>,
+  shut_places: List<Shut>,
+}
 
 // Someone other than these people has a current confirmation of the object.
 spec fn has_holder(object: Key, inventory: Inventory, now: Moment, besides: [Key]) -> Bool {
@@ -162,7 +170,9 @@ pub fn recover(inventory: Inventory, now: Moment, lost: [Key], accounts: [Key]) 
   })
 
   steps = reach.steps_toward(recoverable, found.steps)
-  Recovery { recoverable, stranded, steps }
+  shut_places =
+    shut.map(place => Shut { place, combinations: explain(inventory, place, out_of_reach) })
+  Recovery { recoverable, stranded, steps, shut_places }
 }
 
 // If each combination of these accounts needs one of them, then no recovery calls one recoverable.

@@ -108,13 +108,18 @@ fn check_explanations(inventory: Inventory, now: Moment, lost: [Key]) -> List<Re
     combinations: modeled_lacks(inventory, now, lost, account),
   })
 
+  shut = inventory.entries.keys()
+    .filter(key => inventory.kind_of(key) == :place and is_shut_in_model(inventory, now, lost, key))
+  expect recovery.shut_places
+    == shut.map(place => Shut { place, combinations: modeled_lacks(inventory, now, lost, place) })
+
   recovery.stranded
     .flat_map(each => each.combinations)
     .flat_map(each => each.missing)
     .map(each => each.reason)
 }
 
-test "each of a stranded account's combinations lacks just what the model can't get" (
+test "each stranded account and shut place lacks just what the model can't get" (
   world: World,
   things: [Thing?; 2],
 ) {

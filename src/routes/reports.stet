@@ -8,7 +8,7 @@ import ../access
 import ../circles { Circle }
 import ../inventory { Inventory }
 import ../printout
-import ../recovery { Stranded, Recovery }
+import ../recovery { Recovery, Shut, Stranded }
 import ../single_points { Summary }
 import ../state { database }
 import ../words { Key, Note }
@@ -56,6 +56,7 @@ data RecoveryReply is Json {
   recoverable: List<Key>,
   stranded: List<Stranded>,
   steps: List<Step>,
+  shut_places: List<Shut>,
 }
 
 fn show_recovery(
@@ -73,6 +74,7 @@ fn show_recovery(
       recoverable: found.recoverable,
       stranded: found.stranded,
       steps: found.steps.map(step => Step { get: step.gives, using: step.needs, note: step.note }),
+      shut_places: found.shut_places,
     }
   })
 }

@@ -11,7 +11,7 @@ test "a recovery lists its steps in order, or says what's missing" {
     (ann, _, register) = set_up_circle()
     expect ann.get("{register}/recovery?lost=ann&account=vault").body
       == `{"lost":["ann"],"recoverable":["vault"],"stranded":[],"steps":[{"get":"bo","using":[]},`
-        + `{"get":"kit","using":["bo"]},{"get":"vault","using":["kit"]}]}`
+        + `{"get":"kit","using":["bo"]},{"get":"vault","using":["kit"]}],"shut_places":[]}`
 
     both = ann.get("{register}/recovery?lost=phone&lost=bo")
     expect both.json_at("recoverable") == "[]" and both.json_at("steps") == "[]"
@@ -224,5 +224,34 @@ test "a safe doesn't open with what's in it, or with no combination" {
     expect ann.get(plan).int_at("stranded.size") == 2
     expect ann.delete("{register}/entries/sheet/place").status() == 204
     expect ann.get(plan).json_at("stranded") == "[]"
+  })
+}
+
+test "a shut place is listed with what it lacks, whichever account is asked about" {
+  with_server(() => {
+    (ann, register) = set_up_office()
+    for query in ["?lost=phone&lost=number", "?lost=number&account=vault"] {
+      expect ann.get("{register}/recovery{query}").json_at("shut_places")
+        == `[{"place":"safe","combinations":[`
+          + `{"combination":"dial","missing":[{"key":"number","reason":"lost"}]}]}]`
+      expect ann.get("{register}/recovery.txt{query}").body
+        .ends_with(".\n\nShut\n- Safe\n  Combination \"dial\" lacks Safe number (lost).\n")
+    }
+
+    expect ann.delete("{register}/places/safe/combinations/dial").status() == 204
+    expect ann.get("{register}/recovery.txt").body
+      .ends_with("\nShut\n- Safe has no recorded combination.\n")
+  })
+}
+
+test "a place is shut by its own combinations, whether or not it or one around it is lost" {
+  with_server(() => {
+    (ann, register) = set_up_office()
+    expect ann.get("{register}/recovery?lost=office").json_at("shut_places") == "[]"
+    expect not ann.get("{register}/recovery.txt?lost=office").body.contains("Shut")
+    for query in ["?lost=ann", "?lost=office&lost=safe&lost=ann"] {
+      plan = ann.get("{register}/recovery{query}")
+      expect [0, 1].map(at => plan.text_at("shut_places.{at}.place")) == ["office", "safe"]
+    }
   })
 }
