@@ -1,13 +1,13 @@
 import random
 import ./inventory { Combination, Entry }
-import ./samples { Thing, World, can_get, food_bank, today }
+import ./samples { Thing, World, can_get, food_bank, food_bank_office, places_around, today }
 
 test "the email and the vault are a circle, and the bank that depends on them isn't in it" {
   ways_in: List<WayIn> = [
     WayIn { account: "vault", combination: "kit" },
     WayIn { account: "email", combination: "sms" },
   ]
-  circle = Circle { accounts: ["email", "vault"], ways_in, stranded: [] }
+  circle = Circle { accounts: ["email", "vault"], through: [], ways_in, stranded: [] }
   expect find(food_bank(), today, []) == [circle]
   expect find(food_bank(), today, ["phone"]) == [Circle { ..circle, stranded: ["email", "vault"] }]
 }
@@ -16,31 +16,37 @@ test "an account that holds its own codes is a circle" {
   var inventory = food_bank()
   inventory.put_combination("bank", "branch", Combination { needs: ["bo", "bank"] })
   expect find(inventory, today, [])[0]
-    == Circle { accounts: ["bank"], ways_in: [], stranded: ["bank"] }
+    == Circle { accounts: ["bank"], through: [], ways_in: [], stranded: ["bank"] }
 }
 
-// Whether `account` depends on `other` by a chain of 1 to `links` combinations.
-fn depends_on(inventory: Inventory, account: Key, other: Key, links: Int) -> Bool {
-  links > 0 and inventory.combinations.any(((opens, _), combination) => {
-    opens == account
-      and combination.needs.any(
-        need => need == other or depends_on(inventory, need, other, links - 1)
-      )
-  })
+// Whether `entry` depends on `other`, by a chain of combinations and places that avoids `passed`.
+fn depends_on(inventory: Inventory, entry: Key, other: Key, passed: [Key] = []) -> Bool {
+  if passed.has(entry) { return false }
+  var needs = places_around(inventory, entry), chain = copy passed
+  chain.push(entry)
+  for (opens, _), combination in inventory.combinations {
+    if opens == entry { needs.extend(combination.needs) }
+  }
+
+  Set.of(needs).any(need => need == other or depends_on(inventory, need, other, chain))
 }
 
-test "two accounts share a circle just when each depends on the other" (world: World) {
+fn Circle.entries(self) -> List<Key> { @accounts + @through }
+
+test "two entries share a circle just when each depends on the other" (world: World) {
   inventory = world.inventory()
   found = find(inventory, today, [])
-  for a in inventory.accounts() {
-    for b in inventory.accounts() {
-      is_mutual = depends_on(inventory, a, b, 4) and depends_on(inventory, b, a, 4)
-      shared = found.count(circle => circle.accounts.has(a) and circle.accounts.has(b))
+  for a in inventory.entries.keys() {
+    for b in inventory.entries.keys() {
+      is_mutual = depends_on(inventory, a, b) and depends_on(inventory, b, a)
+      shared = found.count(circle => circle.entries().has(a) and circle.entries().has(b))
       expect shared == if is_mutual { 1 } else { 0 }
     }
   }
 
   for circle in found {
+    expect circle.accounts.is_sorted() and circle.through.is_sorted()
+    expect circle.accounts == circle.entries().filter(key => inventory.accounts().has(key))
     expect circle.stranded == circle.accounts.filter(key => not can_get(inventory, today, key, []))
     if circle.ways_in.is_empty() { expect circle.stranded == circle.accounts }
   }
@@ -53,12 +59,19 @@ test "a circle's ways in, and what a loss strands in it, agree with the model" (
   (inventory, lost) = (world.inventory(), things.filter_map(thing => thing?.key))
   for circle in find(inventory, today, lost) {
     // A way in needs nothing that leads back to the account that it opens.
-    ways_in = inventory.combinations.filter(((account, _), combination) => {
-      circle.accounts.has(account)
-        and not combination.needs.any(need => depends_on(inventory, need, account, 4))
+    ways_in = inventory.combinations.filter(((opens, _), combination) => {
+      needs = places_around(inventory, opens) + combination.needs
+      circle.entries().has(opens) and not needs.any(need => depends_on(inventory, need, opens))
     })
 
-    expect circle.ways_in.map(way => (way.account, way.combination)) == ways_in.keys()
+    expect circle.ways_in == ways_in.keys().map(((opens, combination)) => {
+      if circle.accounts.has(opens) {
+        WayIn { account: opens, combination }
+      } else {
+        WayIn { place: opens, combination }
+      }
+    })
+
     expect circle.stranded
       == circle.accounts.filter(key => not can_get(inventory, today, key, lost))
   }
@@ -68,6 +81,13 @@ test "a way in may come from another circle, but can't need anything in its own"
   var inventory = food_bank()
   inventory.put_combination("bank", "app", Combination { needs: ["phone", "bank"] })
   expect find(inventory, today, [])[0].ways_in == [WayIn { account: "bank", combination: "branch" }]
+}
+
+test "a safe's dial is no way into a circle that the office around it is in" {
+  var inventory = food_bank_office()
+  inventory.put_combination("office", "door", Combination { needs: ["kit"] })
+  expect find(inventory, today, [])[1]
+    == Circle { accounts: [], through: ["kit", "office", "safe"], ways_in: [], stranded: [] }
 }
 
 // A small world has no room for long circles, or for several that lead to one another.

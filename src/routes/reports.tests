@@ -255,3 +255,30 @@ test "a place is shut by its own combinations, whether or not it or one around i
     }
   })
 }
+
+test "a circle runs through a safe whose number is in the vault" {
+  with_server(() => {
+    (ann, register) = set_up_office()
+    set_need(ann, "{register}/places/safe/combinations/dial", "vault")
+    expect ann.get("{register}/circles?lost=phone").json_at("circles")
+      == `[{"accounts":["email","vault"],"through":["safe","sheet"],`
+        + `"ways_in":[{"account":"email","combination":"sms"}],"stranded":["email","vault"]}]`
+
+    set_need(ann, "{register}/places/safe/combinations/spare", "number")
+    report = ann.get("{register}/circles?lost=phone")
+    expect report.json_at("circles.0.ways_in")
+      == `[{"account":"email","combination":"sms"},{"place":"safe","combination":"spare"}]`
+    expect report.json_at("circles.0.stranded") == "[]"
+  })
+}
+
+test "a safe that holds its own number is a circle with no accounts" {
+  with_server(() => {
+    (ann, register) = set_up_office()
+    set_need(ann, "{register}/places/safe/combinations/dial", "sheet")
+    report = ann.get("{register}/circles")
+    expect report.int_at("circles.size") == 2 and report.json_at("circles.0.through") == "[]"
+    expect report.json_at("circles.1")
+      == `{"accounts":[],"through":["safe","sheet"],"ways_in":[],"stranded":[]}`
+  })
+}
