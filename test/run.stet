@@ -73,7 +73,7 @@ fn fill(api: web.Client, id: Str) {
 }
 
 // Fails unless the list `name` in the reply has this many items.
-fn check_count(api: web.Client, path: Url, name: Str, count: Int) {
+pub fn check_count(api: web.Client, path: Url, name: Str, count: Int) {
   began = Clock.monotonic()
   reply = json.parse(api.get(path).body)
   Console.print("{name}: {Clock.monotonic() - began}")
@@ -90,23 +90,34 @@ fn check_is_full(api: web.Client, path: Url, body: Str) {
   }
 }
 
-// Signs Ann up and fills her register. Returns her client and the register's id.
-pub fn set_up() -> (web.Client, Text) {
+// Returns Ann's client.
+pub fn sign_up() -> web.Client {
   url = settings.url("URL") else panic("URL isn't set")
   var api = web.Client { site: web.site(url) }
   token = api.post_json<Joined>("/join", `{"name":"ann","password":"a long password"}`).token
   api.auth = web.bearer_from_secret(copy token, url)
+  api
+}
+
+// Signs Ann up and fills her register. Returns her client and the register's id.
+pub fn set_up() -> (web.Client, Text) {
+  api = sign_up()
   id = add_full_register(api)
   (api, id)
 }
 
 // Returns its id.
-pub fn add_full_register(api: web.Client) -> Text {
+pub fn add_register(api: web.Client) -> Text {
   founder = json.object().put("key", key("person", 0)).put("name", "Ann")
-  id = api.post_json<Made>(
+  api.post_json<Made>(
     "/registers",
     json.object().put("name", "Food bank").object("administrator", founder).finish(),
   ).id
+}
+
+// Returns its id.
+pub fn add_full_register(api: web.Client) -> Text {
+  id = add_register(api)
   fill(api, id)
   id
 }
