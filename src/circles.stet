@@ -1,6 +1,6 @@
 // Finds the accounts, objects and places whose recovery leads back to themselves.
 import graph
-import ./inventory { Inventory }
+import ./inventory { Inventory, Kind }
 import ./reach { is_reachable }
 import ./recovery { ways_at }
 import ./words { Key }
@@ -18,28 +18,31 @@ pub data Circle {
   stranded: List<Key>,
 }
 
-spec fn Circle.has(self, key: Key) -> Bool { @accounts.has(key) or @through.has(key) }
-
-// The place around a place counts as a need.
-spec fn Circle.is_way_in(self, opens: Key, key: Key, inventory: Inventory) -> Bool {
-  @has(opens)
-    and inventory.combinations.get((opens, key)) is some(combination)
-    and (every need in combination.needs { not @has(need) })
-    and if inventory.kept_in.get(opens) is some(outer) { not @has(outer) }
+// It's a combination of one of the group that needs none of them. The place around a place counts
+// as a need.
+spec fn WayIn.leads_into(self, group: [Key], inventory: Inventory) -> Bool {
+  either = @account else @place
+  opens = either else return false
+  (@account is none or @place is none)
+    and inventory.entries.get(opens)?.kind
+      == (if @place is none { Kind.account } else { Kind.place })
+    and group.has(opens)
+    and inventory.combinations.get((opens, @combination)) is some(combination)
+    and (every need in combination.needs { not group.has(need) })
+    and if inventory.kept_in.get(opens) is some(outer) { not group.has(outer) }
 }
 
 // Circles, and the entries in each, are in the order of their keys.
 pub fn find(inventory: Inventory, now: Moment, lost: [Key]) -> List<Circle> {
   claim every circle in result {
     every way: WayIn {
-      circle.ways_in.has(way) == match (way.account, way.place) {
-        (some(account), none) => inventory.entries.get(account)?.kind == :account
-          and circle.is_way_in(account, way.combination, inventory)
-        (none, some(place)) => inventory.entries.get(place)?.kind == :place
-          and circle.is_way_in(place, way.combination, inventory)
-        else => false
-      }
+      circle.ways_in.has(way) == way.leads_into(circle.accounts + circle.through, inventory)
     }
+  }
+
+  claim every circle in result {
+    (every key in circle.accounts { inventory.entries.get(key)?.kind == :account })
+      and every key in circle.through { inventory.entries.get(key)?.kind != :account }
   }
 
   claim every circle in result {
@@ -56,16 +59,19 @@ pub fn find(inventory: Inventory, now: Moment, lost: [Key]) -> List<Circle> {
     Circle {
       accounts,
       through: group.filter(key => inventory.kind_of(key) != :account),
-      ways_in: ways_into(Set.of(group), inventory),
+      ways_in: ways_into(group, inventory),
       stranded: accounts.filter(account => not reached.has(account)),
     }
   })
 }
 
-fn ways_into(group: Set<Key>, inventory: Inventory) -> List<WayIn> {
+fn ways_into(group: [Key], inventory: Inventory) -> List<WayIn> {
+  claim every way: WayIn { result.has(way) == way.leads_into(group, inventory) }
+
+  inside = Set.of(group)
   inventory.combinations.filter_map(((opens, key), combination) => {
-    if not group.has(opens) or combination.needs.any(need => group.has(need)) { return none }
-    if inventory.kept_in.get(opens) is some(outer) and group.has(outer) { return none }
+    if not inside.has(opens) or combination.needs.any(need => inside.has(need)) { return none }
+    if inventory.kept_in.get(opens) is some(outer) and inside.has(outer) { return none }
 
     (account, place) = (inventory.key_if(opens, :account), inventory.key_if(opens, :place))
     WayIn { account, place, combination: key }

@@ -167,10 +167,19 @@ pub fn Inventory.remove_entry(edit self, key: Key) {
   proof places.nothing_is_inside_an_empty_place(@kept_in, key)
   if @kind_of(key) == :place { @retract_confirmations_of(places.contents(@kept_in, key)) }
   @combinations.retain(((opens, _), combination) => opens != key and not combination.needs.has(key))
+  prove every _, combination in @combinations {
+    every need in combination.needs {
+      need != key and @entries.has(need) and @entries.get(need)?.kind != :place
+    }
+  }
+
   @withdrawals.retain((_, withdrawal) => withdrawal.entry != key and withdrawal.holder != key)
   @holdings.retain(((object, person), _) => object != key and person != key)
   @kept_in.retain((thing, place) => thing != key and place != key)
   @entries.retain((other, _) => other != key)
+  prove every other: Key {
+    other == key or @entries.get(other) == (old @entries).get(other)
+  }
 }
 
 fn Inventory.retract_confirmations_of(edit self, objects: Set<Key>) {

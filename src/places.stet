@@ -5,6 +5,10 @@ import ./words { Key }
 spec data Depth { levels: Int }
 
 spec fn is_within(kept_in: Map<Key, Key>, thing: Key, place: Key, levels: Int) -> Bool {
+  claim if result {
+    any _, direct in kept_in { direct == place }
+  }
+
   levels > 0
     and kept_in.get(thing) is some(direct)
     and (direct == place or is_within(kept_in, direct, place, levels - 1))
@@ -16,10 +20,18 @@ pub spec fn is_inside(kept_in: Map<Key, Key>, thing: Key, place: Key) -> Bool {
   any depth: Depth { is_within(kept_in, thing, place, depth.levels) }
 }
 
+// Going outward from the thing comes to something that has no place.
+pub spec fn has_outside(kept_in: Map<Key, Key>, thing: Key) -> Bool {
+  not kept_in.has(thing)
+    or any last: Key { is_inside(kept_in, thing, last) and not kept_in.has(last) }
+}
+
 // The outermost of these places that's around the thing.
+// allow(may-not-terminate): `Inventory.set_place` never puts a place inside itself.
 pub fn outermost(kept_in: Map<Key, Key>, thing: Key, among: Set<Key>) -> Key? {
   claim if result is some(place) { among.has(place) and is_inside(kept_in, thing, place) }
   claim every other in among { not is_inside(kept_in, result else thing, other) }
+  claim has_outside(kept_in, thing)
 
   proof look_outward(kept_in, thing)
   direct = try kept_in.get(thing)
@@ -47,6 +59,7 @@ pub fn contents(kept_in: Map<Key, Key>, place: Key) -> Set<Key> {
 }
 
 // Whether the thing is inside the place. `known` has the answers for the places passed so far.
+// allow(may-not-terminate): `Inventory.set_place` never puts a place inside itself.
 fn find_out(kept_in: Map<Key, Key>, thing: Key, place: Key, edit known: Map<Key, Bool>) -> Bool {
   proved require every key, answer in known { answer == is_inside(kept_in, key, place) }
   claim every key, answer in known { answer == is_inside(kept_in, key, place) }
@@ -94,5 +107,95 @@ proof fn within_is_inside(kept_in: Map<Key, Key>, thing: Key, place: Key, depth:
 pub proof fn nothing_is_inside_an_empty_place(kept_in: Map<Key, Key>, place: Key) {
   claim if every _, direct in kept_in { direct != place } {
     every thing: Key { not is_inside(kept_in, thing, place) }
+  }
+}
+
+// Taking out some entries doesn't change what's around a thing that was inside none of them.
+pub proof fn the_rest_stay_put(
+  before: Map<Key, Key>,
+  left: Map<Key, Key>,
+  gone: [Key],
+  thing: Key,
+) {
+  require lacks_just(left, before, gone)
+  claim if not gone.has(thing) and (every key in gone { not is_inside(before, thing, key) }) {
+    every place: Key {
+      is_inside(left, thing, place) == is_inside(before, thing, place)
+    }
+  }
+
+  if not gone.has(thing) and (every key in gone { not is_inside(before, thing, key) }) {
+    prove every place: Key, depth: Depth {
+      is_within(left, thing, place, depth.levels) == is_within(before, thing, place, depth.levels)
+    } by {
+      stays_within(before, left, gone, thing, place, depth.levels)
+    }
+  }
+}
+
+pub spec fn lacks_just(left: Map<Key, Key>, before: Map<Key, Key>, gone: [Key]) -> Bool {
+  every thing: Key {
+    was = before.get(thing)
+    is_gone = gone.has(thing) or (was is some(place) and gone.has(place))
+    left.get(thing) == if is_gone { none } else { was }
+  }
+}
+
+proof fn stays_within(
+  before: Map<Key, Key>,
+  left: Map<Key, Key>,
+  gone: [Key],
+  thing: Key,
+  place: Key,
+  levels: Int,
+) {
+  require lacks_just(left, before, gone), not gone.has(thing)
+  require every key in gone { not is_inside(before, thing, key) }
+  claim is_within(left, thing, place, levels) == is_within(before, thing, place, levels)
+
+  look_outward(before, thing)
+  if levels > 0 and before.get(thing) is some(direct) {
+    prove is_inside(before, thing, direct)
+    stays_within(before, left, gone, direct, place, levels - 1)
+  }
+}
+
+// Each place around the thing is open if the one around it is, or if there's none.
+pub spec fn opens_inward(kept_in: Map<Key, Key>, thing: Key, open: Set<Key>) -> Bool {
+  every place: Key {
+    if is_inside(kept_in, thing, place) and not open.has(place) {
+      kept_in.get(place) is some(outer) and not open.has(outer)
+    }
+  }
+}
+
+pub proof fn the_innermost_opens(kept_in: Map<Key, Key>, thing: Key, open: Set<Key>) {
+  claim if has_outside(kept_in, thing)
+      and opens_inward(kept_in, thing, open)
+      and kept_in.get(thing) is some(direct) {
+    open.has(direct)
+  }
+
+  if opens_inward(kept_in, thing, open) and kept_in.get(thing) is some(direct) {
+    prove every last: Key, depth: Depth {
+      if is_within(kept_in, thing, last, depth.levels) and not kept_in.has(last) {
+        open.has(direct)
+      }
+    } by {
+      opens_from(kept_in, thing, open, last, depth.levels)
+    }
+  }
+}
+
+proof fn opens_from(kept_in: Map<Key, Key>, thing: Key, open: Set<Key>, last: Key, levels: Int) {
+  require opens_inward(kept_in, thing, open),
+    is_within(kept_in, thing, last, levels),
+    not kept_in.has(last)
+  claim kept_in.get(thing) is some(direct) and open.has(direct)
+
+  look_outward(kept_in, thing)
+  if levels > 0 and kept_in.get(thing) is some(direct) {
+    prove is_inside(kept_in, thing, direct)
+    if direct != last { opens_from(kept_in, direct, open, last, levels - 1) }
   }
 }

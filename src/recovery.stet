@@ -31,22 +31,24 @@ pub spec fn offers(ways: [Way], key: Key, needs: [Key]) -> Bool {
   any way in ways { way.gives == key and way.needs == needs }
 }
 
+pub spec fn has_every_way(ways: [Way], inventory: Inventory, now: Moment) -> Bool {
+  (every key, entry in inventory.entries {
+    if entry.kind is :person { offers(ways, key, []) }
+  })
+    and (every (object, person), holding in inventory.holdings {
+      if holding.confirmed_until is some(until) and now < until {
+        offers(ways, object, and_place([person], object, inventory))
+      }
+    })
+    and (every (opens, _), combination in inventory.combinations {
+      offers(ways, opens, and_place(combination.needs, opens, inventory))
+    })
+}
+
 // Of an entry's combinations, the one that was recorded first is tried first.
 pub fn ways_at(inventory: Inventory, now: Moment) -> List<Way> {
   claim every way in result { is_way(way, inventory, now) }
-  claim every key, entry in inventory.entries {
-    if entry.kind is :person { offers(result, key, []) }
-  }
-
-  claim every (object, person), holding in inventory.holdings {
-    if holding.confirmed_until is some(until) and now < until {
-      offers(result, object, and_place([person], object, inventory))
-    }
-  }
-
-  claim every (opens, _), combination in inventory.combinations {
-    offers(result, opens, and_place(combination.needs, opens, inventory))
-  }
+  claim has_every_way(result, inventory, now)
 
   var ways = List<Way>()
   for key, entry in inventory.entries {
@@ -159,9 +161,24 @@ pub fn recover(inventory: Inventory, now: Moment, lost: [Key], accounts: [Key]) 
     }
   }
 
-  found = reach.explore(ways_at(inventory, now), lost)
+  // It lists just the shut places, and what they're said to lack is true in the same way.
+  claim every key: Key {
+    result.shut_places.any(each => each.place == key) == is_shut(key, inventory, ways, lost)
+  }
+
+  claim every place in result.shut_places {
+    every blocked in place.combinations {
+      every missing in blocked.missing {
+        not is_reachable(missing.key, ways, lost) and missing.is_true(inventory, now, ways, lost)
+      }
+    }
+  }
+
+  all_ways = ways_at(inventory, now)
+  found = reach.explore(all_ways, lost)
   shut = find_shut(inventory, found.reached)
-  out_of_reach = find_missing(inventory, now, lost, found.reached, Set.of(shut))
+  out_of_reach =
+    find_missing(inventory, now, lost, found.reached, Set.of(shut), proof_only(all_ways))
   recoverable = accounts.filter(account => found.reached.has(account))
   stranded = accounts.filter(account => not found.reached.has(account)).map(account => Stranded {
     account,
@@ -212,6 +229,14 @@ fn confirmed_objects(inventory: Inventory, now: Moment, besides: [Key]) -> Set<K
 }
 
 fn find_shut(inventory: Inventory, reached: Set<Key>) -> List<Key> {
+  claim every key: Key {
+    result.has(key)
+      == (inventory.entries.get(key)?.kind == :place
+        and every (opens, _), combination in inventory.combinations {
+          opens != key or any need in combination.needs { not reached.has(need) }
+        })
+  }
+
   var unlocked = Set<Key>()
   for (opens, _), combination in inventory.combinations {
     if combination.needs.all(need => reached.has(need)) { unlocked.add(opens) }
@@ -228,14 +253,28 @@ fn find_missing(
   lost: [Key],
   reached: Set<Key>,
   shut: Set<Key>,
+  ways: ProofOnly<List<Way>>,
 ) -> Map<Key, Missing> {
+  proved require has_every_way(ways, inventory, now) and reach.is_closed(reached, ways, lost)
+  proved require every key: Key { shut.has(key) == is_shut(key, inventory, ways, lost) }
+  proved require every key: Key { reached.has(key) == is_reachable(key, ways, lost) }
+  claim every _, each in result {
+    not reached.has(each.key) and each.is_true(inventory, now, ways, lost)
+  }
+
   (confirmed, held) =
     (confirmed_objects(inventory, now, []), confirmed_objects(inventory, now, lost))
   losses = Set.of(lost)
   var missing = Map<Key, Missing>()
   for key, entry in inventory.entries {
+    invariant every _, each in missing {
+      not reached.has(each.key) and each.is_true(inventory, now, ways, lost)
+    }
+
     if reached.has(key) or entry.kind is :place { continue }
-    missing[key] = if losses.has(key) {
+    proof only_its_place_keeps_back_a_held_object(inventory, now, lost, reached, ways, key)
+    prove entry.kind is not :person or lost.has(key)
+    why = if losses.has(key) {
       Missing { key, reason: :lost }
     } else if entry.kind is :account {
       Missing { key, reason: :stranded }
@@ -248,6 +287,9 @@ fn find_missing(
     } else {
       Missing { key, reason: :place_shut, place: places.outermost(inventory.kept_in, key, shut) }
     }
+
+    prove why.is_true(inventory, now, ways, lost) by { cases why.reason }
+    missing[key] = why
   }
 
   missing
@@ -268,4 +310,46 @@ fn explain(inventory: Inventory, entry: Key, out_of_reach: Map<Key, Missing>) ->
       missing: combination.needs.filter_map(need => out_of_reach.get(need)),
     }
   })
+}
+
+proof fn only_its_place_keeps_back_a_held_object(
+  inventory: Inventory,
+  now: Moment,
+  lost: [Key],
+  reached: Set<Key>,
+  ways: [Way],
+  object: Key,
+) {
+  require has_every_way(ways, inventory, now), reach.is_closed(reached, ways, lost)
+  require every key: Key { reached.has(key) == is_reachable(key, ways, lost) }
+  claim if has_holder(object, inventory, now, lost)
+      and places.has_outside(inventory.kept_in, object) {
+    reached.has(object) or lost.has(object) or any place: Key {
+      is_inside(inventory.kept_in, object, place)
+        and (lost.has(place) or is_shut(place, inventory, ways, lost))
+    }
+  }
+
+  prove every place: Key {
+    if is_inside(inventory.kept_in, object, place) { inventory.entries.get(place)?.kind == :place }
+  } by {
+    places.nothing_is_inside_an_empty_place(inventory.kept_in, place)
+  }
+
+  prove every place: Key {
+    if inventory.entries.get(place)?.kind == :place
+        and not reached.has(place)
+        and not lost.has(place)
+        and not is_shut(place, inventory, ways, lost) {
+      inventory.kept_in.get(place) is some(outer) and not reached.has(outer)
+    }
+  }
+
+  prove if has_holder(object, inventory, now, lost)
+      and not reached.has(object)
+      and not lost.has(object) {
+    inventory.kept_in.get(object) is some(direct) and not reached.has(direct)
+  }
+
+  places.the_innermost_opens(inventory.kept_in, object, reached)
 }

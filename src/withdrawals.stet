@@ -73,6 +73,12 @@ spec fn is_due(planned: [Withdrawal], day: Date, entry: Key, holder: Key?) -> Bo
   }
 }
 
+spec fn due_entries(planned: [Withdrawal], day: Date) -> [Key] {
+  claim every key: Key { result.has(key) == is_due(planned, day, key, none) }
+
+  planned.filter(each => each.holder is none and each.on <= day).map(each => each.entry)
+}
+
 // The thing is inside a place that's due to go, however far out.
 spec fn is_displaced(thing: Key, kept_in: Map<Key, Key>, planned: [Withdrawal], day: Date) -> Bool {
   any each in planned {
@@ -113,12 +119,7 @@ spec fn lacks_just_due(
           was
         }
     })
-    and (every thing: Key {
-      was = before.kept_in.get(thing)
-      is_gone = is_due(planned, day, thing, none)
-        or (was is some(place) and is_due(planned, day, place, none))
-      left.kept_in.get(thing) == if is_gone { none } else { was }
-    })
+    and places.lacks_just(left.kept_in, before.kept_in, due_entries(planned, day))
 }
 
 // What would be left after all that's planned for this day or earlier.
@@ -128,6 +129,22 @@ fn without_those_due(inventory: Inventory, planned: [Withdrawal], day: Date) -> 
   var left = copy inventory
   for at, withdrawal in planned {
     invariant lacks_just_due(left, inventory, planned[..at], day)
+
+    // What no earlier withdrawal has touched is still inside the same places.
+    prove every thing: Key {
+      if not is_due(planned[..at], day, thing, none)
+          and not is_displaced(thing, inventory.kept_in, planned[..at], day) {
+        is_inside(left.kept_in, thing, withdrawal.entry)
+          == is_inside(inventory.kept_in, thing, withdrawal.entry)
+      }
+    } by {
+      places.the_rest_stay_put(
+        inventory.kept_in,
+        left.kept_in,
+        due_entries(planned[..at], day),
+        thing,
+      )
+    }
 
     if withdrawal.on <= day { left.withdraw(withdrawal) }
   }
