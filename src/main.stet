@@ -4,6 +4,8 @@
 // - Accounts that only unlock each other count as recoverable, a plan uses what isn't at hand, or a
 //   way back in is missed. The claims in reach.stet and recovery.stet rule those out.
 // - A reason that's given for a stranded account isn't true. See the claims of `recovery.recover`.
+// - A plan takes from a place that it hasn't opened, or giving something its first place makes a
+//   stranded account recoverable. place_rules.stet proves that neither happens.
 // - A report skips a loss that it was asked about. routes/reports.stet refuses what it can't use.
 // - A report of single points of failure skips an entry. See the claims in single_points.stet.
 // - An object counts without its holder's current confirmation. `recovery.ways_at` claims that it
@@ -35,6 +37,7 @@ import server/saved_state
 import server/slots
 import ./access
 import ./inventory { Inventory }
+import ./place_rules
 import ./privacy
 import ./register { Register }
 import ./routes/entries

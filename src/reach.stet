@@ -130,7 +130,7 @@ pub fn steps_toward(goals: [Key], steps: [Way]) -> List<Way> {
   kept
 }
 
-proof fn nothing_is_beyond(reached: Set<Key>, ways: [Way], lost: [Key], key: Key) {
+pub proof fn nothing_is_beyond(reached: Set<Key>, ways: [Way], lost: [Key], key: Key) {
   require is_closed(reached, ways, lost)
   claim if is_reachable(key, ways, lost) { reached.has(key) }
 
