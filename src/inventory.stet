@@ -2,7 +2,7 @@
 import error
 import time { Date }
 import server/store
-import ./places { is_inside }
+import ./places { has_no_loop, is_inside }
 import ./words { Key, Name, Note }
 
 const max_entries = 500
@@ -163,6 +163,7 @@ pub fn Inventory.remove_entry(edit self, key: Key) {
   claim not @entries.has(key)
   claim every id, combination in @combinations { (old @combinations).get(id) == combination }
   claim @lacks_just_entry(old self, key)
+  claim if has_no_loop(old @kept_in) { has_no_loop(@kept_in) }
 
   proof places.nothing_is_inside_an_empty_place(@kept_in, key)
   if @kind_of(key) == :place { @retract_confirmations_of(places.contents(@kept_in, key)) }
@@ -176,6 +177,7 @@ pub fn Inventory.remove_entry(edit self, key: Key) {
   @withdrawals.retain((_, withdrawal) => withdrawal.entry != key and withdrawal.holder != key)
   @holdings.retain(((object, person), _) => object != key and person != key)
   @kept_in.retain((thing, place) => thing != key and place != key)
+  proof places.no_loop_is_made(old @kept_in, @kept_in, key)
   @entries.retain((other, _) => other != key)
   prove every other: Key {
     other == key or @entries.get(other) == (old @entries).get(other)
@@ -217,6 +219,7 @@ pub fn Inventory.set_place(edit self, thing: Key, place: Key) {
       and place != thing
       and not is_inside(@kept_in, place, thing))
   claim if succeeds { @moves_just(old self, thing, place) } else { identical(self, old self) }
+  claim if has_no_loop(old @kept_in) { has_no_loop(@kept_in) }
 
   @check_can_have_place(thing)
   if @kind_of(place) != :place {
@@ -228,14 +231,17 @@ pub fn Inventory.set_place(edit self, thing: Key, place: Key) {
   }
 
   @kept_in[thing] = place
+  proof places.no_loop_is_made(old @kept_in, @kept_in, thing)
 }
 
 pub fn Inventory.clear_place(edit self, thing: Key) {
   claim succeeds == old (@entries.get(thing)?.kind is some(:device | :paper_code | :place))
   claim if succeeds { @moves_just(old self, thing, none) } else { identical(self, old self) }
+  claim if has_no_loop(old @kept_in) { has_no_loop(@kept_in) }
 
   @check_can_have_place(thing)
   @kept_in.retain((other, _) => other != thing)
+  proof places.no_loop_is_made(old @kept_in, @kept_in, thing)
 }
 
 fn Inventory.check_can_have_place(self, key: Key) {
@@ -423,6 +429,7 @@ pub spec fn Inventory.is_left_by(self, withdrawal: Withdrawal, before: Inventory
 // Takes out what the withdrawal is for, if that's still here, without checking what it strands.
 pub fn Inventory.withdraw(edit self, withdrawal: Withdrawal) {
   claim @is_left_by(withdrawal, old self)
+  claim if has_no_loop(old @kept_in) { has_no_loop(@kept_in) }
 
   match withdrawal.holder {
     some(person) => @remove_holding(withdrawal.entry, person)

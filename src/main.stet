@@ -6,6 +6,8 @@
 // - A reason that's given for a stranded account isn't true. See the claims of `recovery.recover`.
 // - A plan takes from a place that it hasn't opened, or giving something its first place makes a
 //   stranded account recoverable. place_rules.stet proves that neither happens.
+// - A place is inside itself. `Inventory.set_place` refuses that, and it's proved that every route
+//   keeps `Register.is_valid`.
 // - A report skips a loss that it was asked about. routes/reports.stet refuses what it can't use.
 // - A report of single points of failure skips an entry. See the claims in single_points.stet.
 // - An object counts without its holder's current confirmation. `recovery.ways_at` claims that it

@@ -5,6 +5,7 @@ import ./words { Key }
 spec data Depth { levels: Int }
 
 spec fn is_within(kept_in: Map<Key, Key>, thing: Key, place: Key, levels: Int) -> Bool {
+  claim if result { kept_in.has(thing) }
   claim if result {
     any _, direct in kept_in { direct == place }
   }
@@ -18,6 +19,11 @@ spec fn is_within(kept_in: Map<Key, Key>, thing: Key, place: Key, levels: Int) -
 pub spec fn is_inside(kept_in: Map<Key, Key>, thing: Key, place: Key) -> Bool {
   opaque
   any depth: Depth { is_within(kept_in, thing, place, depth.levels) }
+}
+
+pub spec fn has_no_loop(kept_in: Map<Key, Key>) -> Bool {
+  opaque
+  every place: Key { not is_inside(kept_in, place, place) }
 }
 
 // Going outward from the thing comes to something that has no place.
@@ -197,5 +203,73 @@ proof fn opens_from(kept_in: Map<Key, Key>, thing: Key, open: Set<Key>, last: Ke
   if levels > 0 and kept_in.get(thing) is some(direct) {
     prove is_inside(kept_in, thing, direct)
     if direct != last { opens_from(kept_in, direct, open, last, levels - 1) }
+  }
+}
+
+spec fn is_at(kept_in: Map<Key, Key>, thing: Key, place: Key) -> Bool {
+  thing == place or is_inside(kept_in, thing, place)
+}
+
+// Each thing but this one has the place that it had, or none.
+pub spec fn moves_at_most(before: Map<Key, Key>, after: Map<Key, Key>, moved: Key) -> Bool {
+  every thing, place in after { thing == moved or before.get(thing) == place }
+}
+
+// A loop comes only from moving something into itself or its contents.
+pub proof fn no_loop_is_made(before: Map<Key, Key>, after: Map<Key, Key>, moved: Key) {
+  require moves_at_most(before, after, moved)
+  require if after.get(moved) is some(place) { not is_at(before, place, moved) }
+  claim if has_no_loop(before) { has_no_loop(after) }
+
+  if has_no_loop(before) {
+    prove every key: Key, depth: Depth { not is_within(after, key, key, depth.levels) } by {
+      a_new_way_out_passes_the_move(before, after, moved, key, key, depth.levels)
+      if after.get(moved) is some(place) { inside_is_transitive(before, place, key, moved) }
+    }
+
+    prove every key: Key { not is_inside(after, key, key) }
+  }
+}
+
+proof fn a_new_way_out_passes_the_move(
+  before: Map<Key, Key>,
+  after: Map<Key, Key>,
+  moved: Key,
+  thing: Key,
+  outer: Key,
+  levels: Int,
+) {
+  require moves_at_most(before, after, moved)
+  claim if is_within(after, thing, outer, levels) and not is_inside(before, thing, outer) {
+    is_at(before, thing, moved) and after.get(moved) is some(place) and is_at(before, place, outer)
+  }
+
+  look_outward(before, thing)
+  if levels > 0 and after.get(thing) is some(direct) {
+    a_new_way_out_passes_the_move(before, after, moved, direct, outer, levels - 1)
+  }
+}
+
+proof fn inside_is_transitive(kept_in: Map<Key, Key>, thing: Key, inner: Key, outer: Key) {
+  claim if is_inside(kept_in, thing, inner) and is_inside(kept_in, inner, outer) {
+    is_inside(kept_in, thing, outer)
+  }
+
+  if is_inside(kept_in, inner, outer) {
+    prove every depth: Depth {
+      if is_within(kept_in, thing, inner, depth.levels) { is_inside(kept_in, thing, outer) }
+    } by {
+      passes_outward(kept_in, thing, inner, outer, depth.levels)
+    }
+  }
+}
+
+proof fn passes_outward(kept_in: Map<Key, Key>, thing: Key, inner: Key, outer: Key, levels: Int) {
+  require is_within(kept_in, thing, inner, levels), is_inside(kept_in, inner, outer)
+  claim is_inside(kept_in, thing, outer)
+
+  look_outward(kept_in, thing)
+  if levels > 0 and kept_in.get(thing) is some(direct) and direct != inner {
+    passes_outward(kept_in, direct, inner, outer, levels - 1)
   }
 }

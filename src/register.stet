@@ -1,6 +1,7 @@
 // All that's recorded for one organization.
 import error
 import ./inventory { Entry, Inventory, Withdrawal }
+import ./places { has_no_loop }
 import ./roster { Roster }
 import ./words { Key, Name }
 
@@ -22,18 +23,22 @@ pub fn Register.new(
   founder: Founder,
   member: Str,
 ) -> Register {
+  claim if succeeds { result.is_valid() }
+
   var inventory = Inventory()
   inventory.put_entry(founder.key, Entry { kind: :person, name: founder.name })
   Register { name, confirmation_days, inventory, roster: Roster(founder.key, member) }
 }
 
 // Each seat and invitation is for a recorded person, and nobody without a seat has a confirmation.
+// No place is inside itself.
 pub spec fn Register.is_valid(self) -> Bool {
   (every person: Key {
     if @roster.seats.has(person) or @roster.invitations.has(person) {
       @inventory.entries.get(person)?.kind == :person
     }
   })
+    and has_no_loop(@inventory.kept_in)
     and every (_, person), holding in @inventory.holdings {
       holding.confirmed_until is none or @roster.seats.has(person)
     }

@@ -169,6 +169,7 @@ pub fn carry_out(edit register: Register, key: Key, accepted: [Key], now: Moment
   spec before = old register
   claim if fails { identical(register, before) }
   claim register.has_only_old_confirmations(before)
+  claim if before.is_valid() { register.is_valid() }
   claim register.name == before.name and register.confirmation_days == before.confirmation_days
   claim if succeeds {
     before.inventory.withdrawals.get(key) is some(planned)
