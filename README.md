@@ -1,8 +1,9 @@
 # Could We Get Back In
 
 An HTTP service that records how an organization's accounts unlock one another. It finds circular
-recovery arrangements, works out what a lost phone or a departing person would strand, and prints
-the steps to get back in. It has no field for a secret, so keep secrets out of names and notes too.
+recovery arrangements, works out what a lost phone, an office fire or a departing person would
+strand, and prints the steps to get back in. It has no field for a secret, so keep secrets out of
+names and notes too.
 
 ## Running it
 Build it with `stet build`, and run `tmp/main`. It listens on 127.0.0.1:8080 and keeps its data in
@@ -56,6 +57,26 @@ The last plan has these steps:
        Note: Ask for a text
     4. Open Vault with Email (step 3).
 
+## Places
+One fire can take several ways in, so record where things are kept, and what opens each place.
+
+```sh
+api -X PUT $R/entries/office --json '{"kind":"place","name":"Office"}'
+api -X PUT $R/places/office/combinations/door --json '{"needs":["ann"]}'
+api -X PUT $R/entries/phone/place --json '{"place":"office"}'
+api $R/recovery.txt                # 3. Get Office phone from Ann (step 1), in Office (step 2).
+api "$R/recovery.txt?lost=office"  # Combination "sms" lacks Office phone (Office is lost).
+```
+
+A device, a paper code or a place is kept in at most one place, so a copy that's kept elsewhere needs
+its own key. Nobody holds a place, no combination may need one, and trustees see nothing of them.
+
+A place is *shut* if none of its combinations can be met, or it has none. It opens if it's neither
+lost nor shut, and any place around it is open. An object needs a confirmed holder, and its place open.
+
+Deleting or withdrawing a place leaves what was directly in it with no place. It also ends the
+confirmations of every object inside, however deep, since nobody has said where those are now.
+
 ## Routes
 Bodies are JSON, and `?` marks an optional field. An error is `{"error": code, "message": text}`.
 You choose each key, of up to 40 lower-case letters, digits and hyphens. Renaming an object keeps
@@ -82,24 +103,29 @@ The rest are under `/registers/:id`.
 | For administrators | |
 |-|-|
 | `GET`, `PUT`, `DELETE` the register itself | `{name, confirmation_days}` |
-| `GET /entries` | All entries and combinations |
-| `PUT`, `DELETE /entries/:key` | `{kind, name}`. A kind is `person`, `account`, or an object: `device`, `paper_code` or `memorized` |
+| `GET /entries` | All entries, each with its `place` if it has one, and all combinations |
+| `PUT`, `DELETE /entries/:key` | `{kind, name}`. A kind is `person`, `account`, `place`, or an object: `device`, `paper_code` or `memorized` |
 | `PUT`, `DELETE /accounts/:account/combinations/:key` | `{needs, note?}`. All of one combination's needs open the account |
+| `PUT`, `DELETE /places/:place/combinations/:key` | The same for a place. In any reply, its combinations have `place` instead of `account` |
+| `PUT`, `DELETE /entries/:key/place` | `{place}` is where it's kept. Both keep confirmations. A place inside itself gets 409 `inside_itself` |
 | `GET /holdings` | Who holds what, and until when that's confirmed |
 | `PUT`, `DELETE /objects/:object/holders/:person` | An object may have several holders, and any one will do |
 | `GET /seats` | Who logs in as each person, and the invitations |
 | `POST /seats/:person/invitation` | Returns a `code` to hand to that person |
 | `PUT /seats/:person/role`, `DELETE /seats/:person` | `{role}` is `administrator` or `trustee` |
-| `GET /recovery`, `GET /recovery.txt` | The steps, and what each stranded account lacks. Repeat `?lost=` for each loss, and add `account=` for just one |
-| `GET /circles` | Each circle's `accounts`, its `ways_in` and what's `stranded` in it. It takes `?lost=` too |
+| `GET /recovery`, `GET /recovery.txt` | The steps, and what each stranded account and each of the `shut_places` lacks. Repeat `?lost=` for each loss, and add `account=` for just one |
+| `GET /circles` | Each circle's `accounts`, the objects and places that it runs `through`, its `ways_in` and what's `stranded` in it. It takes `?lost=` too |
 | `GET /single-points` | What each single loss strands, worst first. Read `already_stranded` too |
 | `PUT`, `DELETE /withdrawals/:key` | `{entry, on, holder?}` plans that an entry goes, or that one holder gives it up, and returns the check |
 | `GET /withdrawals` | Each one, checked afresh |
 | `POST /withdrawals/:key/completion` | `{accept_stranded?}` carries it out, or gets 409 `would_strand` with the `accounts` |
 
 Each thing that a stranded account lacks has a `reason`. If it isn't itself `lost`, an account is
-`stranded`. An object is `not_held` if nobody has a current confirmation of it, so it needs
-confirming. It's `holder_lost` if all who have one are lost, so it needs another holder.
+`stranded`. An object's is the first of these that's true:
+- `place_lost`: a place around it is lost. `place` is the outermost such.
+- `not_held`: nobody has a current confirmation of it, so it needs confirming.
+- `holder_lost`: all who have one are lost, so it needs another holder.
+- `place_shut`: a place around it is shut. `place` is the outermost such.
 
 A withdrawal's check lists each account that would be stranded afterward, with the first `cause`
 that's enough: `already_stranded`, `this_withdrawal`, `other_withdrawals` planned for that day or
@@ -120,29 +146,39 @@ in. A panic fails its request, and a change that panics isn't saved.
   service can't tell who is behind a login, so an administrator could invite a second one of her own.
 - Each seat and invitation is for a recorded person.
 
+It's also proved that no route leaves a place inside itself, however indirectly.
+
 **Proved of the functions that work out the reports,** for every register:
 - Each step in a plan contacts a person, takes an object from a holder whose confirmation hasn't
-  expired, or opens an account with one whole recorded combination. It gets nothing that's lost, and
-  uses only what earlier steps got.
+  expired, or opens an account or a place with one whole recorded combination. It gets nothing that's
+  lost, and uses only what earlier steps got. They have opened every place around what it gets.
+- Giving a place to something that had none never makes a stranded account recoverable.
 - An account is called recoverable exactly when such a plan for it exists, and the plan that's
-  returned opens it. Accounts that only unlock each other are never recoverable.
-- Whatever a stranded account is said to lack is out of reach, and the reason that's given is true
-  of the register and the losses. That nothing it lacks is left out is only tested.
+  returned opens it. Accounts that only unlock each other, even through where things are kept, are
+  never recoverable.
+- `shut_places` has exactly the places that are shut.
+- Whatever a stranded account or a shut place is said to lack is out of reach, and has the reason and
+  `place` that are described above. That nothing it lacks is left out is only tested.
 - The report of single points of failure has each entry once. It's in `single_points`, with exactly
   the other accounts that can be recovered with it and not without it, or in `strand_nothing_more`
   if there are none. `already_stranded` has exactly the accounts that can't be recovered now, and
   `ignored_holdings` exactly the holdings with no current confirmation.
 - A planned withdrawal's check lists exactly the accounts and causes that are described above, for
   an entry or a holder, on any day and with any other withdrawals planned.
-- A circle's `ways_in` are exactly its accounts' combinations that need none of them, and its
-  `stranded` exactly those of them that can't be recovered. Finding the circles is only tested.
+- A circle's `ways_in` are exactly its accounts' and places' combinations that need nothing in it,
+  counting the place around a place as a need. Its `stranded` are exactly those of its accounts that
+  can't be recovered. Finding the circles is only tested.
 
 **Proved of the functions that edit a register:**
 - An entry, a combination, a holder or a planned withdrawal is recorded as it's given. It's refused
   exactly when it refers to something that's unrecorded or of the wrong kind, changes an entry's
-  kind, or is new and the register has reached its limit of those.
+  kind, or is new and the register has reached its limit of those. A need that's a place is of
+  the wrong kind.
+- Recording or clearing a thing's place changes nothing else. It's refused exactly when a key is
+  unrecorded or of the wrong kind, or a place would be inside itself, and then changes nothing.
 - Deleting or withdrawing an entry removes it, with the combinations, holdings, planned withdrawals,
-  seat and invitations that refer to it, and nothing else. For a holder, it removes just that
+  seat and invitations that refer to it. What was directly in it is left with no place, and every
+  object inside loses its confirmations. Nothing else goes. For a holder, it removes just that
   holding and any plan to withdraw it. An account that's left stranded stays recorded.
 - A planned withdrawal is carried out unless it takes the last administrator or leaves an account
   stranded that wasn't named. A refusal changes nothing, and `would_strand` lists just those accounts.
@@ -168,13 +204,15 @@ compare the replies.
   `accept_stranded`. That this check lets no other through is proved.
 - A member has seats in at most 20 registers. That isn't proved, and a test goes past it.
 
-**Only tested:** which accounts make a circle, against a plain model; which needs are listed for a
-stranded account; the order of each list but a plan's steps; an invitation's seven days; that closing
-a login gives up all of its seats; that a new password follows the rules for joining, and ends the
-old password, tokens and invitations together or not at all; turning requests into arguments, and
-reports into JSON and text; and races, crashes and a failing disk. The proved reports are compared
-with a plain model too. test/run.stet fills a register to its limits, where the slowest report took
-about a second.
+**Only tested:** which entries make a circle, against a plain model; which needs are listed for a
+stranded account or a shut place; the order of each list but a plan's steps; an invitation's seven
+days; that closing a login gives up all of its seats; that a new password follows the rules for
+joining, and ends the old password, tokens and invitations together or not at all; that logging out
+everywhere ends just the member's tokens, and isn't delayed by guesses; that an account's routes
+refuse a place, and a place's an account; turning requests into arguments, and reports into JSON and
+text; and races, crashes and a failing disk. The proved reports are compared with a plain model too.
+test/run.stet fills a register to its limits, and test/nested.stet fills one with places 275 deep.
+The slowest report took one to three seconds.
 
 The gate doesn't run the scripts in slow/. disk.stet checks the disk's use while eight clients change
 a full register, and password.stet changes a password that has invitations in 20 of them.

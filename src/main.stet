@@ -12,6 +12,8 @@
 // - A report of single points of failure skips an entry. See the claims in single_points.stet.
 // - An object counts without its holder's current confirmation. `recovery.ways_at` claims that it
 //   doesn't, and `State.rules` refuses a confirmation from anyone else, or that outlasts its seat.
+// - An object counts after a place around it has gone, with no new confirmation. See the claims of
+//   `Inventory.remove_entry`.
 // - A withdrawal strands an account that wasn't named. `withdrawals.carry_out` refuses that.
 // - A withdrawal or a deletion takes out more than it's for. See the claims of `carry_out` and
 //   `Register.remove_entry`.

@@ -24,8 +24,8 @@ spec fn is_exact(trial: Trial, inventory: Inventory, ways: [Way]) -> Bool {
   }
 }
 
-// Accounts are tried as well as people and objects, since a provider can close one. The worst loss
-// comes first, and ties are in the order that they were recorded.
+// Accounts are tried as well as people, objects and places, since a provider can close one. The
+// worst loss comes first, and ties are in the order that they were recorded.
 fn report(inventory: Inventory, now: Moment) -> Report {
   claim every key, _ in inventory.entries {
     any trial in result.trials { trial.lost == key }
