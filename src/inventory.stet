@@ -380,6 +380,9 @@ pub fn Inventory.retract_confirmations(edit self, person: Key) {
 
     if holder == person { @holdings[(object, holder)] = Holding {} }
   }
+
+  // Without this, the proof takes a long search.
+  prove every id, _ in @holdings { ids.has(id) }
 }
 
 pub fn Inventory.plan_withdrawal(edit self, key: Key, withdrawal: Withdrawal) {
@@ -457,6 +460,15 @@ fn Inventory.view_of(self, id: (Key, Key), holding: Holding, now: Moment) -> Hol
 }
 
 pub fn Inventory.view_holdings(self, now: Moment) -> List<HoldingView> {
+  claim every view in result {
+    @holdings.get((view.object, view.person)) is some(holding)
+      and view.status == holding.status(now)
+  }
+
+  claim every id, _ in @holdings {
+    any view in result { (view.object, view.person) == id }
+  }
+
   @holdings.map((id, holding) => @view_of(id, holding, now))
 }
 
