@@ -43,7 +43,7 @@ fn set_up_customer(name: Str) -> Customer {
   }
 
   _ = admin.put("{register}/accounts/account/combinations/usual", `{"needs":["device"]}`)
-  _ = admin.put("{register}/places/place/combinations/dial", `{"needs":["memorized"]}`)
+  _ = admin.put("{register}/places/place/combinations/dial", `{"needs":["` + name + `"]}`)
   _ = keep_in(admin, register, "device", "place")
   add_entry(admin, register, "{name}-vault", "account", "Vault")
   _ = admin.put(
