@@ -38,8 +38,9 @@ proof fn places_open_in_order(steps: [Way], kept_in: Map<Key, Key>, count: Int) 
 
   if count > 0 {
     places_open_in_order(steps, kept_in, count - 1)
+
+    // The step needs its own place, whose step came after those for all the places further out.
     places.look_outward(kept_in, steps[count - 1].gives)
-    prove is_opened_first(steps, count - 1, kept_in)
   }
 }
 

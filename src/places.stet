@@ -57,10 +57,6 @@ pub fn contents(kept_in: Map<Key, Key>, place: Key) -> Set<Key> {
     if find_out(kept_in, thing, place, edit known) { inside.add(thing) }
   }
 
-  prove every thing: Key { kept_in.has(thing) or not is_inside(kept_in, thing, place) } by {
-    look_outward(kept_in, thing)
-  }
-
   inside
 }
 
@@ -161,7 +157,6 @@ proof fn stays_within(
 
   look_outward(before, thing)
   if levels > 0 and before.get(thing) is some(direct) {
-    prove is_inside(before, thing, direct)
     stays_within(before, left, gone, direct, place, levels - 1)
   }
 }
@@ -201,7 +196,6 @@ proof fn opens_from(kept_in: Map<Key, Key>, thing: Key, open: Set<Key>, last: Ke
 
   look_outward(kept_in, thing)
   if levels > 0 and kept_in.get(thing) is some(direct) {
-    prove is_inside(kept_in, thing, direct)
     if direct != last { opens_from(kept_in, direct, open, last, levels - 1) }
   }
 }
@@ -226,8 +220,6 @@ pub proof fn no_loop_is_made(before: Map<Key, Key>, after: Map<Key, Key>, moved:
       a_new_way_out_passes_the_move(before, after, moved, key, key, depth.levels)
       if after.get(moved) is some(place) { inside_is_transitive(before, place, key, moved) }
     }
-
-    prove every key: Key { not is_inside(after, key, key) }
   }
 }
 
@@ -268,7 +260,6 @@ proof fn passes_outward(kept_in: Map<Key, Key>, thing: Key, inner: Key, outer: K
   require is_within(kept_in, thing, inner, levels), is_inside(kept_in, inner, outer)
   claim is_inside(kept_in, thing, outer)
 
-  look_outward(kept_in, thing)
   if levels > 0 and kept_in.get(thing) is some(direct) and direct != inner {
     passes_outward(kept_in, direct, inner, outer, levels - 1)
   }

@@ -331,24 +331,12 @@ proof fn only_its_place_keeps_back_a_held_object(
   }
 
   prove every place: Key {
-    if is_inside(inventory.kept_in, object, place) { inventory.entries.get(place)?.kind == :place }
-  } by {
-    places.nothing_is_inside_an_empty_place(inventory.kept_in, place)
-  }
-
-  prove every place: Key {
     if inventory.entries.get(place)?.kind == :place
         and not reached.has(place)
         and not lost.has(place)
         and not is_shut(place, inventory, ways, lost) {
       inventory.kept_in.get(place) is some(outer) and not reached.has(outer)
     }
-  }
-
-  prove if has_holder(object, inventory, now, lost)
-      and not reached.has(object)
-      and not lost.has(object) {
-    inventory.kept_in.get(object) is some(direct) and not reached.has(direct)
   }
 
   places.the_innermost_opens(inventory.kept_in, object, reached)
