@@ -25,6 +25,9 @@ None.
 15. Trustees see nothing of places.
 16. Once I've logged out everywhere, no token that I had before lets anyone in, and nothing else has
     changed. Wrong guesses at my password never delay that.
+17. After a handover, the successor is listed as a holder of every object that was given up, and
+    nobody else's holdings have changed.
+18. A plan's successor is always a recorded person.
 
 ## Other rules
 - An expired confirmation is no evidence, in any report or plan.
@@ -71,6 +74,11 @@ None.
 - Carrying out a withdrawal goes by the register as it is then, so other plans and confirmations that
   are about to expire don't stop it.
 - Carrying out a withdrawal needs consent for accounts that were stranded before it, too.
+- A holding that's handed over starts unconfirmed, by rule 5. So naming a successor never keeps an
+  account from being stranded, in a withdrawal's check or in carrying it out.
+- A `successor` that's null is none. Text that couldn't be a key, even an empty one, gets 400
+  `bad_successor`. Every other refusal comes before that one, including 409 `full`.
+- A successor who only loses their seat stays in the plan.
 - An invitation works once, for seven days. A new one for the same person replaces it, and it ends
   if its sender stops being an administrator. It makes a trustee, who can then be promoted.
 - A member has at most one seat in a register.
