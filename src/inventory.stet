@@ -40,8 +40,11 @@ pub fn Holding.status(self, now: Moment) -> Status {
 }
 
 // That an entry is to go, as when a person leaves or a device is retired. With a `holder`, it's
-// just that this person is to give up this object.
-pub data Withdrawal { entry: Key, holder: Key?, on: Date }
+// just that this person is to give up this object. A `successor` takes over what's given up.
+pub data Withdrawal { entry: Key, holder: Key?, on: Date, successor: Key? = none }
+
+// Who is giving things up. In a withdrawal of an object, a place or an account, it isn't a person.
+pub fn Withdrawal.giver(self) -> read Key { @holder else @entry }
 
 pub type Inventory {
   pub readonly entries: Map<Key, Entry> = Map(),
@@ -67,6 +70,15 @@ pub type Inventory {
   claim every _, withdrawal in @withdrawals {
     @entries.has(withdrawal.entry)
       and if withdrawal.holder is some(person) { @holdings.has((withdrawal.entry, person)) }
+  }
+
+  // A successor is a recorded person, who takes over from another.
+  claim every _, withdrawal in @withdrawals {
+    if withdrawal.successor is some(successor) {
+      @entries.get(successor)?.kind == :person
+        and @entries.get(withdrawal.giver())?.kind == :person
+        and successor != withdrawal.giver()
+    }
   }
 
   // Only a device, a paper code or a place is kept somewhere, and only in a place.
@@ -125,7 +137,7 @@ pub fn Inventory.put_entry(edit self, key: Key, entry: Entry) {
 }
 
 // The entry has gone, with all that refers to it and the confirmations of all that was inside it.
-// Everything else is as it was.
+// A plan that had it as its successor stays, with none. Everything else is as it was.
 pub spec fn Inventory.lacks_just_entry(self, before: Inventory, gone: Key) -> Bool {
   (every key: Key {
     @entries.get(key) == if key == gone { none } else { before.entries.get(key) }
@@ -148,7 +160,14 @@ pub spec fn Inventory.lacks_just_entry(self, before: Inventory, gone: Key) -> Bo
     })
     and (every key: Key {
       was = before.withdrawals.get(key)
-      @withdrawals.get(key) == if was?.entry == gone or was?.holder == gone { none } else { was }
+      @withdrawals.get(key)
+        == if was?.entry == gone or was?.holder == gone {
+          none
+        } else if was is some(planned) and planned.successor == gone {
+          some(Withdrawal { ..planned, successor: none })
+        } else {
+          was
+        }
     })
     and (every thing: Key {
       was = before.kept_in.get(thing)
@@ -175,6 +194,10 @@ pub fn Inventory.remove_entry(edit self, key: Key) {
   }
 
   @withdrawals.retain((_, withdrawal) => withdrawal.entry != key and withdrawal.holder != key)
+  for _, edit withdrawal in @withdrawals {
+    if withdrawal.successor == key { withdrawal.successor = none }
+  }
+
   @holdings.retain(((object, person), _) => object != key and person != key)
   @kept_in.retain((thing, place) => thing != key and place != key)
   proof places.no_loop_is_made(old @kept_in, @kept_in, key)
@@ -389,7 +412,14 @@ pub fn Inventory.plan_withdrawal(edit self, key: Key, withdrawal: Withdrawal) {
   claim succeeds
     == old (@entries.has(withdrawal.entry)
       and (if withdrawal.holder is some(holder) { @holdings.has((withdrawal.entry, holder)) })
-      and (@withdrawals.has(key) or @withdrawals.size < 100))
+      and (@withdrawals.has(key) or @withdrawals.size < 100)
+      and if withdrawal.successor is some(successor) {
+        @entries.get(successor)?.kind == :person
+          and (withdrawal.holder is not none or @entries.get(withdrawal.entry)?.kind == :person)
+          and withdrawal.holder != successor
+          and withdrawal.entry != successor
+      })
+
   claim every id: Key {
     @withdrawals.get(id)
       == if succeeds and id == key { some(withdrawal) } else { (old @withdrawals).get(id) }
@@ -408,7 +438,22 @@ pub fn Inventory.plan_withdrawal(edit self, key: Key, withdrawal: Withdrawal) {
   }
 
   if not @withdrawals.has(key) { check_room(@withdrawals.size, max_withdrawals) }
+  if withdrawal.successor is some(successor) and not @can_hand_over(withdrawal.giver(), successor) {
+    fail bad_successor()
+  }
+
   @withdrawals[key] = withdrawal
+}
+
+fn Inventory.can_hand_over(self, giver: Key, successor: Key) -> Bool {
+  @kind_of(giver) == :person and @kind_of(successor) == :person and successor != giver
+}
+
+pub fn bad_successor() -> error.Error {
+  error.bad_request(
+    "A successor is another recorded person, who takes over from a person or a holder.",
+    code: "bad_successor",
+  )
 }
 
 pub fn Inventory.cancel_withdrawal(edit self, key: Key) {

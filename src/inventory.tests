@@ -92,6 +92,10 @@ test "a register takes 100 planned withdrawals, and another only when one has go
 
   inventory.plan_withdrawal("0", Withdrawal { ..withdrawal, entry: "email" })
   expect inventory.plan_withdrawal("new", withdrawal) fails error.Error { status: 409, .. }
+
+  // That refusal comes before a bad successor's.
+  to_nobody = Withdrawal { ..withdrawal, successor: "nobody" }
+  expect inventory.plan_withdrawal("new", to_nobody) fails error.Error { status: 409, .. }
   expect inventory.withdrawals.size == 100 and inventory.withdrawals["0"].entry == "email"
 
   inventory.cancel_withdrawal("0")

@@ -67,6 +67,8 @@ fn set_up_customer(name: Str) -> Customer {
   handover =
     json.object().put("entry", "device").put("holder", name).put("on", "2027-06-01").finish()
   _ = admin.put("{register}/withdrawals/handover", handover)
+  succession = json.object().put("entry", trustee.name).put("successor", name)
+  _ = admin.put("{register}/withdrawals/succession", succession.put("on", "2027-06-01").finish())
   _ = admin.put("{register}/withdrawals/shredding", `{"entry":"paper-code","on":"2027-06-01"}`)
   accepted = json.object().put("accept_stranded", ["{name}-vault"]).finish()
   _ = admin.post("{register}/withdrawals/shredding/completion", accepted)
@@ -147,6 +149,7 @@ test "a trustee can't tell who else holds their object, where, what it opens or 
         ("kit", `{"entry":"kit","on":"2027-03-02"}`),
         ("bo", `{"entry":"bo","on":"2027-03-02"}`),
         ("handover", `{"entry":"kit","holder":"bo","on":"2027-03-02"}`),
+        ("ann", `{"entry":"ann","successor":"bo","on":"2027-03-02"}`),
       ] {
         expect ann.put("{register}/withdrawals/{key}", withdrawal).status() == 200
       }

@@ -4,7 +4,7 @@ import time { Date }
 import server/http { Request, Response, SignedIn }
 import server/verbs { Verbs }
 import ../access
-import ../inventory { Inventory, Withdrawal }
+import ../inventory { Inventory, Withdrawal, bad_successor }
 import ../state { database }
 import ../withdrawals { Risk, WouldStrand }
 import ../words { Key }
@@ -25,15 +25,16 @@ data Checked is Json {
   key: Key,
   entry: Key,
   holder: Key?,
+  successor: Key?,
   on: Date,
   is_overdue: Bool,
   stranded: List<Risk>,
 }
 
 fn checked(inventory: Inventory, key: Key, withdrawal: Withdrawal, now: Moment) -> Checked {
-  Withdrawal { entry, holder, on } = withdrawal
+  Withdrawal { entry, holder, on, successor } = withdrawal
   stranded = withdrawals.risks(inventory, withdrawal, now)
-  Checked { key, entry, holder, on, is_overdue: on < time.date(now), stranded }
+  Checked { key, entry, holder, successor, on, is_overdue: on < time.date(now), stranded }
 }
 
 data WithdrawalsReply is Json { withdrawals: List<Checked> }
@@ -47,7 +48,8 @@ fn list(caller: SignedIn<Text>, request: Request, id: Str) -> WithdrawalsReply {
   })
 }
 
-data NewWithdrawal is Json { entry: Key, holder: Key?, on: Date }
+// `successor` is any text, so that one that isn't a key gets `bad_successor`, after other refusals.
+data NewWithdrawal is Json { entry: Key, holder: Key?, on: Date, successor: Text? }
 
 fn plan(
   caller: SignedIn<Text>,
@@ -57,8 +59,10 @@ fn plan(
   new: NewWithdrawal,
 ) -> Response {
   access.write(request, caller, id, (register, tx) => {
-    withdrawal = Withdrawal { entry: new.entry, holder: new.holder, on: new.on }
+    successor = if new.successor is some(text) { Key.of(text) } else { none }
+    withdrawal = Withdrawal { entry: new.entry, holder: new.holder, on: new.on, successor }
     register.inventory.plan_withdrawal(key, withdrawal)
+    if new.successor is not none and successor is none { fail bad_successor() }
     http.json_of(200, checked(register.inventory, key, withdrawal, tx.now))
   })
 }

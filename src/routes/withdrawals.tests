@@ -1,7 +1,9 @@
+import json
 import tasks
-import server/scenarios { day, move_clock, power_loss, start }
+import server/scenarios { TestClient, day, move_clock, power_loss, start }
 import ../testing {
-  add_entry, confirmations, set_up_circle, set_up_office, whereabouts, with_server,
+  add_entry, add_trustee, confirmations, keep_in, set_up_circle, set_up_example, set_up_office,
+  whereabouts, with_server,
 }
 
 with scenarios
@@ -127,4 +129,122 @@ test "withdrawing a place strands what its contents opened, until one of them is
     expect ann.get("{register}/recovery").json_at("recoverable") == `["email","vault"]`
     expect whereabouts(ann, register) == ["sheet in safe"]
   })
+}
+
+// README.md's example with no plans, and with two trustees. Bob holds a sheet, and a fob that's in
+// the safe. Returns Ann, Bob, Cyd and the register's path.
+fn set_up_handover() -> (TestClient, TestClient, TestClient, Text) {
+  (ann, register) = set_up_example()
+  expect ann.delete("{register}/withdrawals/old-phone").status() == 204
+  (bob, cyd) = (add_trustee(ann, register, "bob"), add_trustee(ann, register, "cyd"))
+  add_entry(ann, register, "sheet", "paper_code", "Code sheet")
+  add_entry(ann, register, "fob", "device", "Fob")
+  add_entry(ann, register, "safe", "place", "Safe")
+  expect keep_in(ann, register, "fob", "safe").status() == 204
+  for object in ["sheet", "fob"] {
+    expect ann.put("{register}/objects/{object}/holders/bob", "").status() == 204
+  }
+
+  (ann, bob, cyd, register)
+}
+
+// The body of a plan for the day on which a scene starts.
+fn plan_for(entry: Str, holder: Str? = none, successor: Str? = none) -> Text {
+  var body = json.object().put("entry", entry).put("on", "2027-03-01")
+  if holder is some(person) { body = body.put("holder", person) }
+  if successor is some(person) { body = body.put("successor", person) }
+  body.finish()
+}
+
+const bobs_plan = `{"entry":"bob","successor":"cyd","on":"2027-03-01"}`
+
+test "a plan shows its successor until it's put without one, and hands nothing over" {
+  with_server(() => {
+    (ann, _, cyd, register) = set_up_handover()
+    planned = "{register}/withdrawals"
+    shown = `{"key":"bob","entry":"bob","successor":"cyd","on":"2027-03-01",`
+      + `"is_overdue":false,"stranded":[]}`
+    reply = ann.put("{planned}/bob", bobs_plan)
+    expect reply.status() == 200 and reply.body == shown
+    expect ann.get(planned).json_at("withdrawals") == "[{shown}]"
+
+    power_loss()
+    start([])
+    expect ann.get(planned).json_at("withdrawals") == "[{shown}]"
+    expect cyd.get("{register}/my/holdings").json_at("holdings") == "[]"
+
+    cleared = shown.replace(`"successor":"cyd",`, "")
+    body = each(plan_for("bob"), bobs_plan.replace(`"cyd"`, "null"))
+    expect ann.put("{planned}/bob", body).body == cleared
+    expect ann.get(planned).json_at("withdrawals") == "[{cleared}]"
+  })
+}
+
+test "a successor is another recorded person, who takes over from a person or a holder" {
+  with_server(() => {
+    (ann, _, _, register) = set_up_handover()
+    planned = "{register}/withdrawals"
+    expect ann.put("{planned}/bob", bobs_plan).status() == 200
+    before = ann.get(planned).body
+    for body in [
+      plan_for("bob", successor: "bob"),
+      plan_for("bob", successor: "sheet"),
+      plan_for("bob", successor: "nobody"),
+      plan_for("bob", successor: "Not a key"),
+      plan_for("bob", successor: ""),
+      plan_for("sheet", holder: "bob", successor: "bob"),
+      plan_for("sheet", successor: "cyd"),
+      plan_for("email", successor: "cyd"),
+      plan_for("safe", successor: "cyd"),
+    ] {
+      for key in ["bob", "new"] {
+        refused = ann.put("{planned}/{key}", body)
+        expect refused.status() == 400 and refused.text_at("error") == "bad_successor"
+      }
+    }
+
+    expect ann.get(planned).body == before
+  })
+}
+
+test "an unknown entry or holding is refused before a bad successor" {
+  with_server(() => {
+    (ann, _, _, register) = set_up_handover()
+    for successor in ["nobody", "Not a key"] {
+      for (entry, code) in [("phone", "unknown_holding"), ("nothing", "unknown_entry")] {
+        refused = ann.put("{register}/withdrawals/new", plan_for(entry, "bob", successor))
+        expect refused.status() == 400 and refused.text_at("error") == code
+      }
+    }
+  })
+}
+
+test "a plan outlasts its successor, and doesn't pass to the next person with their key" {
+  with_server(() => {
+    (ann, _, _, register) = set_up_handover()
+    planned = "{register}/withdrawals"
+    expect ann.put("{planned}/bob", bobs_plan).status() == 200
+    if each(false, true) {
+      expect ann.delete("{register}/entries/cyd").status() == 204
+    } else {
+      expect ann.put("{planned}/cyd", plan_for("cyd", successor: "ann")).status() == 200
+      expect ann.post("{planned}/cyd/completion", `{}`).status() == 204
+    }
+
+    left = `[{"key":"bob","entry":"bob","on":"2027-03-01","is_overdue":false,"stranded":[]}]`
+    expect ann.get(planned).json_at("withdrawals") == left
+    add_entry(ann, register, "cyd", "person", "Another Cyd")
+    expect ann.get(planned).json_at("withdrawals") == left
+
+    expect ann.post("{planned}/bob/completion", `{}`).status() == 204
+    expect holders(ann, "{register}/holdings") == ["phone with ann"]
+  })
+}
+
+// Each holding that's listed at this path, as in "phone with ann".
+fn holders(client: TestClient, path: Str) -> List<Text> {
+  listed = json.parse(client.get(path).body)
+  listed.at("holdings")
+    .items()
+    .map(each => { "{each.at("object").text()} with {each.at("person").text()}" })
 }
