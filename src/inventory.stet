@@ -46,6 +46,9 @@ pub data Withdrawal { entry: Key, holder: Key?, on: Date, successor: Key? = none
 // Who is giving things up. In a withdrawal of an object, a place or an account, it isn't a person.
 pub fn Withdrawal.giver(self) -> read Key { @holder else @entry }
 
+// The giver's holding of this object is among those that they're giving up.
+fn Withdrawal.gives_up(self, object: Key) -> Bool { @holder is none or object == @entry }
+
 pub type Inventory {
   pub readonly entries: Map<Key, Entry> = Map(),
   pub readonly combinations: Map<(Key, Key), Combination> = Map(),  // by what it opens, and its key
@@ -137,8 +140,14 @@ pub fn Inventory.put_entry(edit self, key: Key, entry: Entry) {
 }
 
 // The entry has gone, with all that refers to it and the confirmations of all that was inside it.
-// A plan that had it as its successor stays, with none. Everything else is as it was.
-pub spec fn Inventory.lacks_just_entry(self, before: Inventory, gone: Key) -> Bool {
+// A plan that had it as its successor stays, with none. Everything else is as it was, except that
+// its own `successor` has gained, unconfirmed, each object that it held and they didn't.
+pub spec fn Inventory.lacks_just_entry(
+  self,
+  before: Inventory,
+  gone: Key,
+  successor: Key?,
+) -> Bool {
   (every key: Key {
     @entries.get(key) == if key == gone { none } else { before.entries.get(key) }
   })
@@ -150,7 +159,9 @@ pub spec fn Inventory.lacks_just_entry(self, before: Inventory, gone: Key) -> Bo
     and (every object: Key, person: Key {
       was = before.holdings.get((object, person))
       @holdings.get((object, person))
-        == if object == gone or person == gone or was is none {
+        == if person == successor and was is none and before.holdings.has((object, gone)) {
+          some(Holding {})
+        } else if object == gone or person == gone or was is none {
           none
         } else if is_inside(before.kept_in, object, gone) {
           some(Holding {})
@@ -181,7 +192,7 @@ pub spec fn Inventory.lacks_just_entry(self, before: Inventory, gone: Key) -> Bo
 pub fn Inventory.remove_entry(edit self, key: Key) {
   claim not @entries.has(key)
   claim every id, combination in @combinations { (old @combinations).get(id) == combination }
-  claim @lacks_just_entry(old self, key)
+  claim @lacks_just_entry(old self, key, none)
   claim if has_no_loop(old @kept_in) { has_no_loop(@kept_in) }
 
   proof places.nothing_is_inside_an_empty_place(@kept_in, key)
@@ -333,18 +344,31 @@ pub fn Inventory.check_holds(self, object: Key, person: Key) {
   _ = error.found(@holdings.get((object, person)))
 }
 
-// The holding has gone, with any plan to withdraw it, and everything else is as it was.
+// The holding has gone, with any plan to withdraw it. Everything else is as it was, except that a
+// `successor` who didn't hold the object has gained it, unconfirmed.
 pub spec fn Inventory.lacks_just_holding(
   self,
   before: Inventory,
   object: Key,
   person: Key,
+  successor: Key?,
 ) -> Bool {
   identical(@entries, before.entries)
     and identical(@combinations, before.combinations)
     and identical(@kept_in, before.kept_in)
     and (every id: (Key, Key) {
-      @holdings.get(id) == if id == (object, person) { none } else { before.holdings.get(id) }
+      was = before.holdings.get(id)
+      @holdings.get(id)
+        == if id == (object, person) {
+          none
+        } else if id.0 == object
+            and id.1 == successor
+            and was is none
+            and before.holdings.has((object, person)) {
+              some(Holding {})
+            } else {
+              was
+            }
     })
     and (every key: Key {
       was = before.withdrawals.get(key)
@@ -354,7 +378,7 @@ pub spec fn Inventory.lacks_just_holding(
 }
 
 pub fn Inventory.remove_holding(edit self, object: Key, person: Key) {
-  claim @lacks_just_holding(old self, object, person)
+  claim @lacks_just_holding(old self, object, person, none)
 
   @withdrawals.retain((_, withdrawal) => withdrawal.entry != object or withdrawal.holder != person)
   @holdings.retain((id, _) => id != (object, person))
@@ -466,22 +490,35 @@ pub fn Inventory.cancel_withdrawal(edit self, key: Key) {
   @withdrawals.retain((other, _) => other != key)
 }
 
-// What the withdrawal is for has gone, and nothing else has.
+// What the withdrawal is for has gone, and nothing else has. Any successor has what was given up.
 pub spec fn Inventory.is_left_by(self, withdrawal: Withdrawal, before: Inventory) -> Bool {
   match withdrawal.holder {
-    some(person) => @lacks_just_holding(before, withdrawal.entry, person)
-    none => @lacks_just_entry(before, withdrawal.entry)
+    some(person) => @lacks_just_holding(before, withdrawal.entry, person, withdrawal.successor)
+    none => @lacks_just_entry(before, withdrawal.entry, withdrawal.successor)
   }
 }
 
 // Takes out what the withdrawal is for, if that's still here, without checking what it strands.
+// Any successor gets the holdings that are given up.
 pub fn Inventory.withdraw(edit self, withdrawal: Withdrawal) {
   claim @is_left_by(withdrawal, old self)
   claim if has_no_loop(old @kept_in) { has_no_loop(@kept_in) }
 
+  if withdrawal.successor is some(successor) { @add_holdings_for(successor, withdrawal) }
   match withdrawal.holder {
     some(person) => @remove_holding(withdrawal.entry, person)
     none => @remove_entry(withdrawal.entry)
+  }
+}
+
+// The new holdings are unconfirmed, since only the successor can say that they have an object. They
+// need no room, since each replaces one that's about to go.
+fn Inventory.add_holdings_for(edit self, successor: Key, withdrawal: Withdrawal) {
+  require @can_hand_over(withdrawal.giver(), successor)
+
+  for (object, person) in @holdings.keys() {
+    if person != withdrawal.giver() or not withdrawal.gives_up(object) { continue }
+    if not @holdings.has((object, successor)) { @holdings[(object, successor)] = Holding {} }
   }
 }
 

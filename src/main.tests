@@ -67,7 +67,7 @@ fn set_up_customer(name: Str) -> Customer {
   handover =
     json.object().put("entry", "device").put("holder", name).put("on", "2027-06-01").finish()
   _ = admin.put("{register}/withdrawals/handover", handover)
-  succession = json.object().put("entry", trustee.name).put("successor", name)
+  succession = json.object().put("entry", "{name}-invited").put("successor", name)
   _ = admin.put("{register}/withdrawals/succession", succession.put("on", "2027-06-01").finish())
   _ = admin.put("{register}/withdrawals/shredding", `{"entry":"paper-code","on":"2027-06-01"}`)
   accepted = json.object().put("accept_stranded", ["{name}-vault"]).finish()

@@ -122,7 +122,8 @@ spec fn lacks_just_due(
     and places.lacks_just(left.kept_in, before.kept_in, due_entries(planned, day))
 }
 
-// What would be left after all that's planned for this day or earlier.
+// What would be left after all that's planned for this day or earlier. It leaves out their
+// handovers, which depend on their order, and only add unconfirmed holdings that open nothing.
 fn without_those_due(inventory: Inventory, planned: [Withdrawal], day: Date) -> Inventory {
   claim lacks_just_due(result, inventory, planned, day)
 
@@ -146,7 +147,7 @@ fn without_those_due(inventory: Inventory, planned: [Withdrawal], day: Date) -> 
       )
     }
 
-    if withdrawal.on <= day { left.withdraw(withdrawal) }
+    if withdrawal.on <= day { left.withdraw(Withdrawal { ..withdrawal, successor: none }) }
   }
 
   left

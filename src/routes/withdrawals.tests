@@ -2,8 +2,8 @@ import json
 import tasks
 import server/scenarios { TestClient, day, move_clock, power_loss, start }
 import ../testing {
-  add_entry, add_trustee, confirmations, keep_in, set_up_circle, set_up_example, set_up_office,
-  whereabouts, with_server,
+  add_entry, add_trustee, confirmations, keep_in, set_need, set_up_circle, set_up_example,
+  set_up_office, whereabouts, with_server,
 }
 
 with scenarios
@@ -247,4 +247,123 @@ fn holders(client: TestClient, path: Str) -> List<Text> {
   listed.at("holdings")
     .items()
     .map(each => { "{each.at("object").text()} with {each.at("person").text()}" })
+}
+
+// Plans a withdrawal, and carries it out with no account accepted as stranded.
+fn withdraw_now(admin: TestClient, register: Str, body: Str) {
+  expect admin.put("{register}/withdrawals/now", body).status() == 200
+  expect admin.post("{register}/withdrawals/now/completion", `{}`).status() == 204
+}
+
+test "a person's holdings pass to their successor, and the objects stay in their places" {
+  with_server(() => {
+    (ann, bob, cyd, register) = set_up_handover()
+    withdraw_now(ann, register, bobs_plan)
+    if each(false, true) {
+      power_loss()
+      start([])
+    }
+
+    expect holders(ann, "{register}/holdings")
+      == ["phone with ann", "sheet with cyd", "fob with cyd"]
+    expect holders(cyd, "{register}/my/holdings") == ["sheet with cyd", "fob with cyd"]
+    expect whereabouts(ann, register) == ["fob in safe"]
+    expect bob.get(register).status() == 404
+  })
+}
+
+test "a holder hands over one object and keeps their seat, and other plans for that holding go" {
+  with_server(() => {
+    (ann, bob, _, register) = set_up_handover()
+    planned = "{register}/withdrawals"
+    expect ann.put("{planned}/rival", plan_for("sheet", "bob", "ann")).status() == 200
+    kept = ann.put("{planned}/fob", plan_for("fob", "bob", "ann")).body
+    withdraw_now(ann, register, plan_for("sheet", "bob", "cyd"))
+    expect holders(ann, "{register}/holdings")
+      == ["phone with ann", "fob with bob", "sheet with cyd"]
+    expect holders(bob, "{register}/my/holdings") == ["fob with bob"]
+    expect ann.get(planned).json_at("withdrawals") == "[{kept}]"
+  })
+}
+
+test "a holding that the successor already has keeps its position and its confirmation" {
+  with_server(() => {
+    (ann, _, cyd, register) = set_up_handover()
+    expect ann.put("{register}/objects/fob/holders/cyd", "").status() == 204
+    until = cyd.post("{register}/my/holdings/fob/confirmation", "").text_at("confirmed_until")
+    withdraw_now(ann, register, bobs_plan)
+    expect holders(ann, "{register}/holdings")
+      == ["phone with ann", "fob with cyd", "sheet with cyd"]
+    expect ann.get("{register}/holdings").text_at("holdings.1.confirmed_until") == until
+  })
+}
+
+test "a successor gets neither a role nor a part in a combination" {
+  with_server(() => {
+    (ann, _, cyd, register) = set_up_handover()
+    combinations = ann.get("{register}/entries").json_at("combinations")
+    expect ann.put("{register}/seats/bob/role", `{"role":"administrator"}`).status() == 204
+    set_need(ann, "{register}/accounts/email/combinations/branch", "bob")
+    withdraw_now(ann, register, bobs_plan)
+    expect cyd.get("/registers").text_at("registers.0.role") == "trustee"
+    expect ann.get("{register}/entries").json_at("combinations") == combinations
+  })
+}
+
+test "a successor needs no seat, and gets memorized things too" {
+  with_server(() => {
+    (ann, _, cyd, register) = set_up_handover()
+    add_entry(ann, register, "pin", "memorized", "PIN")
+    expect ann.put("{register}/objects/pin/holders/bob", "").status() == 204
+    expect ann.put("{register}/withdrawals/bob", bobs_plan).status() == 200
+    expect cyd.delete("{register}/my/seat").status() == 204
+    expect ann.get("{register}/withdrawals").text_at("withdrawals.0.successor") == "cyd"
+
+    withdraw_now(ann, register, bobs_plan)
+    expect holders(ann, "{register}/holdings")
+      == ["phone with ann", "sheet with cyd", "fob with cyd", "pin with cyd"]
+  })
+}
+
+test "what's handed over opens nothing until the successor has confirmed it" {
+  with_server(() => {
+    (ann, _, cyd, register) = set_up_handover()
+    planned = "{register}/withdrawals/phone"
+    expect ann.put(planned, plan_for("phone", "ann", "cyd")).json_at("stranded")
+      == `[{"account":"email","cause":"this_withdrawal"},{"account":"vault","cause":"this_withdrawal"}]`
+
+    before = ann.get("{register}/holdings").body
+    expect ann.post("{planned}/completion", `{}`).text_at("error") == "would_strand"
+    expect ann.get("{register}/holdings").body == before
+
+    expect ann.post("{planned}/completion", `{"accept_stranded":["email","vault"]}`).status() == 204
+    expect cyd.get("{register}/my/holdings").text_at("holdings.0.status") == "unconfirmed"
+    expect ann.get("{register}/recovery").json_at("recoverable") == "[]"
+    expect cyd.post("{register}/my/holdings/phone/confirmation", "").status() == 200
+    expect ann.get("{register}/recovery").json_at("recoverable") == `["email","vault"]`
+  })
+}
+
+test "a handover strands nothing if the successor has confirmed the object beforehand" {
+  with_server(() => {
+    (ann, _, cyd, register) = set_up_handover()
+    expect ann.put("{register}/objects/phone/holders/cyd", "").status() == 204
+    expect cyd.post("{register}/my/holdings/phone/confirmation", "").status() == 200
+    withdraw_now(ann, register, plan_for("phone", "ann", "cyd"))
+    expect ann.get("{register}/recovery").json_at("stranded") == "[]"
+  })
+}
+
+test "a successor who's deleted during a handover is left with nothing" {
+  with_server(() => {
+    (ann, _, _, register) = set_up_handover()
+    expect ann.put("{register}/withdrawals/bob", bobs_plan).status() == 200
+    statuses = simulate(only: [], () => tasks.map_index(2, i => {
+      if i == 0 { return ann.delete("{register}/entries/cyd").status() }
+      ann.post("{register}/withdrawals/bob/completion", `{}`).status()
+    }))
+
+    expect statuses == [204, 204]
+    expect holders(ann, "{register}/holdings") == ["phone with ann"]
+  })
 }
