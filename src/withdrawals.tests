@@ -1,3 +1,4 @@
+import ./inventory { Entry }
 import ./samples { Thing, World, can_get, food_bank, food_bank_office, today }
 
 fn in_days(days: Int, entry: Key, holder: Key? = none) -> Withdrawal {
@@ -70,7 +71,8 @@ test "a check agrees with the model" (world: World, leaving: Thing, earlier: Thi
   expect risks(inventory, in_days(0, leaving.key), today).map(risk => risk.account) == expected
 }
 
-// The model takes nothing out of the inventory. It treats what's withdrawn as lost.
+// The model takes nothing out of the inventory. It treats what's withdrawn as lost, even if it has
+// a successor, who can't have confirmed what they're yet to be given.
 fn strands(inventory: Inventory, gone: [Withdrawal], at: Moment, account: Key) -> Bool {
   lost = gone.filter(each => each.holder is none).map(each => each.entry)
   given_up: List<(Key, Key)> = gone.filter_map(each => (each.entry, try each.holder))
@@ -104,6 +106,21 @@ fn possible_withdrawals(inventory: Inventory, days: Int) -> List<Withdrawal> {
     + inventory.holdings.keys().map(((object, person)) => in_days(days, object, person))
 }
 
+// A withdrawal of each person and of each holding, with each other person as its successor.
+fn possible_handovers(inventory: Inventory, days: Int) -> List<Withdrawal> {
+  people = inventory.entries.keys().filter(key => inventory.kind_of(key) == :person)
+  possible_withdrawals(inventory, days)
+    .filter(each => each.holder is not none or people.has(each.entry))
+    .flat_map(each => {
+      others = people.filter(person => person != each.entry and person != each.holder)
+      others.map(successor => Withdrawal { ..each, successor })
+    })
+}
+
+fn possible_plans(inventory: Inventory, days: Int) -> List<Withdrawal> {
+  possible_withdrawals(inventory, days) + possible_handovers(inventory, days)
+}
+
 type Days = Int where -2 <= it <= 2
 data Planned { choice: u8, days: Days }
 
@@ -111,12 +128,12 @@ test "any withdrawal on any day gets the model's causes" (world: World, others: 
   var inventory = world.inventory()
   for i, slot in others {
     other = slot else continue
-    choices = possible_withdrawals(inventory, other.days)
+    choices = possible_plans(inventory, other.days)
     inventory.plan_withdrawal("{i}", choices[Int(other.choice) % choices.size])
   }
 
   for days in -1..=2 {
-    for withdrawal in possible_withdrawals(inventory, days) {
+    for withdrawal in possible_plans(inventory, days) {
       expect risks(inventory, withdrawal, today) == modeled_risks(inventory, withdrawal, today)
     }
   }
@@ -127,7 +144,7 @@ test "every pair of withdrawals gets the model's causes, and each cause comes up
   start = each(with_two_ways_in(), food_bank_office())
   var seen = Set<Cause>()
   days = [-2, -1, 0, 9, 10, 30]
-  choices = days.flat_map(each => possible_withdrawals(start, each))
+  choices = days.flat_map(each => possible_plans(start, each))
   for other in choices {
     var inventory = copy start
     inventory.plan_withdrawal("other", other)
@@ -141,4 +158,20 @@ test "every pair of withdrawals gets the model's causes, and each cause comes up
   }
 
   expect seen == Set.of(Cause.all)
+}
+
+test "a handover leaves the model's holdings, in the model's order" (world: World) {
+  var before = world.inventory()
+  before.put_entry("cy", Entry { kind: :person, name: "Cy" })
+  for handover in possible_handovers(before, 0) {
+    successor = handover.successor else panic("a handover has a successor")
+    given_up = before.holdings.keys().filter(((object, person)) => {
+      person == handover.entry or (object == handover.entry and person == handover.holder)
+    })
+
+    var expected = before.holdings.filter((id, _) => not given_up.has(id))
+    for (object, _) in given_up { _ = expected.get_or_insert((object, successor), Holding {}) }
+
+    expect without(before, handover).holdings.entry_list() == expected.entry_list()
+  }
 }

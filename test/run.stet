@@ -82,7 +82,7 @@ pub fn check_count(api: web.Client, path: Url, name: Str, count: Int) {
 }
 
 // Fails unless this PUT is refused because the register has no room.
-fn check_is_full(api: web.Client, path: Url, body: Str) {
+pub fn check_is_full(api: web.Client, path: Url, body: Str) {
   request = web.Request { method: "PUT", body: :bytes("application/json", body) }
   :response(response) = api.send(path, request) else panic("the server didn't respond")
   if response.status != 409 or response.json().at("error").text() != "full" {
