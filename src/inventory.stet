@@ -515,8 +515,22 @@ pub fn Inventory.withdraw(edit self, withdrawal: Withdrawal) {
 // need no room, since each replaces one that's about to go.
 fn Inventory.add_holdings_for(edit self, successor: Key, withdrawal: Withdrawal) {
   require @can_hand_over(withdrawal.giver(), successor)
+  claim every id: (Key, Key) {
+    was = (old @holdings).get(id)
+    is_given = withdrawal.gives_up(id.0) and (old @holdings).has((id.0, withdrawal.giver()))
+    @holdings.get(id)
+      == if is_given and id.1 == successor and was is none { some(Holding {}) } else { was }
+  }
 
-  for (object, person) in @holdings.keys() {
+  ids = @holdings.keys()
+  for at, (object, person) in ids {
+    invariant every id: (Key, Key) {
+      was = (old @holdings).get(id)
+      is_done = withdrawal.gives_up(id.0) and ids[..at].has((id.0, withdrawal.giver()))
+      @holdings.get(id)
+        == if is_done and id.1 == successor and was is none { some(Holding {}) } else { was }
+    }
+
     if person != withdrawal.giver() or not withdrawal.gives_up(object) { continue }
     if not @holdings.has((object, successor)) { @holdings[(object, successor)] = Holding {} }
   }

@@ -1,7 +1,7 @@
 // Proves what places must never do to a recovery. Nothing calls this code.
 import ./inventory { Inventory }
 import ./places { is_inside }
-import ./reach { Way, is_closed, is_in_order, is_reachable }
+import ./reach { Way, is_in_order, is_reachable }
 import ./recovery { has_every_way, is_way, recover, ways_at }
 import ./words { Key }
 
@@ -62,11 +62,13 @@ pub proof fn a_first_place_recovers_nothing_more(
 
   (easier, harder) = (ways_at(before, now), ways_at(after, now))
   a_first_place_only_adds_needs(before, after, thing, place, now, easier, harder)
-  more_needs_reach_no_further(easier, harder, reach.explore(easier, lost).reached, lost, account)
-}
-
-spec fn needs_no_more(easier: Way, harder: Way) -> Bool {
-  easier.gives == harder.gives and every need in easier.needs { harder.needs.has(need) }
+  reach.more_needs_reach_no_further(
+    easier,
+    harder,
+    reach.explore(easier, lost).reached,
+    lost,
+    account,
+  )
 }
 
 proof fn a_first_place_only_adds_needs(
@@ -81,25 +83,8 @@ proof fn a_first_place_only_adds_needs(
   require not before.kept_in.has(thing), after.moves_just(before, thing, place)
   require has_every_way(easier, before, now), every way in harder { is_way(way, after, now) }
   claim every way in harder {
-    any other in easier { needs_no_more(other, way) }
+    any other in easier { reach.needs_no_more(other, way) }
   }
-}
-
-proof fn more_needs_reach_no_further(
-  easier: [Way],
-  harder: [Way],
-  reached: Set<Key>,
-  lost: [Key],
-  key: Key,
-) {
-  require every way in harder {
-    any other in easier { needs_no_more(other, way) }
-  }
-
-  require is_closed(reached, easier, lost)
-  claim if is_reachable(key, harder, lost) { reached.has(key) }
-
-  reach.nothing_is_beyond(reached, harder, lost, key)
 }
 
 // If each of these is kept in one of them, or opens only with one of them, then no plan gets any.

@@ -182,3 +182,24 @@ proof fn plan_stays_outside(circle: [Key], ways: [Way], lost: [Key], steps: [Way
 
   if count > 0 { plan_stays_outside(circle, ways, lost, steps, count - 1) }
 }
+
+pub spec fn needs_no_more(easier: Way, harder: Way) -> Bool {
+  easier.gives == harder.gives and every need in easier.needs { harder.needs.has(need) }
+}
+
+pub proof fn more_needs_reach_no_further(
+  easier: [Way],
+  harder: [Way],
+  reached: Set<Key>,
+  lost: [Key],
+  key: Key,
+) {
+  require every way in harder {
+    any other in easier { needs_no_more(other, way) }
+  }
+
+  require is_closed(reached, easier, lost)
+  claim if is_reachable(key, harder, lost) { reached.has(key) }
+
+  nothing_is_beyond(reached, harder, lost, key)
+}

@@ -3,8 +3,8 @@ import error
 import time { Date }
 import ./inventory { Holding, Inventory, Withdrawal }
 import ./places { is_inside }
-import ./reach { is_reachable }
-import ./recovery { ways_at }
+import ./reach { Way, is_reachable }
+import ./recovery { has_every_way, is_way, ways_at }
 import ./register { Register }
 import ./words { Key }
 
@@ -213,4 +213,71 @@ fn stranded(inventory: Inventory, now: Moment) -> List<Key> {
 
   reached = reach.explore(ways_at(inventory, now), []).reached
   inventory.accounts().filter(account => not reached.has(account))
+}
+
+// `carry_out` claims that it leaves `after` like this.
+pub proof fn a_handover_loses_nothing(
+  before: Inventory,
+  after: Inventory,
+  key: Key,
+  planned: Withdrawal,
+  successor: Key,
+) {
+  require before.withdrawals.get(key) == planned, planned.successor == successor
+  require after.is_left_by(planned, before)
+
+  // The successor holds every object that was given up.
+  claim every (object, person), _ in before.holdings {
+    after.holdings.has((object, person)) or after.holdings.has((object, successor))
+  }
+
+  // Nobody else's holdings have changed.
+  claim every object: Key, person: Key {
+    if person != successor and person != planned.entry and person != planned.holder {
+      after.holdings.get((object, person)) == before.holdings.get((object, person))
+    }
+  }
+}
+
+// Naming a successor neither strands an account nor saves one.
+pub proof fn a_handover_opens_nothing(
+  before: Inventory,
+  withdrawal: Withdrawal,
+  handed_over: Inventory,
+  dropped: Inventory,
+  now: Moment,
+  account: Key,
+) {
+  require handed_over.is_left_by(withdrawal, before)
+  require dropped.is_left_by(Withdrawal { ..withdrawal, successor: none }, before)
+  claim if stranded(handed_over, now) returns with_one
+      and stranded(dropped, now) returns with_none {
+    with_one.has(account) == with_none.has(account)
+  }
+
+  (first, second) = (ways_at(handed_over, now), ways_at(dropped, now))
+  only_confirmed_holdings_count(handed_over, dropped, first, second, now)
+  only_confirmed_holdings_count(dropped, handed_over, second, first, now)
+  reach.more_needs_reach_no_further(first, second, reach.explore(first, []).reached, [], account)
+  reach.more_needs_reach_no_further(second, first, reach.explore(second, []).reached, [], account)
+}
+
+proof fn only_confirmed_holdings_count(
+  one: Inventory,
+  other: Inventory,
+  ways: [Way],
+  other_ways: [Way],
+  now: Moment,
+) {
+  require every key: Key { one.entries.get(key) == other.entries.get(key) }
+  require every key: Key { one.kept_in.get(key) == other.kept_in.get(key) }
+  require every id, combination in other.combinations { one.combinations.get(id) == combination }
+  require every id, holding in other.holdings {
+    holding.confirmed_until is none or one.holdings.get(id) == holding
+  }
+
+  require has_every_way(ways, one, now), every way in other_ways { is_way(way, other, now) }
+  claim every way in other_ways {
+    any each in ways { reach.needs_no_more(each, way) }
+  }
 }
