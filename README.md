@@ -77,6 +77,26 @@ lost nor shut, and any place around it is open. An object needs a confirmed hold
 Deleting or withdrawing a place leaves what was directly in it with no place. It also ends the
 confirmations of every object inside, however deep, since nobody has said where those are now.
 
+## Successors
+The withdrawal of a person, or of one holder, may name a `successor` who takes over what they hold.
+
+```sh
+api -X PUT $R/entries/cyd --json '{"kind":"person","name":"Cyd"}'
+api -X PUT $R/withdrawals/to-cyd \
+  --json '{"entry":"phone","holder":"ann","successor":"cyd","on":"2027-05-01"}'
+```
+
+That's any other recorded person, with or without a seat. Anything else gets 400 `bad_successor`, as
+does a successor in any other kind of withdrawal. If they're deleted or withdrawn first, the plan
+stays, with no successor.
+
+Carrying the plan out passes the holdings to the successor, at the end of `GET /holdings`, even in a
+full register. One that they already have stays as it is. Seats, roles and combinations aren't
+handed over, and objects stay in their places.
+
+A holding arrives unconfirmed, and opens nothing until the successor confirms it. So this plan still
+strands both accounts. To avoid that gap, record Cyd as a holder, and have Cyd confirm it, beforehand.
+
 ## Routes
 Bodies are JSON, and `?` marks an optional field. An error is `{"error": code, "message": text}`.
 You choose each key, of up to 40 lower-case letters, digits and hyphens. Renaming an object keeps
@@ -116,8 +136,8 @@ The rest are under `/registers/:id`.
 | `GET /recovery`, `GET /recovery.txt` | The steps, and what each stranded account and each of the `shut_places` lacks. Repeat `?lost=` for each loss, and add `account=` for just one |
 | `GET /circles` | Each circle's `accounts`, the objects and places that it runs `through`, its `ways_in` and what's `stranded` in it. It takes `?lost=` too |
 | `GET /single-points` | What each single loss strands, worst first. Read `already_stranded` too |
-| `PUT`, `DELETE /withdrawals/:key` | `{entry, on, holder?}` plans that an entry goes, or that one holder gives it up, and returns the check |
-| `GET /withdrawals` | Each one, checked afresh |
+| `PUT`, `DELETE /withdrawals/:key` | `{entry, on, holder?, successor?}` plans that an entry goes, or that one holder gives it up, and returns the check |
+| `GET /withdrawals` | Each one, with its `successor` if it has one, checked afresh |
 | `POST /withdrawals/:key/completion` | `{accept_stranded?}` carries it out, or gets 409 `would_strand` with the `accounts` |
 
 Each thing that a stranded account lacks has a `reason`. If it isn't itself `lost`, an account is
@@ -146,7 +166,8 @@ in. A panic fails its request, and a change that panics isn't saved.
   service can't tell who is behind a login, so an administrator could invite a second one of her own.
 - Each seat and invitation is for a recorded person.
 
-It's also proved that no route leaves a place inside itself, however indirectly.
+It's also proved that no route leaves a place inside itself, however indirectly, and that a plan's
+successor is always a recorded person other than the one who's giving things up.
 
 **Proved of the functions that work out the reports,** for every register:
 - Each step in a plan contacts a person, takes an object from a holder whose confirmation hasn't
@@ -164,7 +185,9 @@ It's also proved that no route leaves a place inside itself, however indirectly.
   if there are none. `already_stranded` has exactly the accounts that can't be recovered now, and
   `ignored_holdings` exactly the holdings with no current confirmation.
 - A planned withdrawal's check lists exactly the accounts and causes that are described above, for
-  an entry or a holder, on any day and with any other withdrawals planned.
+  an entry or a holder, on any day and with any other withdrawals planned. It counts those
+  others without their handovers.
+- A withdrawal leaves the same accounts stranded with a successor as without one.
 - A circle's `ways_in` are exactly its accounts' and places' combinations that need nothing in it,
   counting the place around a place as a need. Its `stranded` are exactly those of its accounts that
   can't be recovered. Finding the circles is only tested.
@@ -173,13 +196,17 @@ It's also proved that no route leaves a place inside itself, however indirectly.
 - An entry, a combination, a holder or a planned withdrawal is recorded as it's given. It's refused
   exactly when it refers to something that's unrecorded or of the wrong kind, changes an entry's
   kind, or is new and the register has reached its limit of those. A need that's a place is of
-  the wrong kind.
+  the wrong kind. A plan is also refused for a successor that isn't allowed, as described above.
 - Recording or clearing a thing's place changes nothing else. It's refused exactly when a key is
   unrecorded or of the wrong kind, or a place would be inside itself, and then changes nothing.
 - Deleting or withdrawing an entry removes it, with the combinations, holdings, planned withdrawals,
   seat and invitations that refer to it. What was directly in it is left with no place, and every
   object inside loses its confirmations. Nothing else goes. For a holder, it removes just that
-  holding and any plan to withdraw it. An account that's left stranded stays recorded.
+  holding and any plan to withdraw it. An account that's left stranded stays recorded. A plan that
+  only has the entry as its successor stays, with none.
+- After a handover, the successor holds every object that was given up. Their new holdings are
+  unconfirmed, their old ones are as they were, and nobody else's have changed. Planning one changes
+  no holding.
 - A planned withdrawal is carried out unless it takes the last administrator or leaves an account
   stranded that wasn't named. A refusal changes nothing, and `would_strand` lists just those accounts.
 - A register always has an administrator, and no member has two seats in it. Accepting an invitation
@@ -211,8 +238,8 @@ joining, and ends the old password, tokens and invitations together or not at al
 everywhere ends just the member's tokens, and isn't delayed by guesses; that an account's routes
 refuse a place, and a place's an account; turning requests into arguments, and reports into JSON and
 text; and races, crashes and a failing disk. The proved reports are compared with a plain model too.
-test/run.stet fills a register to its limits, and test/nested.stet fills one with places 275 deep.
-The slowest report took one to three seconds.
+test/run.stet fills a register to its limits, test/nested.stet fills one with places 275 deep, and
+test/handover.stet hands over 389 objects in a full one. The slowest report took one to three seconds.
 
 The gate doesn't run the scripts in slow/. disk.stet checks the disk's use while eight clients change
 a full register, and password.stet changes a password that has invitations in 20 of them.

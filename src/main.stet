@@ -17,6 +17,9 @@
 // - A withdrawal strands an account that wasn't named. `withdrawals.carry_out` refuses that.
 // - A withdrawal or a deletion takes out more than it's for. See the claims of `carry_out` and
 //   `Register.remove_entry`.
+// - A handover loses a holding, or changes someone else's. `withdrawals.a_handover_loses_nothing`
+//   proves that it doesn't.
+// - A plan's successor isn't a recorded person. A claim of `Inventory` rules that out.
 // - Someone reads a register that they don't administer. Only access.stet can open one for a route.
 // - A reply to a trustee depends on what they don't hold. privacy.stet proves that it doesn't.
 // - Someone changes what isn't theirs. `State.rules` refuses that, whichever route tries.
