@@ -15,7 +15,8 @@ keep it on a private network, or behind a proxy that limits sign-ups and each cl
 
 ## If a phone that was logged in is lost
 1. Log in somewhere else, and send `POST /logout/everywhere`. That ends all of your tokens, including
-   the phone's and the one you just got. Wrong guesses at your password never delay it.
+   the phone's and the one you just got. Wrong guesses at your password never delay it. They can
+   hold up logging in if they come from your own address, so if you get 429, try from another.
 2. Log in again, and change your password with `POST /me/password`. That ends all of your earlier
    tokens, and each invitation of yours that hasn't been accepted. If you get 429, someone was
    guessing from the phone, so try again in 30 seconds.
@@ -161,32 +162,33 @@ in. A panic fails its request, and a change that panics isn't saved.
 **Proved of every route,** and also checked before each change is saved (src/state.stet):
 - Only an administrator changes or deletes a register. Anyone else can only take an offered seat as
   a trustee, give up their own seat, or change their own confirmations.
-- A confirmation comes only from the member in its holder's seat, and lasts no more than the
-  register's number of days. It ends when that seat is emptied or goes to another member. The
-  service can't tell who is behind a login, so an administrator could invite a second one of her own.
+- A confirmation comes only from the member in its holder's seat, and ends when they lose that seat.
+  The service can't tell who is behind a login, so an administrator could seat a second one of her own.
+- A confirmation lasts at most the `confirmation_days` that applied when it was given. Lowering that
+  number doesn't shorten earlier ones.
 - Each seat and invitation is for a recorded person.
 
-It's also proved that no route leaves a place inside itself, however indirectly, and that a plan's
-successor is always a recorded person other than the one who's giving things up.
+It's also proved that no route leaves a place inside itself, however indirectly, and that a
+withdrawal's successor is always a recorded person other than the one who's giving things up.
 
 **Proved of the functions that work out the reports,** for every register:
-- Each step in a plan contacts a person, takes an object from a holder whose confirmation hasn't
-  expired, or opens an account or a place with one whole recorded combination. It gets nothing that's
-  lost, and uses only what earlier steps got. They have opened every place around what it gets.
-- Giving a place to something that had none never makes a stranded account recoverable.
+- Each step in a recovery plan contacts a person, takes an object from a holder whose confirmation
+  hasn't expired, or opens an account or a place with one whole recorded combination. It gets nothing
+  that's lost, and uses only what earlier steps got.
+- No step takes anything from a place until that place, and every place around it, has been opened.
 - An account is called recoverable exactly when such a plan for it exists, and the plan that's
   returned opens it. Accounts that only unlock each other, even through where things are kept, are
   never recoverable.
+- Giving a place to something that had none never makes a stranded account recoverable.
 - `shut_places` has exactly the places that are shut.
 - Whatever a stranded account or a shut place is said to lack is out of reach, and has the reason and
-  `place` that are described above. That nothing it lacks is left out is only tested.
-- The report of single points of failure has each entry once. It's in `single_points`, with exactly
-  the other accounts that can be recovered with it and not without it, or in `strand_nothing_more`
-  if there are none. `already_stranded` has exactly the accounts that can't be recovered now, and
-  `ignored_holdings` exactly the holdings with no current confirmation.
-- A planned withdrawal's check lists exactly the accounts and causes that are described above, for
-  an entry or a holder, on any day and with any other withdrawals planned. It counts those
-  others without their handovers.
+  `place` that are described above. That each combination lists just what it lacks is only tested.
+- The report of single points of failure has each entry once: in `single_points`, with exactly the
+  other accounts that its loss would strand, or in `strand_nothing_more` if there are none.
+  `already_stranded` has exactly the accounts that can't be recovered now, and `ignored_holdings`
+  exactly the holdings with no current confirmation.
+- A planned withdrawal's check lists exactly the accounts and causes that are described above. An
+  overdue one is checked as if it were planned for today.
 - A withdrawal leaves the same accounts stranded with a successor as without one.
 - A circle's `ways_in` are exactly its accounts' and places' combinations that need nothing in it,
   counting the place around a place as a need. Its `stranded` are exactly those of its accounts that
@@ -196,14 +198,14 @@ successor is always a recorded person other than the one who's giving things up.
 - An entry, a combination, a holder or a planned withdrawal is recorded as it's given. It's refused
   exactly when it refers to something that's unrecorded or of the wrong kind, changes an entry's
   kind, or is new and the register has reached its limit of those. A need that's a place is of
-  the wrong kind. A plan is also refused for a successor that isn't allowed, as described above.
+  the wrong kind. A planned withdrawal is also refused for a successor that isn't allowed.
 - Recording or clearing a thing's place changes nothing else. It's refused exactly when a key is
   unrecorded or of the wrong kind, or a place would be inside itself, and then changes nothing.
 - Deleting or withdrawing an entry removes it, with the combinations, holdings, planned withdrawals,
   seat and invitations that refer to it. What was directly in it is left with no place, and every
-  object inside loses its confirmations. Nothing else goes. For a holder, it removes just that
-  holding and any plan to withdraw it. An account that's left stranded stays recorded. A plan that
-  only has the entry as its successor stays, with none.
+  object inside loses its confirmations. Nothing else goes, so a stranded account stays recorded. If
+  the entry was only a withdrawal's successor, that withdrawal stays planned, with no successor.
+- Deleting or withdrawing a holder removes just that holding, and any plan to withdraw it.
 - After a handover, the successor holds every object that was given up. Their new holdings are
   unconfirmed, their old ones are as they were, and nobody else's have changed. Planning one changes
   no holding.
@@ -212,8 +214,9 @@ successor is always a recorded person other than the one who's giving things up.
 - A register always has an administrator, and no member has two seats in it. Accepting an invitation
   takes its code, before it expires, and gives only that person's seat, as a trustee.
 - Ending a member's invitations takes out each one that they sent, in every register, and changes
-  nothing else there: no seat, role, confirmation or other member's invitation.
-- An administrator is always let in to their register, and a seated holder can always confirm.
+  nothing else there. That a new password sets this off is only tested.
+- The access check never turns an administrator away from their register, or stops a seated holder
+  from confirming.
 
 **Proved of the functions that answer a trustee or an outsider** (src/privacy.stet). This covers
 asking for a whole register, one's membership or one's holdings, confirming, retracting and leaving.
@@ -222,22 +225,28 @@ asking for a whole register, one's membership or one's holdings, confirming, ret
 - Someone with no seat gets the same refusal, whether or not the register exists.
 
 That proof stops at src/access.stet. It trusts each handler to pass the real caller and add nothing,
-and says nothing of timing. It leaves out which registers are listed, accepting an invitation,
-changing a password and closing a login. Tests run the whole server with and without a secret, and
-compare the replies.
+and says nothing of timing. It leaves out trying a change that's for administrators, which registers
+are listed, accepting an invitation, changing a password and closing a login. Tests run the whole
+server with and without a hidden record, and compare the replies.
 
 **Checked on every call:**
 - A withdrawal is carried out only if each account that's left is recoverable, or was named in
   `accept_stranded`. That this check lets no other through is proved.
 - A member has seats in at most 20 registers. That isn't proved, and a test goes past it.
 
-**Only tested:** which entries make a circle, against a plain model; which needs are listed for a
-stranded account or a shut place; the order of each list but a plan's steps; an invitation's seven
-days; that closing a login gives up all of its seats; that a new password follows the rules for
-joining, and ends the old password, tokens and invitations together or not at all; that logging out
-everywhere ends just the member's tokens, and isn't delayed by guesses; that an account's routes
-refuse a place, and a place's an account; turning requests into arguments, and reports into JSON and
-text; and races, crashes and a failing disk. The proved reports are compared with a plain model too.
+**Only tested:**
+- Which entries make a circle, which needs are listed for a stranded account or a shut place, and
+  whether a stranded account is marked as lost itself.
+- The order of each list but a plan's steps, and most errors' codes.
+- An invitation's seven days, and that closing a login gives up all of its seats.
+- That a new password follows the rules for joining, and ends the old password, tokens and
+  invitations together or not at all.
+- That logging out everywhere ends just the member's tokens, and isn't delayed by guesses.
+- That an account's routes refuse a place, and a place's an account.
+- Turning requests into arguments, and reports into JSON and text.
+- Races, crashes and a failing disk.
+
+The circles and the proved reports are also compared with a plain model.
 test/run.stet fills a register to its limits, test/nested.stet fills one with places 275 deep, and
 test/handover.stet hands over 389 objects in a full one. The slowest report took one to three seconds.
 
