@@ -39,6 +39,25 @@ pub fn add_trustee(admin: TestClient, register: Str, name: Str) -> TestClient {
   trustee
 }
 
+// This and the next send the password that `sign_up` gave the client, unless they're given another.
+pub fn promote(client: TestClient, register: Str, person: Str, password: Text? = none) -> Reply {
+  body = password_body(client, password).put("role", "administrator").finish()
+  client.put("{register}/seats/{person}/role", body)
+}
+
+pub fn delete_register(client: TestClient, register: Str, password: Text? = none) -> Reply {
+  client.call("DELETE", register, password_body(client, password).finish())
+}
+
+fn password_body(client: TestClient, password: Text?) -> json.Writer {
+  json.object().put("password", password else "{client.name} password")
+}
+
+// A refusal's status and code, as in "403 bad_password".
+pub fn refusal(reply: Reply) -> Text {
+  if reply.status() < 400 { "not refused" } else { "{reply.status()} {reply.text_at("error")}" }
+}
+
 // The email and the vault unlock each other. Ann's phone opens the one, and Bo's kit the other, and
 // both are confirmed for ten days. Returns Ann, who administers the register, Bo and its path.
 pub fn set_up_circle() -> (TestClient, TestClient, Text) {

@@ -1,5 +1,5 @@
-import server/scenarios { kill, start }
-import ../testing { set_up_circle, sign_up, with_server }
+import server/scenarios { checkpoint, count_writes_containing, kill, start }
+import ../testing { delete_register, refusal, set_up_circle, set_up_example, sign_up, with_server }
 
 with scenarios
 
@@ -31,5 +31,22 @@ test "repeating a request shows nothing of a register that has been deleted" {
     expect plan.send().contains("vault")
     expect ann.delete(register).status() == 204
     expect not plan.send().contains("vault")
+  })
+}
+
+test "deleting a register takes the caller's password, which isn't saved or logged" {
+  with_server(() => {
+    since = checkpoint()
+    (ann, register) = set_up_example()
+    plan = ann.get("{register}/recovery").body
+    for body in ["", `{}`, `{"password":"a guess"}`, `{"password":""}`, `{"password":true}`] {
+      expect refusal(ann.call("DELETE", register, body)) == "403 bad_password"
+      expect ann.get("{register}/recovery").body == plan
+    }
+
+    expect delete_register(ann, register, "a long password").status() == 204
+    expect ann.get(register).status() == 404
+    expect count_writes_containing("a long password") == 0
+    expect not since.was_logged("a long password")
   })
 }

@@ -1,6 +1,9 @@
 import tasks
-import server/scenarios { day, move_clock }
-import ../testing { add_trustee, found_register, invite, set_up_circle, sign_up, with_server }
+import server/scenarios { day, move_clock, power_loss, start }
+import ../testing {
+  add_trustee, found_register, invite, promote, refusal, set_up_circle, set_up_example, sign_up,
+  with_server,
+}
 
 with scenarios
 
@@ -132,5 +135,23 @@ test "however an administrator loses access, repeating a request doesn't get its
 
     expect reply.status() == 204
     expect plan.send().text_at("error") == "already_done"
+  })
+}
+
+test "making an administrator takes the caller's own password, and making a trustee takes none" {
+  with_server(() => {
+    (ann, register) = set_up_example()
+    bob = add_trustee(ann, register, "bob")
+    expect refusal(ann.put("{register}/seats/bob/role", administrator)) == "403 bad_password"
+    expect refusal(promote(ann, register, "bob", "bob password")) == "403 bad_password"
+    expect bob.get("/registers").text_at("registers.0.role") == "trustee"
+
+    expect promote(ann, register, "bob", "a long password").status() == 204
+    power_loss()
+    start([])
+    expect bob.get("/registers").text_at("registers.0.role") == "administrator"
+
+    expect ann.put("{register}/seats/bob/role", trustee).status() == 204
+    expect bob.get("/registers").text_at("registers.0.role") == "trustee"
   })
 }
