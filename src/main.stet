@@ -47,6 +47,7 @@ import ./inventory { Inventory }
 import ./place_rules
 import ./privacy
 import ./register { Register }
+import ./roster { Roster }
 import ./routes/entries
 import ./routes/holdings
 import ./routes/members as member_routes
@@ -63,6 +64,19 @@ claim never uses private_rows.read_as except [
   access.accept_invitation,
   state.State.rules,
 ]
+
+// Making an administrator or deleting a register takes a password in that same request, however new
+// the token is.
+claim before Roster.set_role(_, _, role) inside seats.set_role {
+  role is :trustee or members.confirm_caller(grace: 0s) returned _
+}
+
+claim before access.delete_register(_, _, _) inside registers.delete {
+  members.confirm_caller(grace: 0s) returned _
+}
+
+// A new roster has an administrator too, so only a new register gets one.
+claim never uses Roster.new except [registers.create]
 
 // No route can carry out a withdrawal without its check.
 claim never uses Register.withdraw except [withdrawals.carry_out]

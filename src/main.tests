@@ -2,7 +2,7 @@
 import json
 import server/access_test { Customer }
 import server/request_search
-import server/scenarios { TestClient, anonymous, as_user, kill, start }
+import server/scenarios { TestClient, anonymous, as_user, fill_in_path, kill, served_routes, start }
 import server/two_worlds
 import ./testing {
   add_entry, add_trustee, found_register, invite, keep_in, log_in, sign_up, with_server,
@@ -19,6 +19,34 @@ test "a register is made once for each idempotency key, even across a crash" wit
     kill()
     start([])
     expect ann.post("/registers", new_register).text_at("id") == first.text_at("id")
+  })
+}
+
+test "no route lets a token alone make an administrator or delete a register" with scenarios {
+  set_time_limit(5m)
+  with_server(() => {
+    phone = sign_up("ann")
+    register = found_register(phone)
+    (seated, invited) = (add_trustee(phone, register, "bo"), sign_up("cy"))
+    bodies: List<Text> = [
+      "",
+      `{"role":"administrator"}`,
+      `{"role":"administrator","password":"bo password"}`,
+      `{"password":"bo password"}`,
+      invite(phone, register, "cy"),
+    ]
+
+    (method, pattern) = each(served_routes().filter(route => route.0 != "GET"))
+    for path in fill_in_path(pattern.replace("/registers/:id", register), ["ann", "bo"]) {
+      for body in bodies {
+        for thief in [phone, seated, invited] { _ = thief.call(method, path, body) }
+      }
+    }
+
+    listed = json.parse(log_in("ann").get("{register}/seats").json_at("seats"))
+    for seat in listed.root().items() {
+      expect (seat.at("role").text() == "administrator") == (seat.at("login").text() == "ann")
+    }
   })
 }
 
