@@ -28,6 +28,8 @@ None.
 17. After a handover, the successor is listed as a holder of every object that was given up, and
     nobody else's holdings have changed.
 18. A plan's successor is always a recorded person.
+19. Without an administrator's password, nobody becomes an administrator of our register, and nobody
+    deletes it.
 
 ## Other rules
 - An expired confirmation is no evidence, in any report or plan.
@@ -37,9 +39,13 @@ None.
   of connections can take is an accepted limit, and a register is stored as one row.
 - Administrators are trusted not to pose as trustees, though they hand out the invitation codes.
 - Renaming an object keeps its confirmations.
-- Changing a password always takes the current one. If that's wrong or missing, it gets 403
-  `bad_password`. After five wrong guesses each waits, as at logging in. After ten, a member gets one
-  try every 30 seconds, and 429 for the rest. Guesses at `DELETE /me` count too.
+- Changing a password, setting a role to `administrator` and deleting a register always take the
+  caller's current password. If that's wrong or missing, they get 403 `bad_password`. After five wrong
+  guesses among them each waits, as at logging in. After ten, a member gets one try every 30 seconds,
+  and 429 for the rest. Guesses at `DELETE /me` count too. No guess holds up another change.
+- On a register's routes, only an administrator's password is looked at, or counts as a guess. It's
+  checked before the seat is looked up, and even if that's an administrator's already. One that's sent
+  with the role `trustee` is ignored.
 - A new password that joining would refuse gets the same 400. That includes the member's own name.
 - A new password ends the invitations that its member sent, in every register, and nobody else's
   invitations or tokens. A refused call changes nothing.
@@ -89,4 +95,5 @@ None.
   `busy`, and isn't saved. A new password doesn't wait for a turn, and nor does logging out.
 - A write that repeats an `idempotency-key` within a day gets the first reply. It gets 409
   `already_done` if the caller has since lost a seat or changed role, even by a register's deletion.
+  So does a repeated promotion or deletion of a register, since a request with a password isn't kept.
   Logging out everywhere ignores the key, and always ends the tokens.

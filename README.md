@@ -23,6 +23,12 @@ keep it on a private network, or behind a proxy that limits sign-ups and each cl
 3. In each register that you administer, read `GET /seats` for logins that you don't know, and remove
    them with `DELETE /seats/:person`. Whoever had the phone may already have taken a seat.
 
+Without your password, they can't have made anyone an administrator, or deleted a register. But a
+token alone can still change what's recorded, remove seats, and seat a trustee whose login looks like
+another's, such as `bob` with a Cyrillic letter. So check what's recorded against a printed plan, and
+ask each trustee whether they still see the register. If there's a second administrator, your own
+seat or role may have gone too, and they can give it back.
+
 ## An example
 The email's recovery codes are in the vault, whose own recovery needs the email.
 
@@ -123,7 +129,7 @@ The rest are under `/registers/:id`.
 
 | For administrators | |
 |-|-|
-| `GET`, `PUT`, `DELETE` the register itself | `{name, confirmation_days}` |
+| `GET`, `PUT`, `DELETE` the register itself | `{name, confirmation_days}`. Deleting takes your `{password}` |
 | `GET /entries` | All entries, each with its `place` if it has one, and all combinations |
 | `PUT`, `DELETE /entries/:key` | `{kind, name}`. A kind is `person`, `account`, `place`, or an object: `device`, `paper_code` or `memorized` |
 | `PUT`, `DELETE /accounts/:account/combinations/:key` | `{needs, note?}`. All of one combination's needs open the account |
@@ -133,7 +139,7 @@ The rest are under `/registers/:id`.
 | `PUT`, `DELETE /objects/:object/holders/:person` | An object may have several holders, and any one will do |
 | `GET /seats` | Who logs in as each person, and the invitations |
 | `POST /seats/:person/invitation` | Returns a `code` to hand to that person |
-| `PUT /seats/:person/role`, `DELETE /seats/:person` | `{role}` is `administrator` or `trustee` |
+| `PUT /seats/:person/role`, `DELETE /seats/:person` | `{role, password?}`. A role is `trustee`, or `administrator`, which takes your password |
 | `GET /recovery`, `GET /recovery.txt` | The steps, and what each stranded account and each of the `shut_places` lacks. Repeat `?lost=` for each loss, and add `account=` for just one |
 | `GET /circles` | Each circle's `accounts`, the objects and places that it runs `through`, its `ways_in` and what's `stranded` in it. It takes `?lost=` too |
 | `GET /single-points` | What each single loss strands, worst first. Read `already_stranded` too |
@@ -170,6 +176,10 @@ in. A panic fails its request, and a change that panics isn't saved.
 
 It's also proved that no route leaves a place inside itself, however indirectly, and that a
 withdrawal's successor is always a recorded person other than the one who's giving things up.
+
+It's proved too that the function which sets a role makes an administrator, and the one which deletes
+a register runs, only after a password has been accepted in the same request. That it's the caller's
+own, and that no route does either of those some other way, is only tested.
 
 **Proved of the functions that work out the reports,** for every register:
 - Each step in a recovery plan contacts a person, takes an object from a holder whose confirmation

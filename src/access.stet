@@ -2,13 +2,15 @@
 // caller themselves.
 import error
 import json { Json }
+import server/account
 import server/http { Request, Response, SignedIn }
+import server/members
 import server/private_rows { Private }
 import server/saved_state { Tx }
 import ./inventory { Holding, HoldingView }
 import ./register { Register }
 import ./roster { CodeHash, Role, Seat }
-import ./state { State, may_change, own_part_may_change, write_in_turn }
+import ./state { State, database, may_change, own_part_may_change, write_in_turn }
 import ./words { Key }
 
 // A register, and the seat in it of the member who asked.
@@ -95,6 +97,23 @@ pub fn write(
     save(edit state, id, register)
     response
   })
+}
+
+// For what a token alone mustn't do. Runs `act` once an administrator of the register has sent
+// their password. A guesser has to wait, so call this before taking a turn.
+pub fn with_password(
+  request: Request,
+  caller: SignedIn<Text>,
+  id: Str,
+  act: fn() -> Response fails error.Error,
+) -> Response {
+  _ = database.read(request, state => administered(state, caller.id, id)) catch refusal {
+    // Only a write can tell that this repeats a request which has already been done.
+    return write_in_turn(request, caller, (_, _) => fail refusal)
+  }
+
+  members.confirm_caller(request, caller, account.password_if_sent(request), database)
+  act()
 }
 
 pub fn delete_register(edit state: State, edit tx: Tx, id: Str) {

@@ -24,6 +24,8 @@
 // - A reply to a trustee depends on what they don't hold. privacy.stet proves that it doesn't.
 // - Someone changes what isn't theirs. `State.rules` refuses that, whichever route tries.
 //   It's also proved that no route breaks this rule, or those on confirmations.
+// - A token alone makes an administrator or deletes a register. `access.with_password` refuses
+//   that, and the claims below leave no other way to do either.
 // - A token or an unused invitation outlasts its member's password. `members.new_password` ends the
 //   tokens, and `access.end_own_invitations` runs in the same change.
 // - A new password changes a seat, a role or a confirmation. See the claim of that last function.

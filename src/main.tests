@@ -5,7 +5,8 @@ import server/request_search
 import server/scenarios { TestClient, anonymous, as_user, fill_in_path, kill, served_routes, start }
 import server/two_worlds
 import ./testing {
-  add_entry, add_trustee, found_register, invite, keep_in, log_in, sign_up, with_server,
+  add_entry, add_trustee, delete_register, found_register, invite, keep_in, log_in, promote,
+  sign_up, with_server,
 }
 
 const new_register = `{"name":"Food bank","administrator":{"key":"ann","name":"Ann"}}`
@@ -64,7 +65,8 @@ fn set_up_customer(name: Str) -> Customer {
   register = found_register(admin)
   (trustee, deputy) =
     (add_trustee(admin, register, "{name}-trustee"), add_trustee(admin, register, "{name}-deputy"))
-  _ = admin.put("{register}/seats/{deputy.name}/role", `{"role":"administrator"}`)
+  for each in [trustee, deputy] { expect promote(admin, register, each.name).status() == 204 }
+  _ = admin.put("{register}/seats/{trustee.name}/role", `{"role":"trustee"}`)
   _ = invite(admin, register, "{name}-invited")
   for kind in ["account", "device", "paper_code", "memorized", "place"] {
     add_entry(admin, register, kind.replace("_", "-"), kind, "{name}'s {kind}")
@@ -100,6 +102,7 @@ fn set_up_customer(name: Str) -> Customer {
   _ = admin.put("{register}/withdrawals/shredding", `{"entry":"paper-code","on":"2027-06-01"}`)
   accepted = json.object().put("accept_stranded", ["{name}-vault"]).finish()
   _ = admin.post("{register}/withdrawals/shredding/completion", accepted)
+  expect delete_register(admin, found_register(admin)).status() == 204
   spare = log_in(name)
   Customer {
     people: [admin, trustee],
@@ -135,6 +138,8 @@ test "nobody else can tell that Ann has a register" with scenarios {
     own = found_register(bo)
     try_keyed_writes(bo, own, "phone")
     _ = bo.delete("{own}/my/seat")
+    _ = bo.delete("/me")
+    _ = delete_register(bo, found_register(bo))
     _ = worlds.secretly(
       owner: ann,
       outsiders: [bo, anonymous()],
@@ -155,6 +160,7 @@ test "a trustee can't tell that there's a device which they don't hold" with sce
       () => ann.put("{register}/entries/phone", `{"kind":"device","name":"Phone"}`),
     )
     try_keyed_writes(bo, register, "phone")
+    _ = delete_register(bo, register)
   })
 }
 

@@ -4,8 +4,8 @@ import server/scenarios {
   Reply, TestClient, anonymous, as_user, day, move_clock, power_loss, set_disk_fault, start, wait,
 }
 import ../testing {
-  add_entry, add_trustee, found_register, invite, set_up_circle, set_up_example, sign_up,
-  with_server,
+  add_entry, add_trustee, delete_register, found_register, invite, promote, refusal, set_up_circle,
+  set_up_example, sign_up, with_server,
 }
 
 with scenarios
@@ -33,7 +33,7 @@ test "closing a login gives up its seats in every register, or in none" {
     expect bo.get("/registers").int_at("registers.size") == 3
     expect bo.get("{first}/my/holdings").text_at("holdings.0.status") == "confirmed"
 
-    expect bo.delete(own).status() == 204 and bo.delete("/me").status() == 204
+    expect delete_register(bo, own).status() == 204 and bo.delete("/me").status() == 204
     for register in [first, last] { expect ann.get("{register}/seats").int_at("seats.size") == 1 }
   })
 }
@@ -42,7 +42,7 @@ test "the last administrator can't close her login while the register exists" {
   with_server(() => {
     (ann, _, register) = set_up_circle()
     expect ann.delete("/me").text_at("error") == "last_administrator"
-    expect ann.delete(register).status() == 204
+    expect delete_register(ann, register).status() == 204
     expect ann.delete("/me").status() == 204
   })
 }
@@ -181,7 +181,7 @@ test "a new password ends the invitations that its member sent, in every registe
   with_server(() => {
     (ann, register) = set_up_example()
     (bob, cyd, dee) = (add_trustee(ann, register, "bob"), sign_up("cyd"), sign_up("dee"))
-    expect ann.put("{register}/seats/bob/role", `{"role":"administrator"}`).status() == 204
+    expect promote(ann, register, "bob", old_password).status() == 204
     from_ann = [invite(ann, register, "cyd"), invite(ann, found_register(ann), "cyd")]
     from_bob = invite(bob, register, "dee")
     seats = ann.get("{register}/seats").json_at("seats")
@@ -360,5 +360,86 @@ test "whatever fails, logging out everywhere ends all of the tokens or none" {
 
     statuses = [phone, laptop].map(client => client.get("/registers").status())
     expect statuses == [401, 401] or (statuses == [200, 200] and reply.end is not :status(204))
+  })
+}
+
+// The routes that always take a password.
+type Route = promotion | deletion | password_change
+
+fn guess(client: TestClient, register: Str, route: Route, password: Str = "a guess") -> Reply {
+  match route {
+    :promotion => promote(client, register, "bob", password)
+    :deletion => delete_register(client, register, password)
+    :password_change => send_change(client, from: password)
+  }
+}
+
+test "guesses count together and wait alike, whichever routes they're sent to" {
+  with_server(() => {
+    (ann, register) = set_up_example()
+    bob = add_trustee(ann, register, "bob")
+    for (client, routes) in [
+      (bob, [Route.password_change; 2]),
+      (ann, [Route.promotion, Route.deletion]),
+    ] {
+      for i in 0..10 {
+        began = Clock.monotonic()
+        expect refusal(guess(client, register, routes[i / 5])) == "403 bad_password"
+        expect (Clock.monotonic() - began >= 1s) == (i >= 5)
+      }
+    }
+
+    for route in Route.all {
+      expect guess(ann, register, route, old_password).status() == 429
+    }
+
+    wait(30s)
+    route = each(Route.all)
+    expect guess(ann, register, route, old_password).status()
+      == if route is :password_change { 200 } else { 204 }
+  })
+}
+
+test "guesses at a promotion or a deletion hold up no change, nor logging out everywhere" {
+  with_server(() => {
+    (ann, register) = set_up_example()
+    _ = add_trustee(ann, register, "bob")
+    route = each(Route.promotion, Route.deletion)
+    for _ in 0..8 { expect guess(ann, register, route).status() == 403 }
+
+    _ = tasks.map_index(2, i => {
+      if i == 0 {
+        // This one is right, but by the end of its wait the token has ended.
+        expect guess(ann, register, route, old_password).status() == 401
+        return
+      }
+
+      wait(100ms)
+      began = Clock.monotonic()
+      add_entry(ann, register, "fob", "device", "Fob")
+      expect ann.post("/logout/everywhere", "").status() == 204
+      expect Clock.monotonic() - began < 500ms
+    })
+
+    seats = as_user("ann").with_login(log_in_as_ann(old_password)).get("{register}/seats")
+    expect seats.text_at("seats.1.role") == "trustee"
+  })
+}
+
+test "an administrator who is demoted while her password waits is refused as a trustee" {
+  with_server(() => {
+    (ann, register) = set_up_example()
+    bob = add_trustee(ann, register, "bob")
+    expect promote(ann, register, "bob", old_password).status() == 204
+    for _ in 0..6 { expect send_change(ann, from: "a guess").status() == 403 }
+
+    route = each(Route.promotion, Route.deletion)
+    replies = tasks.map_index(2, i => {
+      if i == 0 { return guess(ann, register, route, old_password) }
+      wait(100ms)
+      bob.put("{register}/seats/ann/role", `{"role":"trustee"}`)
+    })
+
+    expect refusal(replies[0]) == "403 not_administrator" and replies[1].status() == 204
   })
 }

@@ -1,6 +1,7 @@
 // The routes for registers as a whole.
 import json { Json }
 import server/http { Created, Reply, Request, Response, SignedIn }
+import server/members
 import server/private_rows { Private }
 import server/verbs { Verbs }
 import ../access { Membership }
@@ -13,7 +14,7 @@ pub fn add_routes(edit router: http.Router<Text>) {
   router.read("GET /registers", list)
   router.read("GET /registers/:id", show)
   router.write("PUT /registers/:id", change_settings)
-  router.write("DELETE /registers/:id", delete)
+  router.with(members.slow, group => group.write("DELETE /registers/:id", delete))
 }
 
 data NewRegister is Json {
@@ -65,8 +66,8 @@ fn change_settings(
 }
 
 fn delete(caller: SignedIn<Text>, request: Request, id: Str) -> Response {
-  write_in_turn(request, caller, (state, tx) => {
+  access.with_password(request, caller, id, () => write_in_turn(request, caller, (state, tx) => {
     access.delete_register(edit state, edit tx, id)
     http.empty(204)
-  })
+  }))
 }

@@ -18,7 +18,7 @@ test "an administrator makes, renames and deletes a register" {
       == `[{"id":"` + id + `","name":"Pantry","person":"ann","role":"administrator"}]`
     expect sign_up("bo").get("/registers/{id}").status() == 404
 
-    expect ann.delete("/registers/{id}").status() == 204
+    expect delete_register(ann, "/registers/{id}").status() == 204
     expect ann.get("/registers/{id}").status() == 404
   })
 }
@@ -29,7 +29,7 @@ test "repeating a request shows nothing of a register that has been deleted" {
     plan = ann.with_header("idempotency-key", "k")
       .new_request("PUT", "{register}/withdrawals/a", `{"entry":"phone","on":"2027-06-01"}`)
     expect plan.send().contains("vault")
-    expect ann.delete(register).status() == 204
+    expect delete_register(ann, register).status() == 204
     expect not plan.send().contains("vault")
   })
 }

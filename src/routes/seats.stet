@@ -3,6 +3,7 @@ import codec
 import json { Json }
 import sha256
 import server/http { Created, Reply, Request, Response, SignedIn }
+import server/members
 import server/verbs { Verbs }
 import ../access
 import ../roster { Invitation, Role, invitation_lifetime }
@@ -12,12 +13,18 @@ import ../words { Key }
 pub fn add_routes(edit router: http.Router<Text>) {
   router.read("GET /registers/:id/seats", list)
   router.write("POST /registers/:id/seats/:person/invitation", create_invitation)
-  router.write("PUT /registers/:id/seats/:person/role", set_role)
   router.write("DELETE /registers/:id/seats/:person", unseat)
   router.write("DELETE /registers/:id/my/seat", give_up_seat)
   router.with(
     http.Options { sensitive: true },
     group => group.write("POST /invitations/accept", accept),
+  )
+
+  // If the whole route were sensitive, a repeated demotion wouldn't get its first reply. The
+  // library treats a request as sensitive anyway once its password has been checked.
+  router.with(
+    http.Options { ..members.slow, sensitive: false },
+    group => group.write("PUT /registers/:id/seats/:person/role", set_role),
   )
 }
 
@@ -27,10 +34,10 @@ data SeatsReply is Json { seats: List<SeatReply>, invitations: List<PendingReply
 
 fn list(caller: SignedIn<Text>, request: Request, id: Str) -> SeatsReply {
   roster = database.read(request, state => access.read_register(state, caller, id).roster)
-  members = database.members()
+  logins = database.members()
   SeatsReply {
     seats: roster.seats.map((person, seat) => {
-      SeatReply { person, login: members.get(seat.member)?.name, role: seat.role }
+      SeatReply { person, login: logins.get(seat.member)?.name, role: seat.role }
     }),
     invitations: roster.invitations.map((person, invitation) => PendingReply {
       person,
@@ -66,7 +73,9 @@ fn accept(caller: SignedIn<Text>, request: Request, acceptance: Acceptance) -> R
   })
 }
 
-data NewRole is Json { role: Role }
+// `access.with_password` reads the password, so whatever a stranger sends, their refusal is the
+// same.
+data NewRole is Json { role: Role, password: json.RawJson? }
 
 fn set_role(
   caller: SignedIn<Text>,
@@ -75,8 +84,23 @@ fn set_role(
   person: Key,
   new: NewRole,
 ) -> Response {
+  if new.role is :trustee {
+    // An idempotency key is saved with a hash of the body, so leave out any needless password.
+    return save_role(caller, request.with_body(`{"role":"trustee"}`), id, person, new.role)
+  }
+
+  access.with_password(request, caller, id, () => save_role(caller, request, id, person, new.role))
+}
+
+fn save_role(
+  caller: SignedIn<Text>,
+  request: Request,
+  id: Str,
+  person: Key,
+  role: Role,
+) -> Response {
   access.write(request, caller, id, (register, _) => {
-    register.roster.set_role(person, new.role)
+    register.roster.set_role(person, role)
     http.empty(204)
   })
 }

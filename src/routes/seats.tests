@@ -1,8 +1,9 @@
+import json
 import tasks
 import server/scenarios { day, move_clock, power_loss, start }
 import ../testing {
-  add_trustee, found_register, invite, promote, refusal, set_up_circle, set_up_example, sign_up,
-  with_server,
+  add_trustee, delete_register, found_register, invite, promote, refusal, set_up_circle,
+  set_up_example, sign_up, with_server,
 }
 
 with scenarios
@@ -58,7 +59,7 @@ test "an administrator hands over, and her invitations end with her role" {
     register = found_register(ann)
     (bo, code) = (add_trustee(ann, register, "bo"), invite(ann, register, "cy"))
     expect ann.put("{register}/seats/ann/role", trustee).status() == 409
-    expect ann.put("{register}/seats/bo/role", administrator).status() == 204
+    expect promote(ann, register, "bo").status() == 204
     expect ann.put("{register}/seats/ann/role", trustee).status() == 204
 
     expect ann.get(register).status() == 403 and bo.get(register).status() == 200
@@ -73,7 +74,7 @@ test "two administrators who remove each other at once leave one" {
     ann = sign_up("ann")
     register = found_register(ann)
     both = [ann, add_trustee(ann, register, "bo")]
-    expect ann.put("{register}/seats/bo/role", administrator).status() == 204
+    expect promote(ann, register, "bo").status() == 204
     statuses = simulate(
       only: [],
       () => tasks.map_index(2, i => both[i].delete("{register}/seats/{both[1 - i].name}").status()),
@@ -118,7 +119,7 @@ test "however a seat is lost, whoever takes it next has to confirm afresh" {
 test "however an administrator loses access, repeating a request doesn't get its old reply" {
   with_server(() => {
     (ann, bo, register) = set_up_circle()
-    expect ann.put("{register}/seats/bo/role", administrator).status() == 204
+    expect promote(ann, register, "bo").status() == 204
     plan = bo.with_header("idempotency-key", "k")
       .new_request("PUT", "{register}/withdrawals/bo", `{"entry":"bo","on":"2027-06-01"}`)
     first = plan.send()
@@ -130,7 +131,7 @@ test "however an administrator loses access, repeating a request doesn't get its
       2 => ann.delete("{register}/seats/bo")
       3 => ann.delete("{register}/entries/bo")
       4 => ann.post("{register}/withdrawals/bo/completion", `{}`)
-      else => ann.delete(register)
+      else => delete_register(ann, register)
     }
 
     expect reply.status() == 204
@@ -153,5 +154,44 @@ test "making an administrator takes the caller's own password, and making a trus
 
     expect ann.put("{register}/seats/bob/role", trustee).status() == 204
     expect bob.get("/registers").text_at("registers.0.role") == "trustee"
+  })
+}
+
+test "a trustee and a stranger are refused as such, whatever password they send" {
+  with_server(() => {
+    (ann, register) = set_up_example()
+    for (client, expected) in [
+      (add_trustee(ann, register, "bob"), "403 not_administrator"),
+      (sign_up("cyd"), "404 not_found"),
+    ] {
+      role = "{register}/seats/bob/role"
+      expect refusal(client.put(role, administrator)) == expected
+      expect refusal(client.delete(register)) == expected
+      own = json.quote("{client.name} password")
+      for password in [own[..], `"a long password"`, `"a guess"`, `""`, "null", "7", "[]"] {
+        field = `"password":` + password + "}"
+        expect refusal(client.put(role, `{"role":"administrator",` + field)) == expected
+        expect refusal(client.call("DELETE", register, `{` + field)) == expected
+      }
+    }
+  })
+}
+
+test "a repeated promotion or deletion is already done, and a demotion gets its first reply" {
+  with_server(() => {
+    (ann, bo, register) = set_up_circle()
+    [first, second, third] = ["a", "b", "c"].map(key => ann.with_header("idempotency-key", key))
+      else panic("there are three")
+    expect promote(first, register, "bo").status() == 204
+
+    // These count as one request, so nothing that's saved depends on the password.
+    for body in [`{"role":"trustee","password":"a guess"}`, trustee] {
+      expect second.put("{register}/seats/bo/role", body).status() == 204
+    }
+
+    expect refusal(promote(first, register, "bo")) == "409 already_done"
+    expect bo.get(register).status() == 403
+    expect delete_register(third, register).status() == 204
+    expect refusal(delete_register(third, register)) == "409 already_done"
   })
 }

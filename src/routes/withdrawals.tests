@@ -2,7 +2,7 @@ import json
 import tasks
 import server/scenarios { TestClient, day, move_clock, power_loss, start }
 import ../testing {
-  add_entry, add_trustee, confirmations, keep_in, set_need, set_up_circle, set_up_example,
+  add_entry, add_trustee, confirmations, keep_in, set_need, promote, set_up_circle, set_up_example,
   set_up_office, whereabouts, with_server,
 }
 
@@ -97,7 +97,7 @@ test "the last administrator has to hand over before she leaves" {
     expect ann.put("{register}/withdrawals/ann", bo_leaves.replace("bo", "ann")).status() == 200
     completion = "{register}/withdrawals/ann/completion"
     expect ann.post(completion, `{}`).text_at("error") == "last_administrator"
-    expect ann.put("{register}/seats/bo/role", `{"role":"administrator"}`).status() == 204
+    expect promote(ann, register, "bo").status() == 204
     expect ann.post(completion, `{}`).status() == 204
     expect ann.get(register).status() == 404 and bo.get(register).status() == 200
   })
@@ -302,7 +302,7 @@ test "a successor gets neither a role nor a part in a combination" {
   with_server(() => {
     (ann, _, cyd, register) = set_up_handover()
     combinations = ann.get("{register}/entries").json_at("combinations")
-    expect ann.put("{register}/seats/bob/role", `{"role":"administrator"}`).status() == 204
+    expect promote(ann, register, "bob", "a long password").status() == 204
     set_need(ann, "{register}/accounts/email/combinations/branch", "bob")
     withdraw_now(ann, register, bobs_plan)
     expect cyd.get("/registers").text_at("registers.0.role") == "trustee"
