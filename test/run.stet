@@ -90,11 +90,12 @@ pub fn check_is_full(api: web.Client, path: Url, body: Str) {
   }
 }
 
-// Returns Ann's client.
-pub fn sign_up() -> web.Client {
+// Returns the new member's client.
+pub fn sign_up(name: Str = "ann") -> web.Client {
   url = settings.url("URL") else panic("URL isn't set")
   var api = web.Client { site: web.site(url) }
-  token = api.post_json<Joined>("/join", `{"name":"ann","password":"a long password"}`).token
+  body = json.object().put("name", name).put("password", "a long password").finish()
+  token = api.post_json<Joined>("/join", body).token
   api.auth = web.bearer_from_secret(copy token, url)
   api
 }
