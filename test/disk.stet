@@ -7,6 +7,8 @@ import settings
 import web
 import ./run { add_register, check_count, key, send, sign_up, start }
 
+const max_mb = 200
+
 data Invited is Json { code: Text }
 data Confirmed is Json { confirmed_until: Text }
 
@@ -30,7 +32,7 @@ pub fn add_large_register(ann: web.Client, letter: Str) -> Text {
   body = json.object().put("needs", copy accounts[1..]).put("note", letter.repeat(200)).finish()
   for i in 0..1_000 {
     send(ann, "PUT", "/registers/{id}/accounts/{accounts[0]}/combinations/{key("c", i)}", body)
-    check_disk(200)
+    check_disk()
   }
 
   id
@@ -55,7 +57,7 @@ pub fn check_one_client(duration: Duration) {
   var until = ""
   while Clock.monotonic() - began < duration {
     until = bob.post_json<Confirmed>(confirmation, `{}`).confirmed_until
-    check_disk(200)
+    check_disk()
   }
 
   _ = exec.stop(server, :kill, 0s)
