@@ -37,6 +37,8 @@ None.
 - Trustees don't read plans. An administrator can print one for them.
 - Anyone who can reach the service may join. It's for a private network, so the disk that hundreds
   of connections can take is an accepted limit, and a register is stored as one row.
+- However often a client changes a register, the disk that's used stays in proportion to the data.
+  Keeping it so mustn't slow changes to ordinary registers.
 - Administrators are trusted not to pose as trustees, though they hand out the invitation codes.
 - Renaming an object keeps its confirmations.
 - Changing a password, setting a role to `administrator` and deleting a register always take the

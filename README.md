@@ -13,6 +13,18 @@ lost like anything else, so appoint a second administrator and keep a printed pl
 Anyone who can reach the service can join, and a hostile member can fill its memory or its disk. So
 keep it on a private network, or behind a proxy that limits sign-ups and each client's connections.
 
+Each change saves a whole register, and the old copies are dropped as the service runs. So give the
+data folder 100 MB, plus ten times the size of the data. These limits are left:
+- Nothing limits the data as a whole. A register can take 2 MB, and each login can have 20. A write
+  with an `idempotency-key` also keeps its reply for a day. That can be 40 KB for a withdrawal's
+  check, and each login can have 100,000 of them.
+- Hundreds of connections at once may take more of the disk than that.
+- Changes are saved one at a time, so all of them wait while a very large register is saved. That
+  takes some 15 ms.
+
+Restore a backup only while the service is stopped. If you copy one over a running service's files,
+later changes seem to be saved, but the files are damaged, and the next start refuses them.
+
 ## If a phone that was logged in is lost
 1. Log in somewhere else, and send `POST /logout/everywhere`. That ends all of your tokens, including
    the phone's and the one you just got. Wrong guesses at your password never delay it. They can
@@ -254,11 +266,13 @@ server with and without a hidden record, and compare the replies.
 - That logging out everywhere ends just the member's tokens, and isn't delayed by guesses.
 - That an account's routes refuse a place, and a place's an account.
 - Turning requests into arguments, and reports into JSON and text.
-- Races, crashes and a failing disk.
+- Races, crashes, a failing disk, and how much of the disk is used.
 
 The circles and the proved reports are also compared with a plain model.
 test/run.stet fills a register to its limits, test/nested.stet fills one with places 275 deep, and
 test/handover.stet hands over 389 objects in a full one. The slowest report took one to three seconds.
+test/disk.stet checks the disk's use while one client keeps changing one of two very large registers.
 
-The gate doesn't run the scripts in slow/. disk.stet checks the disk's use while eight clients change
+The gate doesn't run the scripts in slow/. one_client.stet runs that last check for 150 seconds, and
+any_change.stet with other sizes, changes and numbers of clients. disk.stet has eight clients change
 a full register, and password.stet changes a password that has invitations in 20 of them.

@@ -1,5 +1,5 @@
 // Checks the largest change there is: a new password that ends invitations in 20 full registers.
-// Filling them takes minutes, and a few GB of disk. After `stet build`, run:
+// Filling them takes minutes. After `stet build`, run:
 //
 //     DATA=$(mktemp -d) PROGRAM=tmp/main URL=http://127.0.0.1:8080 stet run slow/password.stet
 import exec

@@ -33,6 +33,8 @@
 //   routes/members.stet checks no password and waits for no turn.
 // - Changes overlap, which can fill the disk. Each waits its turn in `state.write_in_turn`, but for
 //   a new password, which saves a register at most once for each invitation, and logging out.
+// - Old copies of a large register pile up on the disk. `disk.keep_small` has them dropped,
+//   whichever route saved them.
 
 import cores
 import settings
@@ -45,6 +47,7 @@ import server/private_rows
 import server/saved_state
 import server/slots
 import ./access
+import ./disk
 import ./inventory { Inventory }
 import ./place_rules
 import ./privacy
@@ -96,6 +99,7 @@ fn add_routes(edit router: http.Router<Text>) {
   reports.add_routes(edit router)
   withdrawal_routes.add_routes(edit router)
   router.health("/healthz", () => true)
+  router.background(disk.keep_small)
 }
 
 fn sign_in(request: http.SignInRequest) -> auth.SignIn<Text> {
