@@ -1,10 +1,13 @@
 import url
 import server/scenarios { TestClient, day, move_clock }
 import ../testing {
-  add_entry, add_trustee, set_need, set_up_circle, set_up_example, set_up_office, with_server,
+  add_entry, add_trustee, refusal, set_need, set_up_circle, set_up_example, set_up_office,
+  with_server,
 }
 
 with scenarios
+
+const reports: List<Text> = ["recovery", "recovery.txt", "circles", "single-points"]
 
 test "a recovery lists its steps in order, or says what's missing" {
   with_server(() => {
@@ -46,7 +49,7 @@ test "a loss under a misspelled name is refused" {
 test "whatever is added to a report's query changes its answer, or is refused" (other: Text) {
   with_server(() => {
     (ann, _, register) = set_up_circle()
-    for report in ["recovery", "recovery.txt", "circles", "single-points"] {
+    for report in reports {
       usual = ann.get("{register}/{report}")
       expect usual.status() == 200
       for name in ["lost", "account", other, "lost" + other] {
@@ -55,6 +58,20 @@ test "whatever is added to a report's query changes its answer, or is refused" (
         expect reply.status() == 400 or (reply.status() == 200 and reply.body != usual.body)
       }
     }
+  })
+}
+
+test "a loss that's sent in a body is refused" {
+  with_server(() => {
+    (ann, register) = set_up_example()
+    for report in reports {
+      expect refusal(ann.call("GET", "{register}/{report}", `{"lost":["phone"]}`))
+        == "400 unexpected_body"
+    }
+
+    path = "{register}/recovery?lost=phone"
+    expect refusal(ann.call("GET", path, `{}`)) == "400 unexpected_body"
+    expect ann.with_header("content-length", "0").get(path).int_at("stranded.size") == 2
   })
 }
 
