@@ -1,5 +1,5 @@
 import url
-import server/scenarios { TestClient, day, move_clock }
+import server/scenarios { BodyType, TestClient, day, move_clock }
 import ../testing {
   add_entry, add_trustee, refusal, set_need, set_up_circle, set_up_example, set_up_office,
   with_server,
@@ -72,6 +72,21 @@ test "a loss that's sent in a body is refused" {
     path = "{register}/recovery?lost=phone"
     expect refusal(ann.call("GET", path, `{}`)) == "400 unexpected_body"
     expect ann.with_header("content-length", "0").get(path).int_at("stranded.size") == 2
+  })
+}
+
+test "no report answers a request that has a body, whatever it holds" (other: Text) {
+  with_server(() => {
+    (ann, register) = set_up_example()
+    bodies = [other, " ", "null", "lost=phone"].filter(body => not body.is_empty())
+    for report in reports {
+      for body in bodies {
+        for kind in [BodyType.json, BodyType.form, BodyType.text, BodyType.bytes] {
+          expect refusal(ann.call("GET", "{register}/{report}", body, kind))
+            == "400 unexpected_body"
+        }
+      }
+    }
   })
 }
 
