@@ -1,7 +1,8 @@
 # Notes
 
 ## Open questions about the spec
-None.
+- Does rule 20 cover `GET /withdrawals`? I took "report" to mean `/recovery`, `/recovery.txt`,
+  `/circles` and `/single-points`. Like the other lists, it ignores any query or body.
 
 ## Rules that must always hold
 1. Accounts that only unlock each other never count as recoverable.
@@ -30,6 +31,7 @@ None.
 18. A plan's successor is always a recorded person.
 19. Without an administrator's password, nobody becomes an administrator of our register, and nobody
     deletes it.
+20. No report skips a loss that I sent, in its query or in a body. It counts it, or refuses.
 
 ## Other rules
 - An expired confirmation is no evidence, in any report or plan.
@@ -69,6 +71,8 @@ None.
 - Any entry can be lost, including an account, which can't then be opened in that scenario.
 - A loss that isn't a recorded entry gets 400, and isn't skipped. So does a query parameter that
   `/recovery`, `/recovery.txt`, `/circles` or `/single-points` doesn't take.
+- Those four refuse a body before they look at the caller's seat. A chunked one is refused unread,
+  even if it's empty. One that's over 64 KiB gets 413, as on any route.
 - An entry's kind can't change. Names and notes are one line, of up to 100 and 200 characters.
 - Entries may share a name. A printed plan then adds each one's key, as in `Phone [old-phone]`.
 - A combination may need its own account. That's reported as a circle.

@@ -159,6 +159,9 @@ The rest are under `/registers/:id`.
 | `GET /withdrawals` | Each one, with its `successor` if it has one, checked afresh |
 | `POST /withdrawals/:key/completion` | `{accept_stranded?}` carries it out, or gets 409 `would_strand` with the `accounts` |
 
+A loss goes in the query. `/recovery`, `/recovery.txt`, `/circles` and `/single-points` refuse any
+body that isn't empty, with 400 `unexpected_body`.
+
 Each thing that a stranded account lacks has a `reason`. If it isn't itself `lost`, an account is
 `stranded`. An object's is the first of these that's true:
 - `place_lost`: a place around it is lost. `place` is the outermost such.

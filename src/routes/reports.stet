@@ -31,8 +31,13 @@ fn check_losses(inventory: Inventory, lost: [Key]) {
   }
 }
 
-// The library skips the names that a query's record lacks, so ?loss=phone would lose nothing.
-fn check_query(request: Request, names: [Str]) {
+// The library skips a body, and the names that a query's record lacks. So a loss that's sent in a
+// body, or as ?loss=phone, would lose nothing.
+fn check_nothing_skipped(request: Request, names: [Str]) {
+  if request.has_body() {
+    fail error.bad_request("A report takes no body.", code: "unexpected_body")
+  }
+
   query = request.target().cut('?').1 else return
   if not url.parse_query(query).all(param => names.has(param.name)) {
     fail error.bad_request("This report has no such parameter.", code: "unknown_parameter")
@@ -65,7 +70,7 @@ fn show_recovery(
   id: Str,
   scenario: Scenario,
 ) -> RecoveryReply {
-  check_query(request, ["lost", "account"])
+  check_nothing_skipped(request, ["lost", "account"])
   now = Clock.now()
   database.read(request, state => {
     found = scenario.recover(access.read_register(state, caller, id).inventory, now)
@@ -85,7 +90,7 @@ fn print_recovery(
   id: Str,
   scenario: Scenario,
 ) -> Response {
-  check_query(request, ["lost", "account"])
+  check_nothing_skipped(request, ["lost", "account"])
   now = Clock.now()
   http.text(200, database.read(request, state => {
     register = access.read_register(state, caller, id)
@@ -97,7 +102,7 @@ data Losses is http.Query { lost: List<Key> = [] }
 data CirclesReply is Json { lost: List<Key>, circles: List<Circle> }
 
 fn show_circles(caller: SignedIn<Text>, request: Request, id: Str, losses: Losses) -> CirclesReply {
-  check_query(request, ["lost"])
+  check_nothing_skipped(request, ["lost"])
   now = Clock.now()
   database.read(request, state => {
     inventory = access.read_register(state, caller, id).inventory
@@ -108,7 +113,7 @@ fn show_circles(caller: SignedIn<Text>, request: Request, id: Str, losses: Losse
 
 // The reply is the proved summary as it is, so put any new logic there.
 fn show_single_points(caller: SignedIn<Text>, request: Request, id: Str) -> Summary {
-  check_query(request, [])
+  check_nothing_skipped(request, [])
   now = Clock.now()
   database.read(request, state => {
     single_points.summarize(access.read_register(state, caller, id).inventory, now)
