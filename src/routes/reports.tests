@@ -108,6 +108,52 @@ test "a recovery can be printed" {
   })
 }
 
+// README.md's example, with a Bank that has no combination. Returns Ann and the register's path.
+fn set_up_stranded_bank() -> (TestClient, Text) {
+  (ann, register) = set_up_example()
+  add_entry(ann, register, "ann", "person", "Ann")
+  add_entry(ann, register, "bank", "account", "Bank")
+  (ann, register)
+}
+
+test "a printed plan for one account says so" {
+  with_server(() => {
+    (ann, register) = set_up_stranded_bank()
+    heading = "Recovery plan for ann's food bank\nAs of 2027-03-01\n"
+    steps = """
+
+      Steps
+      1. Contact Ann.
+      2. Get Office phone from Ann (step 1).
+      3. Open Email with Office phone (step 2).
+         Note: Ask for a text
+      4. Open Vault with Email (step 3).
+
+      """
+    expect ann.get("{register}/recovery.txt").body
+      == heading + steps + "\nStranded\n- Bank has no recorded combination.\n"
+    expect ann.get("{register}/recovery.txt?account=vault").body
+      == heading + "Only for Vault. Other accounts may be stranded.\n" + steps
+
+    add_entry(ann, register, "bank", "account", "Vault")
+    expect ann.get("{register}/recovery.txt?account=vault").body.lines()[2]
+      == "Only for Vault [vault]. Other accounts may be stranded."
+  })
+}
+
+test "a loss that's sent twice is given once" {
+  with_server(() => {
+    (ann, register) = set_up_stranded_bank()
+    losses = "lost=phone&lost=ann&lost=phone"
+    expect ann.get("{register}/recovery.txt?lost=ann&lost=ann").body.lines()[2] == "Without Ann"
+    expect ann.get("{register}/recovery.txt?account=vault&{losses}").body.lines()[3]
+      == "Without Office phone and Ann"
+    for report in ["recovery", "circles"] {
+      expect ann.get("{register}/{report}?{losses}").json_at("lost") == `["phone","ann"]`
+    }
+  })
+}
+
 test "a confirmed holder who is lost isn't called unconfirmed" {
   with_server(() => {
     (ann, register) = set_up_example()
