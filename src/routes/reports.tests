@@ -1,3 +1,4 @@
+import json
 import url
 import server/scenarios { BodyType, TestClient, day, move_clock }
 import ../testing {
@@ -150,6 +151,42 @@ test "a loss that's sent twice is given once" {
       == "Without Office phone and Ann"
     for report in ["recovery", "circles"] {
       expect ann.get("{register}/{report}?{losses}").json_at("lost") == `["phone","ann"]`
+    }
+  })
+}
+
+table Asked | title: Str {
+  ann       | "Ann"
+  phone     | "Office phone"
+  vault     | "Vault"
+  bank      | "Bank"
+}
+
+test "whatever was asked, a reader can tell it from the heading, and from a reply's losses" (
+  sent: List<Asked>,
+) {
+  with_server(() => {
+    (ann, register) = set_up_stranded_bank()
+    query = sent.map(loss => "lost={loss.name}").join("&")
+    lost = Asked.all.filter(entry => sent.has(entry)).sorted_by(entry => sent.find(entry) else 0)
+    for report in ["recovery", "circles"] {
+      expect ann.get("{register}/{report}?{query}").json_at("lost")
+        == json.encode(lost.map(loss => Text(loss.name)))
+    }
+
+    for account in [none, some(Asked.vault), some(Asked.bank)] {
+      var expected = List<Text>()
+      if account is some(only) {
+        expected.push("Only for {only.title}. Other accounts may be stranded.")
+      }
+
+      if not lost.is_empty() {
+        expected.push("Without " + lost.map(loss => loss.title).join(", "))
+      }
+
+      plan = ann.get("{register}/recovery.txt?account={account?.name else ""}&{query}").body
+      heading = plan.cut_text("\n\n").0.replace(" and ", ", ")
+      expect heading.lines()[2..].join("\n") == expected.join("\n")
     }
   })
 }
