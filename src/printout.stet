@@ -7,10 +7,21 @@ import ./recovery { Blocked, Missing, Recovery }
 import ./register { Register }
 import ./words { Key }
 
-pub fn text_of(register: Register, now: Moment, lost: [Key], recovery: Recovery) -> Text {
+// `only_for` is the account that was asked about, if the recovery isn't for all of them.
+pub fn text_of(
+  register: Register,
+  now: Moment,
+  lost: [Key],
+  only_for: Key?,
+  recovery: Recovery,
+) -> Text {
   inventory = register.inventory
   labels = labels_of(inventory)
   var text = "Recovery plan for {register.name}\nAs of {time.date(now)}\n"
+  if only_for is some(account) {
+    text.add("Only for {labels[account]}. Other accounts may be stranded.\n")
+  }
+
   if not lost.is_empty() { text.add("Without {listed(lost.map(key => labels[key]))}\n") }
 
   text.add("\nSteps\n")

@@ -6,7 +6,7 @@ import ./samples { Thing, World, can_get, food_bank, today }
 fn printed(inventory: Inventory, lost: [Key]) -> Text {
   empty = Register("Food bank", 180, Founder { key: "ann", name: "Ann" }, "member")
   found = recovery.recover(inventory, today, lost, inventory.accounts())
-  text_of(Register { ..empty, inventory }, today, lost, found)
+  text_of(Register { ..empty, inventory }, today, lost, none, found)
 }
 
 test "a plan numbers its steps, and says where each need came from" {

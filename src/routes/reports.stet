@@ -31,6 +31,9 @@ fn check_losses(inventory: Inventory, lost: [Key]) {
   }
 }
 
+// The losses as a reply gives them, in the order that they were first sent.
+fn each_once(lost: [Key]) -> List<Key> { Set.of(lost).keys() }
+
 // The library skips a body, and the names that a query's record lacks. So a loss that's sent in a
 // body, or as ?loss=phone, would lose nothing.
 fn check_nothing_skipped(request: Request, names: [Str]) {
@@ -75,7 +78,7 @@ fn show_recovery(
   database.read(request, state => {
     found = scenario.recover(access.read_register(state, caller, id).inventory, now)
     RecoveryReply {
-      lost: scenario.lost,
+      lost: each_once(scenario.lost),
       recoverable: found.recoverable,
       stranded: found.stranded,
       steps: found.steps.map(step => Step { get: step.gives, using: step.needs, note: step.note }),
@@ -94,7 +97,8 @@ fn print_recovery(
   now = Clock.now()
   http.text(200, database.read(request, state => {
     register = access.read_register(state, caller, id)
-    printout.text_of(register, now, scenario.lost, scenario.recover(register.inventory, now))
+    found = scenario.recover(register.inventory, now)
+    printout.text_of(register, now, each_once(scenario.lost), scenario.account, found)
   }))
 }
 
@@ -107,7 +111,10 @@ fn show_circles(caller: SignedIn<Text>, request: Request, id: Str, losses: Losse
   database.read(request, state => {
     inventory = access.read_register(state, caller, id).inventory
     check_losses(inventory, losses.lost)
-    CirclesReply { lost: losses.lost, circles: circles.find(inventory, now, losses.lost) }
+    CirclesReply {
+      lost: each_once(losses.lost),
+      circles: circles.find(inventory, now, losses.lost),
+    }
   })
 }
 
