@@ -155,6 +155,19 @@ test "a loss that's sent twice is given once" {
   })
 }
 
+test "a phone that's named as the plan calls another is told apart from it" {
+  with_server(() => {
+    (ann, register) = set_up_example()
+    add_entry(ann, register, "ann", "person", "Ann")
+    add_entry(ann, register, "phone", "device", "Phone [old]")
+    for key in ["old", "spare"] { add_entry(ann, register, key, "device", "Phone") }
+    plan = ann.get("{register}/recovery.txt?lost=old").body
+    expect plan.contains("\nWithout Phone [old]\n")
+    expect plan.contains("\n2. Get Phone [old] [phone] from Ann (step 1).\n")
+    expect plan.contains("\n3. Open Email with Phone [old] [phone] (step 2).\n")
+  })
+}
+
 table Asked | title: Str {
   ann       | "Ann"
   phone     | "Office phone"
