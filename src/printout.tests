@@ -2,6 +2,7 @@ import ./inventory { Entry }
 import ./recovery
 import ./register { Founder }
 import ./samples { Thing, World, can_get, food_bank, today }
+import ./words { Name }
 
 fn printed(inventory: Inventory, lost: [Key]) -> Text {
   empty = Register("Food bank", 180, Founder { key: "ann", name: "Ann" }, "member")
@@ -95,6 +96,25 @@ test "whatever they're named, a reader can tell a plan's entries apart" (
   mentioned.add(lost.key)
   mentioned.extend(found.shut_places.map(shut => shut.place))
   expect Set.of(subjects(printed(inventory, [lost.key]))).size == mentioned.size
+}
+
+// Each renaming gives one entry another's name, or what a plan would call the other by then.
+test "no two entries are called the same, even if they're named after each other" (
+  world: World,
+  renamings: List<(Thing, Thing, Choice)>,
+) {
+  var inventory = world.inventory()
+  for (renamed, other, choice) in renamings {
+    label = labels_of(inventory)[other.key]
+    names = [Text(inventory.entries[other.key].name), label, label.upper_ascii(), " {label} "]
+    name = Name.of(names[choice]) else continue
+    inventory.put_entry(renamed.key, Entry { kind: renamed.kind, name })
+
+    // A plan names each loss, so this has every entry.
+    without = printed(inventory, inventory.entries.keys()).lines()[2].trim_prefix("Without ")
+    called = without.replace(" and ", ",").split(',').map(each => each.trim().lower_ascii())
+    expect Set.of(called).size == inventory.entries.size
+  }
 }
 
 test "a new register's plan says that there's nothing to recover" {
