@@ -32,6 +32,7 @@
 19. Without an administrator's password, nobody becomes an administrator of our register, and nobody
     deletes it.
 20. No report skips a loss that I sent, in its query or in a body. It counts it, or refuses.
+21. No printed plan calls two entries the same thing, whatever they're named.
 
 ## Other rules
 - An expired confirmation is no evidence, in any report or plan.
@@ -74,7 +75,9 @@
 - Those four refuse a body before they look at the caller's seat. A chunked one is refused unread,
   even if it's empty. One that's over 64 KiB gets 413, as on any route.
 - An entry's kind can't change. Names and notes are one line, of up to 100 and 200 characters.
-- Entries may share a name. A printed plan then adds each one's key, as in `Phone [old-phone]`.
+- Entries may share a name. A printed plan then adds each one's key, as in `Phone [old-phone]`. It
+  does the same for any name that contains `[`. Case and spaces at the ends don't make names differ,
+  but letters that only look alike do.
 - A combination may need its own account. That's reported as a circle.
 - Deleting an entry or a holder records what's already gone, so it isn't checked for stranding.
   Deleting an entry also deletes each combination that needs it, whole.

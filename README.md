@@ -270,7 +270,8 @@ server with and without a hidden record, and compare the replies.
   invitations together or not at all.
 - That logging out everywhere ends just the member's tokens, and isn't delayed by guesses.
 - That an account's routes refuse a place, and a place's an account.
-- Turning requests into arguments, and reports into JSON and text.
+- Turning requests into arguments, and reports into JSON and text. That includes that no report skips
+  a loss, that a plan's heading says what was asked, and that it calls no two entries the same.
 - Races, crashes, a failing disk, and how much of the disk is used.
 
 The circles and the proved reports are also compared with a plain model.

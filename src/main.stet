@@ -9,6 +9,8 @@
 // - A place is inside itself. `Inventory.set_place` refuses that, and it's proved that every route
 //   keeps `Register.is_valid`.
 // - A report skips a loss that it was asked about. routes/reports.stet refuses what it can't use.
+// - A printed plan calls two entries the same thing. Each name in it comes from `labels_of` in
+//   printout.stet.
 // - A report of single points of failure skips an entry. See the claims in single_points.stet.
 // - An object counts without its holder's current confirmation. `recovery.ways_at` claims that it
 //   doesn't, and `State.rules` refuses a confirmation from anyone else, or that outlasts its seat.

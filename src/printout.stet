@@ -98,14 +98,15 @@ fn describe(missing: Missing, labels: Map<Key, Text>) -> Text {
   if missing.place is some(place) { "{labels[place]} is {state}" } else { state }
 }
 
-// What to call each entry. That's its name, and also its key if another has the same name.
+// What to call each entry. That's its name, and also its key if another has the same name. A name
+// with a `[` gets its key too, or it could pass for another entry's name and key.
 fn labels_of(inventory: Inventory) -> Map<Key, Text> {
   var counts = Map<Text, Int>()
   for _, entry in inventory.entries { counts.increment(unicode.name_key(entry.name)) }
 
   Map.of_pairs(inventory.entries.map((key, entry) => {
-    is_shared = counts[unicode.name_key(entry.name)] > 1
-    (key, if is_shared { "{entry.name} [{key}]" } else { entry.name })
+    needs_key = counts[unicode.name_key(entry.name)] > 1 or entry.name.contains("[")
+    (key, if needs_key { "{entry.name} [{key}]" } else { entry.name })
   }))
 }
 

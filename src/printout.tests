@@ -117,6 +117,12 @@ test "no two entries are called the same, even if they're named after each other
   }
 }
 
+test "a name with a bracket has its key, even if nothing else is like it" {
+  var inventory = food_bank()
+  inventory.put_entry("phone", Entry { kind: :device, name: "Phone [" })
+  expect printed(inventory, ["phone"]).contains("\nWithout Phone [ [phone]\n")
+}
+
 test "a new register's plan says that there's nothing to recover" {
   expect printed(Inventory(), []).ends_with("Steps\nNo accounts are recorded.\n")
 }
