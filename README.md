@@ -16,8 +16,8 @@ keep it on a private network, or behind a proxy that limits sign-ups and each cl
 Each change saves a whole register, and the old copies are dropped as the service runs. So give the
 data folder 100 MB, plus ten times the size of the data. These limits are left:
 - Nothing limits the data as a whole. A register can take 2 MB, and each login can have 20. A write
-  with an `idempotency-key` also keeps its reply for a day. That can be 40 KB for a withdrawal's
-  check, and each login can have 100,000 of them.
+  with an `idempotency-key` also keeps its reply for a day. That can take 50 KB for a withdrawal's
+  check, and each login can have 100,000 of them, so one hostile client can still store gigabytes.
 - Hundreds of connections at once may take more of the disk than that.
 - Changes are saved one at a time, so all of them wait while a very large register is saved. That
   takes some 15 ms.

@@ -1,4 +1,5 @@
 # Reviews
+The owner has settled the points in both of these. README.md and NOTES.md say what holds today.
 
 ## 2027-01-08, at c08ced3
 **I found no bug.** Everything here was tried through the built server.
