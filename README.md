@@ -159,10 +159,12 @@ The rest are under `/registers/:id`.
 | `GET /withdrawals` | Each one, with its `successor` if it has one, checked afresh |
 | `POST /withdrawals/:key/completion` | `{accept_stranded?}` carries it out, or gets 409 `would_strand` with the `accounts` |
 
-A loss goes in the query. `/recovery`, `/recovery.txt`, `/circles` and `/single-points` refuse any
-body that isn't empty, with 400 `unexpected_body`. A reply gives each loss once, in the order first
-sent. With `account=vault`, a printed plan's heading says `Only for Vault. Other accounts may be
-stranded.`
+The four *reports* are `/recovery`, `/recovery.txt`, `/circles` and `/single-points`. A loss goes in
+the query, and a report refuses any body that isn't empty, with 400 `unexpected_body`.
+`GET /withdrawals` isn't a report. Like the other lists, it ignores any query or body.
+
+A reply gives each loss once, in the order first sent. With `account=vault`, a printed plan's heading
+says `Only for Vault. Other accounts may be stranded.`
 
 Each thing that a stranded account lacks has a `reason`. If it isn't itself `lost`, an account is
 `stranded`. An object's is the first of these that's true:
