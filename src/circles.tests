@@ -14,7 +14,7 @@ test "the email and the vault are a circle, and the bank that depends on them is
 
 test "an account that holds its own codes is a circle" {
   var inventory = food_bank()
-  inventory.put_combination("bank", "branch", Combination { needs: ["bo", "bank"] })
+  inventory.put_combination("bank", "branch", Combination { needs: ["bob", "bank"] })
   expect find(inventory, today, [])[0]
     == Circle { accounts: ["bank"], through: [], ways_in: [], stranded: ["bank"] }
 }

@@ -25,7 +25,7 @@ test "a combination opens a recorded account with recorded entries" {
   }) fails error.Error { status: 404, .. }
 
   expect inventory.put_combination("email", "a", Combination {
-    needs: ["ann", "bo"],
+    needs: ["ann", "bob"],
   }) fails error.Error { status: 400, .. }
 }
 

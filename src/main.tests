@@ -5,11 +5,9 @@ import server/request_search
 import server/scenarios { TestClient, anonymous, as_user, fill_in_path, kill, served_routes, start }
 import server/two_worlds
 import ./testing {
-  add_entry, add_trustee, delete_register, found_register, invite, keep_in, log_in, promote,
-  sign_up, with_server,
+  add_entry, add_trustee, delete_register, found_register, invite, keep_in, log_in, new_register,
+  promote, renewed, sign_up, with_server,
 }
-
-const new_register = `{"name":"Food bank","administrator":{"key":"ann","name":"Ann"}}`
 
 test "a register is made once for each idempotency key, even across a crash" with scenarios {
   with_server(() => {
@@ -28,17 +26,17 @@ test "no route lets a token alone make an administrator or delete a register" wi
   with_server(() => {
     phone = sign_up("ann")
     register = found_register(phone)
-    (seated, invited) = (add_trustee(phone, register, "bo"), sign_up("cy"))
+    (seated, invited) = (add_trustee(phone, register, "bob"), sign_up("cyd"))
     bodies: List<Text> = [
       "",
       `{"role":"administrator"}`,
-      `{"role":"administrator","password":"bo password"}`,
-      `{"password":"bo password"}`,
-      invite(phone, register, "cy"),
+      `{"role":"administrator","password":"bob password"}`,
+      `{"password":"bob password"}`,
+      invite(phone, register, "cyd"),
     ]
 
     (method, pattern) = each(served_routes().filter(route => route.0 != "GET"))
-    for path in fill_in_path(pattern.replace("/registers/:id", register), ["ann", "bo"]) {
+    for path in fill_in_path(pattern.replace("/registers/:id", register), ["ann", "bob"]) {
       for body in bodies {
         for thief in [phone, seated, invited] { _ = thief.call(method, path, body) }
       }
@@ -49,13 +47,6 @@ test "no route lets a token alone make an administrator or delete a register" wi
       expect (seat.at("role").text() == "administrator") == (seat.at("login").text() == "ann")
     }
   })
-}
-
-// Gives a member the same password again, and returns a client with their new token.
-fn renewed(client: TestClient) -> TestClient {
-  password = "{client.name} password"
-  body = json.object().put("password", password).put("new_password", password).finish()
-  as_user(client.name).with_login(client.post("/me/password", body))
 }
 
 // Creates one organization. The next three tests find each route by themselves. If one of them
@@ -128,21 +119,21 @@ test "no sequence of requests breaks a rule" (seed: request_search.Seed) with sc
   request_search.run(with_server, seed, set_up_customer)
 }
 
-// This runs in two worlds, and Ann makes her register in only one. Then Bo and a guest try every
+// This runs in two worlds, and Ann makes her register in only one. Then Bob and a guest try every
 // route, and the test fails if they're sent anything different.
 test "nobody else can tell that Ann has a register" with scenarios {
   set_time_limit(5m)
   two_worlds.run(with_server, worlds => {
     // Every word in this scene is tried in every input of every route, so keep it small.
-    (ann, bo) = (sign_up("ann"), renewed(sign_up("bo")))
-    own = found_register(bo)
-    try_keyed_writes(bo, own, "phone")
-    _ = bo.delete("{own}/my/seat")
-    _ = bo.delete("/me")
-    _ = delete_register(bo, found_register(bo))
+    (ann, bob) = (sign_up("ann"), renewed(sign_up("bob")))
+    own = found_register(bob)
+    try_keyed_writes(bob, own, "phone")
+    _ = bob.delete("{own}/my/seat")
+    _ = bob.delete("/me")
+    _ = delete_register(bob, found_register(bob))
     _ = worlds.secretly(
       owner: ann,
-      outsiders: [bo, anonymous()],
+      outsiders: [bob, anonymous()],
       () => ann.post("/registers", new_register),
     )
   })
@@ -153,14 +144,14 @@ test "a trustee can't tell that there's a device which they don't hold" with sce
   two_worlds.run(with_server, worlds => {
     ann = sign_up("ann")
     register = found_register(ann)
-    bo = renewed(add_trustee(ann, register, "bo"))
+    bob = renewed(add_trustee(ann, register, "bob"))
     _ = worlds.secretly(
       owner: ann,
-      outsiders: [bo],
+      outsiders: [bob],
       () => ann.put("{register}/entries/phone", `{"kind":"device","name":"Phone"}`),
     )
-    try_keyed_writes(bo, register, "phone")
-    _ = delete_register(bo, register)
+    try_keyed_writes(bob, register, "phone")
+    _ = delete_register(bob, register)
   })
 }
 
@@ -170,20 +161,20 @@ test "a trustee can't tell who else holds their object, where, what it opens or 
   two_worlds.run(with_server, worlds => {
     ann = sign_up("ann")
     register = found_register(ann)
-    bo = renewed(add_trustee(ann, register, "bo"))
+    bob = renewed(add_trustee(ann, register, "bob"))
     confirmation = "{register}/my/holdings/kit/confirmation"
     add_entry(ann, register, "kit", "paper_code", "kit")
-    expect ann.put("{register}/objects/kit/holders/bo", "").status() == 204
-    expect bo.post(confirmation, "").status() == 200
+    expect ann.put("{register}/objects/kit/holders/bob", "").status() == 204
+    expect bob.post(confirmation, "").status() == 200
 
-    _ = worlds.secretly(owner: ann, outsiders: [bo], () => {
+    _ = worlds.secretly(owner: ann, outsiders: [bob], () => {
       expect ann.put("{register}/objects/kit/holders/ann", "").status() == 204
       expect ann.post(confirmation, "").status() == 200
       for (key, withdrawal) in [
         ("kit", `{"entry":"kit","on":"2027-03-02"}`),
-        ("bo", `{"entry":"bo","on":"2027-03-02"}`),
-        ("handover", `{"entry":"kit","holder":"bo","on":"2027-03-02"}`),
-        ("ann", `{"entry":"ann","successor":"bo","on":"2027-03-02"}`),
+        ("bob", `{"entry":"bob","on":"2027-03-02"}`),
+        ("handover", `{"entry":"kit","holder":"bob","on":"2027-03-02"}`),
+        ("ann", `{"entry":"ann","successor":"bob","on":"2027-03-02"}`),
       ] {
         expect ann.put("{register}/withdrawals/{key}", withdrawal).status() == 200
       }
@@ -191,11 +182,11 @@ test "a trustee can't tell who else holds their object, where, what it opens or 
       add_entry(ann, register, "safe", "place", "safe")
       expect keep_in(ann, register, "kit", "safe").status() == 204
       add_entry(ann, register, "vault", "account", "vault")
-      ann.put("{register}/accounts/vault/combinations/kit", `{"needs":["kit","bo"]}`)
+      ann.put("{register}/accounts/vault/combinations/kit", `{"needs":["kit","bob"]}`)
     })
 
-    _ = bo.get("{register}/my/holdings")
-    try_keyed_writes(bo, register, "kit")
+    _ = bob.get("{register}/my/holdings")
+    try_keyed_writes(bob, register, "kit")
   })
 }
 

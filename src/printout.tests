@@ -17,11 +17,11 @@ test "a plan numbers its steps, and says where each need came from" {
 
     Steps
     1. Contact Ann.
-    2. Contact Bo.
+    2. Contact Bob.
     3. Get Office phone from Ann (step 1).
     4. Open Email with Office phone (step 3).
        Note: Ask for a text
-    5. Open Bank with Bo (step 2) and Email (step 4).
+    5. Open Bank with Bob (step 2) and Email (step 4).
     6. Open Vault with Email (step 4).
 
     """

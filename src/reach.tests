@@ -20,9 +20,9 @@ test "one way into a circle opens all of it, in order" {
 }
 
 test "a way takes all of its needs" {
-  ways = [way("ann", []), way("bo", []), way("bank", ["ann", "bo"])]
+  ways = [way("ann", []), way("bob", []), way("bank", ["ann", "bob"])]
   expect order(ways, []).has("bank")
-  expect not order(ways, [each("ann", "bo")]).has("bank")
+  expect not order(ways, [each("ann", "bob")]).has("bank")
 }
 
 expect order([], ["ann"]).is_empty()

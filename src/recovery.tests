@@ -8,7 +8,7 @@ fn order(recovery: Recovery) -> List<Key> { recovery.steps.map(step => step.give
 
 test "the phone opens the email, and that opens the rest" {
   recovery = after_losing(food_bank(), today, [])
-  expect order(recovery) == ["ann", "bo", "phone", "email", "bank", "vault"]
+  expect order(recovery) == ["ann", "bob", "phone", "email", "bank", "vault"]
   expect recovery.stranded.is_empty()
 }
 
@@ -34,8 +34,8 @@ test "without the phone or its holder, the email and the vault only unlock each 
 
 test "a paper code helps only while it's confirmed" {
   var inventory = food_bank()
-  inventory.set_confirmation("kit", "bo", today + 1h)
-  expect order(after_losing(inventory, today, ["ann"])) == ["bo", "kit", "vault", "email", "bank"]
+  inventory.set_confirmation("kit", "bob", today + 1h)
+  expect order(after_losing(inventory, today, ["ann"])) == ["bob", "kit", "vault", "email", "bank"]
   expect after_losing(inventory, today + 1h, ["ann"]).recoverable.is_empty()
 }
 

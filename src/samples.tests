@@ -6,12 +6,12 @@ import ./words { Key }
 pub const today = Moment.from_seconds(1_800_000_000)
 
 // The email's recovery codes are in the vault, whose own recovery needs the email. Ann's phone is
-// the only way into that circle, since Bo has never confirmed that he has the vault's kit.
+// the only way into that circle, since Bob has never confirmed that he has the vault's kit.
 pub fn food_bank() -> Inventory {
   var inventory = Inventory()
   entries: List<(Key, Kind, Text)> = [
     ("ann", :person, "Ann"),
-    ("bo", :person, "Bo"),
+    ("bob", :person, "Bob"),
     ("phone", :device, "Office phone"),
     ("kit", :paper_code, "Emergency kit"),
     ("vault", :account, "Vault"),
@@ -22,7 +22,7 @@ pub fn food_bank() -> Inventory {
 
   inventory.add_holding("phone", "ann")
   inventory.set_confirmation("phone", "ann", today + 24h * 30)
-  inventory.add_holding("kit", "bo")
+  inventory.add_holding("kit", "bob")
 
   inventory.put_combination("vault", "reset", Combination { needs: ["email"] })
   inventory.put_combination("vault", "kit", Combination { needs: ["kit"] })
@@ -32,12 +32,12 @@ pub fn food_bank() -> Inventory {
     note: "Ask for a text",
   })
 
-  inventory.put_combination("bank", "branch", Combination { needs: ["bo", "email"] })
+  inventory.put_combination("bank", "branch", Combination { needs: ["bob", "email"] })
   inventory
 }
 
-// That, with Bo's kit confirmed. It's in a safe whose number Ann knows, and the safe and the phone
-// are in an office that Bo opens.
+// That, with Bob's kit confirmed. It's in a safe whose number Ann knows, and the safe and the phone
+// are in an office that Bob opens.
 pub fn food_bank_office() -> Inventory {
   var inventory = food_bank()
   inventory.put_entry("number", Entry { kind: :memorized, name: "Safe number" })
@@ -45,9 +45,9 @@ pub fn food_bank_office() -> Inventory {
   inventory.put_entry("office", Entry { kind: :place, name: "Office" })
   inventory.add_holding("number", "ann")
   inventory.set_confirmation("number", "ann", today + 24h * 30)
-  inventory.set_confirmation("kit", "bo", today + 24h * 10)
+  inventory.set_confirmation("kit", "bob", today + 24h * 10)
   inventory.put_combination("safe", "dial", Combination { needs: ["number"] })
-  inventory.put_combination("office", "door", Combination { needs: ["bo"] })
+  inventory.put_combination("office", "door", Combination { needs: ["bob"] })
   inventory.set_place("kit", "safe")
   inventory.set_place("safe", "office")
   inventory.set_place("phone", "office")
@@ -57,7 +57,7 @@ pub fn food_bank_office() -> Inventory {
 // A small world has few entries, so that generated ones often depend on each other.
 pub table Thing | key: Key | kind: Kind {
   ann           | "ann"    | :person
-  bo            | "bo"     | :person
+  bob           | "bob"    | :person
   phone         | "phone"  | :device
   codes         | "codes"  | :paper_code
   email         | "email"  | :account

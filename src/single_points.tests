@@ -9,7 +9,7 @@ test "every entry is tried, and the worst loss comes first" {
     "ann: vault email bank",
     "phone: vault email bank",
     "email: vault bank",
-    "bo: bank",
+    "bob: bank",
     "kit: ",
     "vault: ",
     "bank: ",
@@ -18,7 +18,7 @@ test "every entry is tried, and the worst loss comes first" {
 
 test "a second way in removes a single point of failure, until its confirmation expires" {
   var inventory = food_bank()
-  inventory.set_confirmation("kit", "bo", today + 1h)
+  inventory.set_confirmation("kit", "bob", today + 1h)
   expect losses(report(inventory, today)).has("phone: ")
   expect losses(report(inventory, today + 1h)).has("phone: vault email bank")
 }

@@ -1,22 +1,57 @@
-// Helpers for the scenes, which run the real server on a simulated network, disk and clock.
+// Helpers for the scenes, which run the real server on a simulated network, disk and clock. They
+// all have one cast: Ann administers the register, and Bob and Cyd are its trustees.
 import json
 import server/scenarios { Reply, TestClient, anonymous, as_user }
 import ./main
 
 pub fn with_server(scene: fn()) { scenarios.run(main.main, scene) }
 
-pub fn sign_up(name: Str) -> TestClient {
-  as_user(name).with_login(anonymous().post("/join", "name={name}&password={name}+password", :form))
+// What a register calls the person with this key. Anyone outside the cast is called by their key,
+// since that's the text by which the access test recognizes a leak.
+table name_of(person: Str) -> Text {
+  "ann" => "Ann"
+  "bob" => "Bob"
+  "cyd" => "Cyd"
+  else  => person
 }
 
-pub fn log_in(name: Str) -> TestClient {
-  as_user(name)
-    .with_login(anonymous().post("/login", "name={name}&password={name}+password", :form))
+// Each member has their own, so that a scene can tell whose password was accepted.
+pub fn password_of(name: Str) -> Text { "{name} password" }
+
+// Here and below, a member's own password is sent unless another is given.
+fn password_body(name: Str, password: Text?) -> json.Writer {
+  json.object().put("password", password else password_of(name))
 }
 
-// Makes a register whose first person has the client's name, and returns its path.
+pub fn send_join(name: Str, password: Text? = none) -> Reply {
+  anonymous().post("/join", password_body(name, password).put("name", name).finish())
+}
+
+pub fn send_login(name: Str, password: Text? = none) -> Reply {
+  anonymous().post("/login", password_body(name, password).put("name", name).finish())
+}
+
+pub fn sign_up(name: Str) -> TestClient { as_user(name).with_login(send_join(name)) }
+
+pub fn log_in(name: Str) -> TestClient { as_user(name).with_login(send_login(name)) }
+
+pub const new_password = "another long one"
+
+pub fn send_change(client: TestClient, from: Text? = none, to: Str = new_password) -> Reply {
+  client.post("/me/password", password_body(client.name, from).put("new_password", to).finish())
+}
+
+// Gives a member the same password again, and returns a client with their new token.
+pub fn renewed(client: TestClient) -> TestClient {
+  as_user(client.name).with_login(send_change(client, to: password_of(client.name)))
+}
+
+// The body that makes README.md's register.
+pub const new_register = `{"name":"Food bank","administrator":{"key":"ann","name":"Ann"}}`
+
+// Makes a register whose first person is the client, and returns its path.
 pub fn found_register(client: TestClient) -> Text {
-  founder = json.object().put("key", client.name).put("name", client.name)
+  founder = json.object().put("key", client.name).put("name", name_of(client.name))
   body = json.object().put("name", "{client.name}'s food bank").object("administrator", founder)
   "/registers/" + client.post("/registers", body.finish()).text_at("id")
 }
@@ -28,7 +63,7 @@ pub fn add_entry(admin: TestClient, register: Str, key: Str, kind: Str, name: St
 
 // Records a person, and returns the body with which a member accepts their seat.
 pub fn invite(admin: TestClient, register: Str, person: Str) -> Text {
-  add_entry(admin, register, person, "person", person)
+  add_entry(admin, register, person, "person", name_of(person))
   code = admin.post("{register}/seats/{person}/invitation", "").text_at("code")
   json.object().put("code", code).finish()
 }
@@ -39,18 +74,13 @@ pub fn add_trustee(admin: TestClient, register: Str, name: Str) -> TestClient {
   trustee
 }
 
-// This and the next send the password that `sign_up` gave the client, unless they're given another.
 pub fn promote(client: TestClient, register: Str, person: Str, password: Text? = none) -> Reply {
-  body = password_body(client, password).put("role", "administrator").finish()
+  body = password_body(client.name, password).put("role", "administrator").finish()
   client.put("{register}/seats/{person}/role", body)
 }
 
 pub fn delete_register(client: TestClient, register: Str, password: Text? = none) -> Reply {
-  client.call("DELETE", register, password_body(client, password).finish())
-}
-
-fn password_body(client: TestClient, password: Text?) -> json.Writer {
-  json.object().put("password", password else "{client.name} password")
+  client.call("DELETE", register, password_body(client.name, password).finish())
 }
 
 // A refusal's status and code, as in "403 bad_password".
@@ -58,12 +88,12 @@ pub fn refusal(reply: Reply) -> Text {
   if reply.status() < 400 { "not refused" } else { "{reply.status()} {reply.text_at("error")}" }
 }
 
-// The email and the vault unlock each other. Ann's phone opens the one, and Bo's kit the other, and
-// both are confirmed for ten days. Returns Ann, who administers the register, Bo and its path.
+// The email and the vault unlock each other. Ann's phone opens the one, and Bob's kit the other,
+// and both are confirmed for ten days. Returns Ann, who administers the register, Bob and its path.
 pub fn set_up_circle() -> (TestClient, TestClient, Text) {
   ann = sign_up("ann")
   register = found_register(ann)
-  bo = add_trustee(ann, register, "bo")
+  bob = add_trustee(ann, register, "bob")
   expect ann.put(register, `{"name":"Food bank","confirmation_days":10}`).status() == 200
   add_entry(ann, register, "phone", "device", "Office phone")
   add_entry(ann, register, "kit", "paper_code", "Emergency kit")
@@ -80,20 +110,19 @@ pub fn set_up_circle() -> (TestClient, TestClient, Text) {
     expect ann.put("{register}/accounts/{account}/combinations/{need}", body).status() == 204
   }
 
-  for (holder, object) in [(ann, "phone"), (bo, "kit")] {
+  for (holder, object) in [(ann, "phone"), (bob, "kit")] {
     expect ann.put("{register}/objects/{object}/holders/{holder.name}", "").status() == 204
     expect holder.post("{register}/my/holdings/{object}/confirmation", "").status() == 200
   }
 
-  (ann, bo, register)
+  (ann, bob, register)
 }
 
 // The register at the end of README.md's example, where Ann's phone is the only way into the email
 // and the vault. Returns Ann and its path.
 pub fn set_up_example() -> (TestClient, Text) {
-  ann = as_user("ann")
-    .with_login(anonymous().post("/join", `{"name":"ann","password":"a long password"}`))
-  register = found_register(ann)
+  ann = sign_up("ann")
+  register = "/registers/" + ann.post("/registers", new_register).text_at("id")
   add_entry(ann, register, "email", "account", "Email")
   add_entry(ann, register, "vault", "account", "Vault")
   add_entry(ann, register, "phone", "device", "Office phone")

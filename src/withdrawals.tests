@@ -13,10 +13,10 @@ fn all_by(cause: Cause) -> List<Text> {
   ["vault", "email", "bank"].map(account => "{account}: {cause}")
 }
 
-// Ann's phone is confirmed for 30 days, and Bo's kit for 10.
+// Ann's phone is confirmed for 30 days, and Bob's kit for 10.
 fn with_two_ways_in() -> Inventory {
   var inventory = food_bank()
-  inventory.set_confirmation("kit", "bo", today + 24h * 10)
+  inventory.set_confirmation("kit", "bob", today + 24h * 10)
   inventory
 }
 
@@ -162,7 +162,7 @@ test "every pair of withdrawals gets the model's causes, and each cause comes up
 
 test "a handover leaves the model's holdings, in the model's order" (world: World) {
   var before = world.inventory()
-  before.put_entry("cy", Entry { kind: :person, name: "Cy" })
+  before.put_entry("cyd", Entry { kind: :person, name: "Cyd" })
   for handover in possible_handovers(before, 0) {
     successor = handover.successor else panic("a handover has a successor")
     given_up = before.holdings.keys().filter(((object, person)) => {

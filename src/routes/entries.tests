@@ -17,7 +17,7 @@ test "an administrator records entries and combinations, and removes them" {
 
     listed = ann.get("{register}/entries")
     expect listed.json_at("entries")
-      == `[{"key":"ann","kind":"person","name":"ann"},`
+      == `[{"key":"ann","kind":"person","name":"Ann"},`
         + `{"key":"email","kind":"account","name":"Email"}]`
     expect listed.json_at("combinations")
       == `[{"account":"email","key":"usual","needs":["ann"],"note":"Call support"}]`

@@ -4,58 +4,58 @@ import ../testing { add_entry, add_trustee, found_register, sign_up, with_server
 
 with scenarios
 
-// Ann administers the register and has a phone, and Bo is a trustee who has some codes.
+// Ann administers the register and has a phone, and Bob is a trustee who has some codes.
 fn set_up() -> (TestClient, TestClient, Text) {
   ann = sign_up("ann")
   register = found_register(ann)
-  bo = add_trustee(ann, register, "bo")
+  bob = add_trustee(ann, register, "bob")
   add_entry(ann, register, "phone", "device", "Ann's phone")
   add_entry(ann, register, "codes", "paper_code", "Email codes")
   expect ann.put("{register}/objects/phone/holders/ann", "").status() == 204
-  expect ann.put("{register}/objects/codes/holders/bo", "").status() == 204
-  (ann, bo, register)
+  expect ann.put("{register}/objects/codes/holders/bob", "").status() == 204
+  (ann, bob, register)
 }
 
 test "a confirmation counts for the register's number of days, and can be renewed or retracted" {
   with_server(() => {
-    (ann, bo, register) = set_up()
+    (ann, bob, register) = set_up()
     (mine, confirmation) = ("{register}/my/holdings", "{register}/my/holdings/codes/confirmation")
     expect ann.put(register, `{"name":"Pantry","confirmation_days":10}`).status() == 200
-    expect bo.get(mine).text_at("holdings.0.status") == "unconfirmed"
-    expect bo.post(confirmation, "").text_at("confirmed_until").starts_with("2027-03-11T09:0")
+    expect bob.get(mine).text_at("holdings.0.status") == "unconfirmed"
+    expect bob.post(confirmation, "").text_at("confirmed_until").starts_with("2027-03-11T09:0")
 
     // Saying again that he holds it loses nothing.
-    expect ann.put("{register}/objects/codes/holders/bo", "").status() == 204
+    expect ann.put("{register}/objects/codes/holders/bob", "").status() == 204
     move_clock(day * 9)
-    expect bo.get(mine).text_at("holdings.0.status") == "confirmed"
+    expect bob.get(mine).text_at("holdings.0.status") == "confirmed"
 
     // A longer setting doesn't bring an old confirmation back.
     move_clock(day)
     expect ann.put(register, `{"name":"Pantry","confirmation_days":365}`).status() == 200
     expect ann.get("{register}/holdings").text_at("holdings.1.status") == "expired"
 
-    expect bo.post(confirmation, "").status() == 200
-    expect bo.get(mine).text_at("holdings.0.status") == "confirmed"
-    expect bo.delete(confirmation).status() == 204
-    expect bo.get(mine).text_at("holdings.0.status") == "unconfirmed"
+    expect bob.post(confirmation, "").status() == 200
+    expect bob.get(mine).text_at("holdings.0.status") == "confirmed"
+    expect bob.delete(confirmation).status() == 204
+    expect bob.get(mine).text_at("holdings.0.status") == "unconfirmed"
   })
 }
 
 test "people see and confirm only what they hold" {
   with_server(() => {
-    (ann, bo, register) = set_up()
-    expect bo.get("{register}/my/holdings").json_at("holdings")
-      == `[{"object":"codes","name":"Email codes","person":"bo","status":"unconfirmed"}]`
-    expect bo.post("{register}/my/holdings/phone/confirmation", "").status() == 404
+    (ann, bob, register) = set_up()
+    expect bob.get("{register}/my/holdings").json_at("holdings")
+      == `[{"object":"codes","name":"Email codes","person":"bob","status":"unconfirmed"}]`
+    expect bob.post("{register}/my/holdings/phone/confirmation", "").status() == 404
     expect ann.post("{register}/my/holdings/codes/confirmation", "").status() == 404
-    expect bo.put("{register}/objects/phone/holders/bo", "").status() == 403
+    expect bob.put("{register}/objects/phone/holders/bob", "").status() == 403
   })
 }
 
 test "only a person holds, and only an object is held" {
   with_server(() => {
     (ann, _, register) = set_up()
-    for path in ["bo/holders/ann", "codes/holders/phone", "codes/holders/cy"] {
+    for path in ["bob/holders/ann", "codes/holders/phone", "codes/holders/cyd"] {
       expect ann.put("{register}/objects/{path}", "").status() == 404
     }
   })
@@ -63,12 +63,12 @@ test "only a person holds, and only an object is held" {
 
 test "confirmations end with the seat that gave them, even if one races with its removal" {
   with_server(() => {
-    (ann, bo, register) = set_up()
+    (ann, bob, register) = set_up()
     _ = simulate(only: [], () => tasks.map_index(2, i => {
       if i == 0 {
-        bo.post("{register}/my/holdings/codes/confirmation", "")
+        bob.post("{register}/my/holdings/codes/confirmation", "")
       } else {
-        ann.delete("{register}/seats/bo")
+        ann.delete("{register}/seats/bob")
       }
     }))
 
@@ -78,8 +78,8 @@ test "confirmations end with the seat that gave them, even if one races with its
 
 test "whatever fails, each acknowledged confirmation is kept" {
   with_server(() => {
-    (ann, bo, register) = set_up()
-    holders = [(ann, "phone"), (bo, "codes")]
+    (ann, bob, register) = set_up()
+    holders = [(ann, "phone"), (bob, "codes")]
     replies = simulate(() => tasks.map_index(2, i => {
       holders[i].0.post("{register}/my/holdings/{holders[i].1}/confirmation", "")
     }))
@@ -93,10 +93,10 @@ test "whatever fails, each acknowledged confirmation is kept" {
 
 test "one member's burst of changes is all saved, and doesn't hold up another's" {
   with_server(() => {
-    (ann, bo, register) = set_up()
+    (ann, bob, register) = set_up()
     set_disk_fault(:slow(100ms))
     times = tasks.map_index(41, i => {
-      (holder, object) = if i < 40 { (bo, "codes") } else { (ann, "phone") }
+      (holder, object) = if i < 40 { (bob, "codes") } else { (ann, "phone") }
       if i == 40 { wait(500ms) }
       began = Clock.monotonic()
       expect holder.post("{register}/my/holdings/{object}/confirmation", "").status() == 200

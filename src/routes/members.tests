@@ -4,20 +4,30 @@ import server/scenarios {
   Reply, TestClient, anonymous, as_user, day, move_clock, power_loss, set_disk_fault, start, wait,
 }
 import ../testing {
-  add_entry, add_trustee, delete_register, found_register, invite, promote, refusal, set_up_circle,
-  set_up_example, sign_up, with_server,
+  add_entry, add_trustee, delete_register, found_register, invite, new_password, password_of,
+  promote, refusal, send_change, send_join, send_login, set_up_circle, set_up_example, sign_up,
+  with_server,
 }
 
 with scenarios
 
+test "a member can join and log in with a form, as well as with JSON" {
+  with_server(() => {
+    for path in ["/join", "/login"] {
+      reply = anonymous().post(path, "name=ann&password=ann+password", :form)
+      expect as_user("ann").with_login(reply).get("/registers").status() == 200
+    }
+  })
+}
+
 test "a trustee who closes their login loses their seat and their confirmations" {
   with_server(() => {
-    (ann, bo, register) = set_up_circle()
+    (ann, bob, register) = set_up_circle()
     move_clock(day)
-    expect bo.delete("/me").status() == 403
-    expect bo.call("DELETE", "/me", `{"password":"bo password"}`).status() == 204
+    expect bob.delete("/me").status() == 403
+    expect bob.call("DELETE", "/me", `{"password":"bob password"}`).status() == 204
 
-    expect bo.get("/registers").status() == 401
+    expect bob.get("/registers").status() == 401
     expect ann.get("{register}/seats").int_at("seats.size") == 1
     expect ann.get("{register}/holdings").text_at("holdings.1.status") == "unconfirmed"
   })
@@ -25,15 +35,15 @@ test "a trustee who closes their login loses their seat and their confirmations"
 
 test "closing a login gives up its seats in every register, or in none" {
   with_server(() => {
-    (ann, bo, first) = set_up_circle()
-    (own, last) = (found_register(bo), found_register(ann))
-    expect bo.post("/invitations/accept", invite(ann, last, "bo")).status() == 200
+    (ann, bob, first) = set_up_circle()
+    (own, last) = (found_register(bob), found_register(ann))
+    expect bob.post("/invitations/accept", invite(ann, last, "bob")).status() == 200
 
-    expect bo.delete("/me").text_at("error") == "last_administrator"
-    expect bo.get("/registers").int_at("registers.size") == 3
-    expect bo.get("{first}/my/holdings").text_at("holdings.0.status") == "confirmed"
+    expect bob.delete("/me").text_at("error") == "last_administrator"
+    expect bob.get("/registers").int_at("registers.size") == 3
+    expect bob.get("{first}/my/holdings").text_at("holdings.0.status") == "confirmed"
 
-    expect delete_register(bo, own).status() == 204 and bo.delete("/me").status() == 204
+    expect delete_register(bob, own).status() == 204 and bob.delete("/me").status() == 204
     for register in [first, last] { expect ann.get("{register}/seats").int_at("seats.size") == 1 }
   })
 }
@@ -49,11 +59,11 @@ test "the last administrator can't close her login while the register exists" {
 
 test "a login that's closed while it accepts an invitation is left with no seat" {
   with_server(() => {
-    (ann, bo) = (sign_up("ann"), sign_up("bo"))
+    (ann, bob) = (sign_up("ann"), sign_up("bob"))
     register = found_register(ann)
-    code = invite(ann, register, "bo")
+    code = invite(ann, register, "bob")
     replies = simulate(only: [], () => tasks.map_index(2, i => {
-      if i == 0 { bo.delete("/me") } else { bo.post("/invitations/accept", code) }
+      if i == 0 { bob.delete("/me") } else { bob.post("/invitations/accept", code) }
     }))
 
     expect replies[0].status() == 204
@@ -61,26 +71,11 @@ test "a login that's closed while it accepts an invitation is left with no seat"
   })
 }
 
-const old_password = "a long password"
-const new_password = "another long one"
-
-fn send_change(client: TestClient, from: Str = old_password, to: Str = new_password) -> Reply {
-  client.post("/me/password", json.object().put("password", from).put("new_password", to).finish())
-}
-
-fn credentials(name: Str, password: Str) -> Text {
-  json.object().put("name", name).put("password", password).finish()
-}
-
-fn log_in_as_ann(password: Str) -> Reply {
-  anonymous().post("/login", credentials("ann", password))
-}
-
 test "a new password ends every earlier token and the old password, even after a restart" {
   with_server(() => {
     (first, register) = set_up_example()
     holdings = first.get("{register}/holdings").body
-    second = as_user("ann").with_login(log_in_as_ann(old_password))
+    second = testing.log_in("ann")
     reply = send_change(second)
     expect reply.status() == 200
     third = as_user("ann").with_login(reply)
@@ -92,8 +87,8 @@ test "a new password ends every earlier token and the old password, even after a
 
     expect [first, second, third].map(ann => ann.get("/registers").status()) == [401, 401, 200]
     expect send_change(second, from: new_password).status() == 401
-    expect log_in_as_ann(old_password).status() == 401
-    expect log_in_as_ann(new_password).status() == 200
+    expect send_login("ann").status() == 401
+    expect send_login("ann", new_password).status() == 200
     expect third.get("{register}/holdings").body == holdings
     expect third.get("{register}/recovery").json_at("recoverable") == `["email","vault"]`
   })
@@ -111,12 +106,12 @@ test "a refused change of password leaves the token, the password and an invitat
     }
 
     expect send_change(ann, to: "short").status() == 400
-    expect ann.post("/me/password", `{"password":"a long password"}`).status() == 400
+    expect ann.post("/me/password", `{"password":"ann password"}`).status() == 400
     expect send_change(anonymous()).status() == 401
 
     expect ann.get("/registers").status() == 200
-    expect log_in_as_ann(old_password).status() == 200
-    expect log_in_as_ann(new_password).status() == 401
+    expect send_login("ann").status() == 200
+    expect send_login("ann", new_password).status() == 401
     expect sign_up("bob").post("/invitations/accept", code).status() == 200
   })
 }
@@ -139,13 +134,12 @@ test "a new password is refused just when joining would refuse it, and in the sa
   ]
   password = each(passwords)
   with_server(() => {
-    renee = as_user("renee")
-      .with_login(anonymous().post("/join", credentials("Renée Strauss", old_password)))
+    renee = as_user("renee").with_login(send_join("Renée Strauss", password_of("renee")))
     changed = send_change(renee, to: password)
     latest = if changed.status() == 200 { as_user("renee").with_login(changed) } else { renee }
     expect latest.delete("/me").status() == 204
 
-    joined = anonymous().post("/join", credentials("Renée Strauss", password))
+    joined = send_join("Renée Strauss", password)
     expect changed.status() == joined.status()
     if joined.status() != 200 { expect changed.body == joined.body }
   })
@@ -181,7 +175,7 @@ test "a new password ends the invitations that its member sent, in every registe
   with_server(() => {
     (ann, register) = set_up_example()
     (bob, cyd, dee) = (add_trustee(ann, register, "bob"), sign_up("cyd"), sign_up("dee"))
-    expect promote(ann, register, "bob", old_password).status() == 204
+    expect promote(ann, register, "bob").status() == 204
     from_ann = [invite(ann, register, "cyd"), invite(ann, found_register(ann), "cyd")]
     from_bob = invite(bob, register, "dee")
     seats = ann.get("{register}/seats").json_at("seats")
@@ -203,24 +197,24 @@ test "a new password ends the invitations that its member sent, in every registe
 
 test "a trustee's new password keeps their seat and confirmation, and others' invitations" {
   with_server(() => {
-    (ann, bo, register) = set_up_circle()
-    _ = invite(ann, register, "cy")
-    (seats, holdings) = (ann.get("{register}/seats").body, bo.get("{register}/my/holdings").body)
-    renewed = as_user("bo").with_login(send_change(bo, from: "bo password"))
+    (ann, bob, register) = set_up_circle()
+    _ = invite(ann, register, "cyd")
+    (seats, holdings) = (ann.get("{register}/seats").body, bob.get("{register}/my/holdings").body)
+    changed = as_user("bob").with_login(send_change(bob))
     expect ann.get("{register}/seats").body == seats
-    expect renewed.get("{register}/my/holdings").body == holdings
+    expect changed.get("{register}/my/holdings").body == holdings
   })
 }
 
 test "an invitation or a login that races with a new password doesn't outlast it" {
   with_server(() => {
     (phone, register) = set_up_example()
-    (ann, thief) = (as_user("ann").with_login(log_in_as_ann(old_password)), sign_up("thief"))
+    (ann, thief) = (testing.log_in("ann"), sign_up("thief"))
     add_entry(ann, register, "bob", "person", "Bob")
     replies = simulate(only: [], () => tasks.map_index(3, i => match i {
       0 => send_change(ann)
       1 => phone.post("{register}/seats/bob/invitation", "")
-      else => log_in_as_ann(old_password)
+      else => send_login("ann")
     }))
 
     (changed, invited, logged_in) = (replies[0], replies[1], replies[2])
@@ -264,7 +258,7 @@ test "of two changes of password at once, just one works" {
 
     for i, reply in replies {
       has_won = reply.status() == 200
-      expect log_in_as_ann(passwords[i]).status() == if has_won { 200 } else { 401 }
+      expect send_login("ann", passwords[i]).status() == if has_won { 200 } else { 401 }
       if has_won {
         expect as_user("ann").with_login(reply).get("/registers").status() == 200
       }
@@ -278,14 +272,10 @@ test "whatever fails, the old password, token and invitation all end or all stay
     (bob, code) = (sign_up("bob"), invite(ann, register, "bob"))
     reply = simulate(() => send_change(ann))
 
-    is_changed = log_in_as_ann(new_password).status() == 200
+    is_changed = send_login("ann", new_password).status() == 200
     if reply.end is :status(200) { expect is_changed }
     if reply.end is :status(400..=499 | 507) { expect not is_changed }
-    old_ways_in = [
-      log_in_as_ann(old_password),
-      ann.get("/registers"),
-      bob.post("/invitations/accept", code),
-    ]
+    old_ways_in = [send_login("ann"), ann.get("/registers"), bob.post("/invitations/accept", code)]
     expect old_ways_in.map(way => way.status())
       == if is_changed { [401, 401, 404] } else { [200, 200, 200] }
   })
@@ -300,7 +290,7 @@ test "logging out everywhere stops a guesser, and ends nothing but the member's 
     expect send_change(phone, from: "a guess").status() == 429
     last_guess = Clock.monotonic()
 
-    laptop = as_user("ann").with_login(log_in_as_ann(old_password))
+    laptop = testing.log_in("ann")
     expect anonymous().post("/logout/everywhere", "").status() == 401
     expect laptop.post("/logout/everywhere", "").status() == 204
     if each(false, true) {
@@ -309,7 +299,7 @@ test "logging out everywhere stops a guesser, and ends nothing but the member's 
     }
 
     expect [phone, laptop, bob].map(client => client.get("/registers").status()) == [401, 401, 200]
-    ann = as_user("ann").with_login(log_in_as_ann(old_password))
+    ann = testing.log_in("ann")
     expect ann.get("{register}/seats").body == seats
     expect ann.get("{register}/holdings").body == holdings
     expect sign_up("cyd").post("/invitations/accept", code).status() == 200
@@ -324,7 +314,7 @@ test "logging out everywhere stops a guesser, and ends nothing but the member's 
 test "neither guesses nor a burst of changes from the phone hold off logging out everywhere" {
   with_server(() => {
     (phone, register) = set_up_example()
-    laptop = as_user("ann").with_login(log_in_as_ann(old_password))
+    laptop = testing.log_in("ann")
     set_disk_fault(:slow(100ms))
     _ = tasks.map_index(61, i => {
       if i < 20 { return send_change(phone, from: "a guess") }
@@ -345,7 +335,7 @@ test "logging out everywhere ends the tokens even if its idempotency key has bee
   with_server(() => {
     _ = set_up_example()
     for _ in 0..2 {
-      ann = as_user("ann").with_login(log_in_as_ann(old_password))
+      ann = testing.log_in("ann")
       expect ann.with_header("idempotency-key", "k").post("/logout/everywhere", "").status() == 204
       expect ann.get("/registers").status() == 401
     }
@@ -355,7 +345,7 @@ test "logging out everywhere ends the tokens even if its idempotency key has bee
 test "whatever fails, logging out everywhere ends all of the tokens or none" {
   with_server(() => {
     (phone, _) = set_up_example()
-    laptop = as_user("ann").with_login(log_in_as_ann(old_password))
+    laptop = testing.log_in("ann")
     reply = simulate(() => laptop.post("/logout/everywhere", ""))
 
     statuses = [phone, laptop].map(client => client.get("/registers").status())
@@ -390,12 +380,12 @@ test "guesses count together and wait alike, whichever routes they're sent to" {
     }
 
     for route in Route.all {
-      expect guess(ann, register, route, old_password).status() == 429
+      expect guess(ann, register, route, password_of("ann")).status() == 429
     }
 
     wait(30s)
     route = each(Route.all)
-    expect guess(ann, register, route, old_password).status()
+    expect guess(ann, register, route, password_of("ann")).status()
       == if route is :password_change { 200 } else { 204 }
   })
 }
@@ -410,7 +400,7 @@ test "guesses at a promotion or a deletion hold up no change, nor logging out ev
     _ = tasks.map_index(2, i => {
       if i == 0 {
         // This one is right, but by the end of its wait the token has ended.
-        expect guess(ann, register, route, old_password).status() == 401
+        expect guess(ann, register, route, password_of("ann")).status() == 401
         return
       }
 
@@ -421,7 +411,7 @@ test "guesses at a promotion or a deletion hold up no change, nor logging out ev
       expect Clock.monotonic() - began < 500ms
     })
 
-    seats = as_user("ann").with_login(log_in_as_ann(old_password)).get("{register}/seats")
+    seats = testing.log_in("ann").get("{register}/seats")
     expect seats.text_at("seats.1.role") == "trustee"
   })
 }
@@ -430,12 +420,12 @@ test "an administrator who is demoted while her password waits is refused as a t
   with_server(() => {
     (ann, register) = set_up_example()
     bob = add_trustee(ann, register, "bob")
-    expect promote(ann, register, "bob", old_password).status() == 204
+    expect promote(ann, register, "bob").status() == 204
     for _ in 0..6 { expect send_change(ann, from: "a guess").status() == 403 }
 
     route = each(Route.promotion, Route.deletion)
     replies = tasks.map_index(2, i => {
-      if i == 0 { return guess(ann, register, route, old_password) }
+      if i == 0 { return guess(ann, register, route, password_of("ann")) }
       wait(100ms)
       bob.put("{register}/seats/ann/role", `{"role":"trustee"}`)
     })

@@ -1,13 +1,15 @@
 import server/scenarios { checkpoint, count_writes_containing, kill, start }
-import ../testing { delete_register, refusal, set_up_circle, set_up_example, sign_up, with_server }
+import ../testing {
+  delete_register, new_register, password_of, refusal, set_up_circle, set_up_example, sign_up,
+  with_server,
+}
 
 with scenarios
 
 test "an administrator makes, renames and deletes a register" {
   with_server(() => {
     ann = sign_up("ann")
-    id = ann.post("/registers", `{"name":"Food bank","administrator":{"key":"ann","name":"Ann"}}`)
-      .text_at("id")
+    id = ann.post("/registers", new_register).text_at("id")
     expect ann.put("/registers/{id}", `{"name":"Pantry","confirmation_days":0}`).status() == 400
     expect ann.put("/registers/{id}", `{"name":"Pantry","confirmation_days":30}`).status() == 200
 
@@ -16,7 +18,7 @@ test "an administrator makes, renames and deletes a register" {
     expect ann.get("/registers/{id}").int_at("confirmation_days") == 30
     expect ann.get("/registers").json_at("registers")
       == `[{"id":"` + id + `","name":"Pantry","person":"ann","role":"administrator"}]`
-    expect sign_up("bo").get("/registers/{id}").status() == 404
+    expect sign_up("bob").get("/registers/{id}").status() == 404
 
     expect delete_register(ann, "/registers/{id}").status() == 204
     expect ann.get("/registers/{id}").status() == 404
@@ -44,9 +46,9 @@ test "deleting a register takes the caller's password, which isn't saved or logg
       expect ann.get("{register}/recovery").body == plan
     }
 
-    expect delete_register(ann, register, "a long password").status() == 204
+    expect delete_register(ann, register).status() == 204
     expect ann.get(register).status() == 404
-    expect count_writes_containing("a long password") == 0
-    expect not since.was_logged("a long password")
+    expect count_writes_containing(password_of("ann")) == 0
+    expect not since.was_logged(password_of("ann"))
   })
 }

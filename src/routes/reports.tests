@@ -14,10 +14,10 @@ test "a recovery lists its steps in order, or says what's missing" {
   with_server(() => {
     (ann, _, register) = set_up_circle()
     expect ann.get("{register}/recovery?lost=ann&account=vault").body
-      == `{"lost":["ann"],"recoverable":["vault"],"stranded":[],"steps":[{"get":"bo","using":[]},`
-        + `{"get":"kit","using":["bo"]},{"get":"vault","using":["kit"]}],"shut_places":[]}`
+      == `{"lost":["ann"],"recoverable":["vault"],"stranded":[],"steps":[{"get":"bob","using":[]},`
+        + `{"get":"kit","using":["bob"]},{"get":"vault","using":["kit"]}],"shut_places":[]}`
 
-    both = ann.get("{register}/recovery?lost=phone&lost=bo")
+    both = ann.get("{register}/recovery?lost=phone&lost=bob")
     expect both.json_at("recoverable") == "[]" and both.json_at("steps") == "[]"
     expect both.json_at("stranded.0")
       == `{"account":"email","is_lost":false,"combinations":[`
@@ -31,7 +31,7 @@ test "a misspelled loss or account is refused" {
     (ann, _, register) = set_up_circle()
     expect ann.get("{register}/recovery?lost=fone").text_at("error") == "unknown_entry"
     expect ann.get("{register}/recovery?lost=").status() == 400
-    expect ann.get("{register}/recovery?lost=phone,bo").status() == 400
+    expect ann.get("{register}/recovery?lost=phone,bob").status() == 400
     expect ann.get("{register}/recovery?account=phone").status() == 404
   })
 }
@@ -112,7 +112,6 @@ test "a recovery can be printed" {
 // README.md's example, with a Bank that has no combination. Returns Ann and the register's path.
 fn set_up_stranded_bank() -> (TestClient, Text) {
   (ann, register) = set_up_example()
-  add_entry(ann, register, "ann", "person", "Ann")
   add_entry(ann, register, "bank", "account", "Bank")
   (ann, register)
 }
@@ -120,7 +119,7 @@ fn set_up_stranded_bank() -> (TestClient, Text) {
 test "a printed plan for one account says so" {
   with_server(() => {
     (ann, register) = set_up_stranded_bank()
-    heading = "Recovery plan for ann's food bank\nAs of 2027-03-01\n"
+    heading = "Recovery plan for Food bank\nAs of 2027-03-01\n"
     steps = """
 
       Steps
@@ -158,7 +157,6 @@ test "a loss that's sent twice is given once" {
 test "a phone that's named as the plan calls another is told apart from it" {
   with_server(() => {
     (ann, register) = set_up_example()
-    add_entry(ann, register, "ann", "person", "Ann")
     add_entry(ann, register, "phone", "device", "Phone [old]")
     for key in ["old", "spare"] { add_entry(ann, register, key, "device", "Phone") }
     plan = ann.get("{register}/recovery.txt?lost=old").body
@@ -275,7 +273,7 @@ test "single points of failure appear when a trustee's confirmation expires" {
       == `[{"lost":"ann","kind":"person","strands":["email","vault"]},`
         + `{"lost":"phone","kind":"device","strands":["email","vault"]},`
         + `{"lost":"email","kind":"account","strands":["vault"]}]`
-    expect report.json_at("strand_nothing_more") == `["bo","kit","vault"]`
+    expect report.json_at("strand_nothing_more") == `["bob","kit","vault"]`
     expect report.json_at("already_stranded") == "[]"
     expect report.int_at("ignored_holdings.size") == 1
     expect report.text_at("ignored_holdings.0.object") == "kit"
@@ -285,7 +283,6 @@ test "single points of failure appear when a trustee's confirmation expires" {
 test "a plan opens each place before it takes anything from it" {
   with_server(() => {
     (ann, register) = set_up_office()
-    add_entry(ann, register, "ann", "person", "Ann")
     plan = ann.get("{register}/recovery?lost=phone")
     expect plan.json_at("recoverable") == `["email","vault"]` and plan.int_at("steps.size") == 7
     expect plan.json_at("steps.3") == `{"get":"safe","using":["number","office"]}`

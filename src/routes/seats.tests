@@ -2,8 +2,8 @@ import json
 import tasks
 import server/scenarios { day, move_clock, power_loss, start }
 import ../testing {
-  add_trustee, delete_register, found_register, invite, promote, refusal, set_up_circle,
-  set_up_example, sign_up, with_server,
+  add_trustee, delete_register, found_register, invite, password_of, promote, refusal,
+  set_up_circle, set_up_example, sign_up, with_server,
 }
 
 with scenarios
@@ -13,7 +13,7 @@ const trustee = `{"role":"trustee"}`
 
 test "an invitation seats one trustee, even if two members race for it" {
   with_server(() => {
-    (ann, rivals) = (sign_up("ann"), [sign_up("bo"), sign_up("cy")])
+    (ann, rivals) = (sign_up("ann"), [sign_up("bob"), sign_up("cyd")])
     register = found_register(ann)
     code = invite(ann, register, "treasurer")
     statuses = simulate(
@@ -32,24 +32,24 @@ test "an invitation seats one trustee, even if two members race for it" {
 
 test "an invitation ends when it's replaced, withdrawn or a week old" {
   with_server(() => {
-    (ann, bo) = (sign_up("ann"), sign_up("bo"))
+    (ann, bob) = (sign_up("ann"), sign_up("bob"))
     register = found_register(ann)
-    code = invite(ann, register, "bo")
+    code = invite(ann, register, "bob")
     match each(0..4) {
-      0 => _ = invite(ann, register, "bo")
-      1 => expect ann.delete("{register}/seats/bo").status() == 204
-      2 => expect ann.delete("{register}/entries/bo").status() == 204
+      0 => _ = invite(ann, register, "bob")
+      1 => expect ann.delete("{register}/seats/bob").status() == 204
+      2 => expect ann.delete("{register}/entries/bob").status() == 204
       else => move_clock(day * 7)
     }
 
-    expect bo.post("/invitations/accept", code).status() == 404
+    expect bob.post("/invitations/accept", code).status() == 404
   })
 }
 
 test "a member can't take a second seat" {
   with_server(() => {
     ann = sign_up("ann")
-    expect ann.post("/invitations/accept", invite(ann, found_register(ann), "bo")).status() == 409
+    expect ann.post("/invitations/accept", invite(ann, found_register(ann), "bob")).status() == 409
   })
 }
 
@@ -57,14 +57,14 @@ test "an administrator hands over, and her invitations end with her role" {
   with_server(() => {
     ann = sign_up("ann")
     register = found_register(ann)
-    (bo, code) = (add_trustee(ann, register, "bo"), invite(ann, register, "cy"))
+    (bob, code) = (add_trustee(ann, register, "bob"), invite(ann, register, "cyd"))
     expect ann.put("{register}/seats/ann/role", trustee).status() == 409
-    expect promote(ann, register, "bo").status() == 204
+    expect promote(ann, register, "bob").status() == 204
     expect ann.put("{register}/seats/ann/role", trustee).status() == 204
 
-    expect ann.get(register).status() == 403 and bo.get(register).status() == 200
-    expect sign_up("cy").post("/invitations/accept", code).status() == 404
-    expect bo.delete("{register}/seats/ann").status() == 204
+    expect ann.get(register).status() == 403 and bob.get(register).status() == 200
+    expect sign_up("cyd").post("/invitations/accept", code).status() == 404
+    expect bob.delete("{register}/seats/ann").status() == 204
     expect ann.get(register).status() == 404
   })
 }
@@ -73,8 +73,8 @@ test "two administrators who remove each other at once leave one" {
   with_server(() => {
     ann = sign_up("ann")
     register = found_register(ann)
-    both = [ann, add_trustee(ann, register, "bo")]
-    expect promote(ann, register, "bo").status() == 204
+    both = [ann, add_trustee(ann, register, "bob")]
+    expect promote(ann, register, "bob").status() == 204
     statuses = simulate(
       only: [],
       () => tasks.map_index(2, i => both[i].delete("{register}/seats/{both[1 - i].name}").status()),
@@ -85,32 +85,33 @@ test "two administrators who remove each other at once leave one" {
 
 test "a trustee can give up their seat, and the last administrator can't" {
   with_server(() => {
-    (ann, bo, register) = set_up_circle()
+    (ann, bob, register) = set_up_circle()
     expect ann.delete("{register}/my/seat").text_at("error") == "last_administrator"
-    expect bo.delete("{register}/my/seat").status() == 204
-    expect bo.get("/registers").json_at("registers") == "[]"
+    expect bob.delete("{register}/my/seat").status() == 204
+    expect bob.get("/registers").json_at("registers") == "[]"
     expect ann.get("{register}/holdings").text_at("holdings.1.status") == "unconfirmed"
   })
 }
 
 test "however a seat is lost, whoever takes it next has to confirm afresh" {
   with_server(() => {
-    (ann, bo, register) = set_up_circle()
-    expect ann.put("{register}/withdrawals/bo", `{"entry":"bo","on":"2027-03-03"}`).status() == 200
+    (ann, bob, register) = set_up_circle()
+    expect ann.put("{register}/withdrawals/bob", `{"entry":"bob","on":"2027-03-03"}`).status()
+      == 200
     reply = match each(0..5) {
-      0 => bo.delete("{register}/my/seat")
-      1 => bo.delete("/me")
-      2 => ann.delete("{register}/seats/bo")
-      3 => ann.delete("{register}/entries/bo")
-      else => ann.post("{register}/withdrawals/bo/completion", `{}`)
+      0 => bob.delete("{register}/my/seat")
+      1 => bob.delete("/me")
+      2 => ann.delete("{register}/seats/bob")
+      3 => ann.delete("{register}/entries/bob")
+      else => ann.post("{register}/withdrawals/bob/completion", `{}`)
     }
 
     expect reply.status() == 204
 
-    cy = sign_up("cy")
-    expect cy.post("/invitations/accept", invite(ann, register, "bo")).status() == 200
-    expect ann.put("{register}/objects/kit/holders/bo", "").status() == 204
-    expect cy.get("{register}/my/holdings").text_at("holdings.0.status") == "unconfirmed"
+    cyd = sign_up("cyd")
+    expect cyd.post("/invitations/accept", invite(ann, register, "bob")).status() == 200
+    expect ann.put("{register}/objects/kit/holders/bob", "").status() == 204
+    expect cyd.get("{register}/my/holdings").text_at("holdings.0.status") == "unconfirmed"
     expect ann.get("{register}/recovery?lost=phone").json_at("recoverable") == "[]"
     expect ann.get("{register}/my/holdings").text_at("holdings.0.status") == "confirmed"
   })
@@ -118,19 +119,19 @@ test "however a seat is lost, whoever takes it next has to confirm afresh" {
 
 test "however an administrator loses access, repeating a request doesn't get its old reply" {
   with_server(() => {
-    (ann, bo, register) = set_up_circle()
-    expect promote(ann, register, "bo").status() == 204
-    plan = bo.with_header("idempotency-key", "k")
-      .new_request("PUT", "{register}/withdrawals/bo", `{"entry":"bo","on":"2027-06-01"}`)
+    (ann, bob, register) = set_up_circle()
+    expect promote(ann, register, "bob").status() == 204
+    plan = bob.with_header("idempotency-key", "k")
+      .new_request("PUT", "{register}/withdrawals/bob", `{"entry":"bob","on":"2027-06-01"}`)
     first = plan.send()
     expect first.status() == 200 and plan.send().body == first.body
 
     reply = match each(0..6) {
-      0 => bo.delete("{register}/my/seat")
-      1 => ann.put("{register}/seats/bo/role", trustee)
-      2 => ann.delete("{register}/seats/bo")
-      3 => ann.delete("{register}/entries/bo")
-      4 => ann.post("{register}/withdrawals/bo/completion", `{}`)
+      0 => bob.delete("{register}/my/seat")
+      1 => ann.put("{register}/seats/bob/role", trustee)
+      2 => ann.delete("{register}/seats/bob")
+      3 => ann.delete("{register}/entries/bob")
+      4 => ann.post("{register}/withdrawals/bob/completion", `{}`)
       else => delete_register(ann, register)
     }
 
@@ -144,10 +145,10 @@ test "making an administrator takes the caller's own password, and making a trus
     (ann, register) = set_up_example()
     bob = add_trustee(ann, register, "bob")
     expect refusal(ann.put("{register}/seats/bob/role", administrator)) == "403 bad_password"
-    expect refusal(promote(ann, register, "bob", "bob password")) == "403 bad_password"
+    expect refusal(promote(ann, register, "bob", password_of("bob"))) == "403 bad_password"
     expect bob.get("/registers").text_at("registers.0.role") == "trustee"
 
-    expect promote(ann, register, "bob", "a long password").status() == 204
+    expect promote(ann, register, "bob").status() == 204
     power_loss()
     start([])
     expect bob.get("/registers").text_at("registers.0.role") == "administrator"
@@ -167,8 +168,8 @@ test "a trustee and a stranger are refused as such, whatever password they send"
       role = "{register}/seats/bob/role"
       expect refusal(client.put(role, administrator)) == expected
       expect refusal(client.delete(register)) == expected
-      own = json.quote("{client.name} password")
-      for password in [own[..], `"a long password"`, `"a guess"`, `""`, "null", "7", "[]"] {
+      (own, anns) = (json.quote(password_of(client.name)), json.quote(password_of("ann")))
+      for password in [own[..], anns[..], `"a guess"`, `""`, "null", "7", "[]"] {
         field = `"password":` + password + "}"
         expect refusal(client.put(role, `{"role":"administrator",` + field)) == expected
         expect refusal(client.call("DELETE", register, `{` + field)) == expected
@@ -179,18 +180,18 @@ test "a trustee and a stranger are refused as such, whatever password they send"
 
 test "a repeated promotion or deletion is already done, and a demotion gets its first reply" {
   with_server(() => {
-    (ann, bo, register) = set_up_circle()
+    (ann, bob, register) = set_up_circle()
     [first, second, third] = ["a", "b", "c"].map(key => ann.with_header("idempotency-key", key))
       else panic("there are three")
-    expect promote(first, register, "bo").status() == 204
+    expect promote(first, register, "bob").status() == 204
 
     // These count as one request, so nothing that's saved depends on the password.
     for body in [`{"role":"trustee","password":"a guess"}`, trustee] {
-      expect second.put("{register}/seats/bo/role", body).status() == 204
+      expect second.put("{register}/seats/bob/role", body).status() == 204
     }
 
-    expect refusal(promote(first, register, "bo")) == "409 already_done"
-    expect bo.get(register).status() == 403
+    expect refusal(promote(first, register, "bob")) == "409 already_done"
+    expect bob.get(register).status() == 403
     expect delete_register(third, register).status() == 204
     expect refusal(delete_register(third, register)) == "409 already_done"
   })

@@ -8,24 +8,24 @@ import ../testing {
 
 with scenarios
 
-const bo_leaves = `{"entry":"bo","on":"2027-03-03"}`
+const bob_leaves = `{"entry":"bob","on":"2027-03-03"}`
 const phone_returned = `{"entry":"phone","holder":"ann","on":"2027-03-02"}`
 
 test "a withdrawal is checked when it's planned, and again whenever it's listed" {
   with_server(() => {
     (ann, _, register) = set_up_circle()
     planned = "{register}/withdrawals"
-    expect ann.put("{planned}/bo", bo_leaves).json_at("stranded") == "[]"
+    expect ann.put("{planned}/bob", bob_leaves).json_at("stranded") == "[]"
     expect ann.put("{planned}/phone", phone_returned).json_at("stranded") == "[]"
     expect ann.get(planned).json_at("withdrawals.1")
-      == `{"key":"bo","entry":"bo","on":"2027-03-03","is_overdue":false,"stranded":[`
+      == `{"key":"bob","entry":"bob","on":"2027-03-03","is_overdue":false,"stranded":[`
         + `{"account":"email","cause":"other_withdrawals"},{"account":"vault","cause":"other_withdrawals"}]}`
 
     expect ann.delete("{planned}/phone").status() == 204
     expect ann.delete("{planned}/phone").status() == 404
     move_clock(day * 3)
     expect ann.get(planned).json_at("withdrawals")
-      == `[{"key":"bo","entry":"bo","on":"2027-03-03","is_overdue":true,"stranded":[]}]`
+      == `[{"key":"bob","entry":"bob","on":"2027-03-03","is_overdue":true,"stranded":[]}]`
   })
 }
 
@@ -33,34 +33,34 @@ test "a withdrawal is of something recorded, and is dropped along with it" {
   with_server(() => {
     (ann, _, register) = set_up_circle()
     planned = "{register}/withdrawals"
-    expect ann.put("{planned}/a", bo_leaves.replace("bo", "cy")).status() == 400
-    expect ann.put("{planned}/a", phone_returned.replace("ann", "bo")).status() == 400
-    expect ann.put("{planned}/a", bo_leaves).status() == 200
+    expect ann.put("{planned}/a", bob_leaves.replace("bob", "cyd")).status() == 400
+    expect ann.put("{planned}/a", phone_returned.replace("ann", "bob")).status() == 400
+    expect ann.put("{planned}/a", bob_leaves).status() == 200
     expect ann.put("{planned}/b", phone_returned).status() == 200
 
     expect ann.delete("{register}/objects/phone/holders/ann").status() == 204
-    expect ann.delete("{register}/entries/bo").status() == 204
-    add_entry(ann, register, "bo", "person", "Another Bo")
+    expect ann.delete("{register}/entries/bob").status() == 204
+    add_entry(ann, register, "bob", "person", "Another Bob")
     expect ann.get(planned).json_at("withdrawals") == "[]"
   })
 }
 
 test "a safe withdrawal is carried out, and the person who leaves loses their seat" {
   with_server(() => {
-    (ann, bo, register) = set_up_circle()
-    expect ann.put("{register}/withdrawals/bo", bo_leaves).status() == 200
-    expect ann.post("{register}/withdrawals/bo/completion", `{}`).status() == 204
-    expect ann.post("{register}/withdrawals/bo/completion", `{}`).status() == 404
-    expect bo.get("{register}/my/holdings").status() == 404
+    (ann, bob, register) = set_up_circle()
+    expect ann.put("{register}/withdrawals/bob", bob_leaves).status() == 200
+    expect ann.post("{register}/withdrawals/bob/completion", `{}`).status() == 204
+    expect ann.post("{register}/withdrawals/bob/completion", `{}`).status() == 404
+    expect bob.get("{register}/my/holdings").status() == 404
     expect ann.get("{register}/holdings").int_at("holdings.size") == 1
   })
 }
 
 test "a withdrawal that has become unsafe is refused until each stranded account is named" {
   with_server(() => {
-    (ann, bo, register) = set_up_circle()
+    (ann, bob, register) = set_up_circle()
     expect ann.put("{register}/withdrawals/phone", phone_returned).json_at("stranded") == "[]"
-    expect bo.delete("{register}/my/holdings/kit/confirmation").status() == 204
+    expect bob.delete("{register}/my/holdings/kit/confirmation").status() == 204
 
     completion = "{register}/withdrawals/phone/completion"
     refused = ann.post(completion, `{"accept_stranded":["email"]}`)
@@ -77,7 +77,7 @@ test "a withdrawal that has become unsafe is refused until each stranded account
 test "of two withdrawals at once that are only safe apart, one is refused" {
   with_server(() => {
     (ann, _, register) = set_up_circle()
-    expect ann.put("{register}/withdrawals/0", bo_leaves).status() == 200
+    expect ann.put("{register}/withdrawals/0", bob_leaves).status() == 200
     expect ann.put("{register}/withdrawals/1", phone_returned).status() == 200
     statuses = simulate(
       only: [],
@@ -93,13 +93,13 @@ test "of two withdrawals at once that are only safe apart, one is refused" {
 
 test "the last administrator has to hand over before she leaves" {
   with_server(() => {
-    (ann, bo, register) = set_up_circle()
-    expect ann.put("{register}/withdrawals/ann", bo_leaves.replace("bo", "ann")).status() == 200
+    (ann, bob, register) = set_up_circle()
+    expect ann.put("{register}/withdrawals/ann", bob_leaves.replace("bob", "ann")).status() == 200
     completion = "{register}/withdrawals/ann/completion"
     expect ann.post(completion, `{}`).text_at("error") == "last_administrator"
-    expect promote(ann, register, "bo").status() == 204
+    expect promote(ann, register, "bob").status() == 204
     expect ann.post(completion, `{}`).status() == 204
-    expect ann.get(register).status() == 404 and bo.get(register).status() == 200
+    expect ann.get(register).status() == 404 and bob.get(register).status() == 200
   })
 }
 
@@ -302,7 +302,7 @@ test "a successor gets neither a role nor a part in a combination" {
   with_server(() => {
     (ann, _, cyd, register) = set_up_handover()
     combinations = ann.get("{register}/entries").json_at("combinations")
-    expect promote(ann, register, "bob", "a long password").status() == 204
+    expect promote(ann, register, "bob").status() == 204
     set_need(ann, "{register}/accounts/email/combinations/branch", "bob")
     withdraw_now(ann, register, bobs_plan)
     expect cyd.get("/registers").text_at("registers.0.role") == "trustee"
