@@ -5,8 +5,8 @@ import server/request_search
 import server/scenarios { TestClient, anonymous, as_user, fill_in_path, kill, served_routes, start }
 import server/two_worlds
 import ./testing {
-  add_entry, add_trustee, delete_register, found_register, invite, keep_in, log_in, new_register,
-  promote, renewed, sign_up, with_server,
+  add_confirmed_holder, add_entry, add_trustee, delete_register, found_register, invite, keep_in,
+  log_in, new_register, promote, record_holder, renewed, send_confirmation, sign_up, with_server,
 }
 
 test "a register is made once for each idempotency key, even across a crash" with scenarios {
@@ -71,12 +71,9 @@ fn set_up_customer(name: Str) -> Customer {
     "{register}/accounts/{name}-vault/combinations/own",
     `{"needs":["` + name + `-vault"]}`,
   )
-  for holder in [admin, trustee, deputy] {
-    _ = admin.put("{register}/objects/device/holders/{holder.name}", "")
-    _ = holder.post("{register}/my/holdings/device/confirmation", "")
-  }
+  for holder in [admin, trustee, deputy] { add_confirmed_holder(admin, register, "device", holder) }
 
-  _ = admin.put("{register}/objects/memorized/holders/{name}", "")
+  record_holder(admin, register, "memorized", name)
   _ = admin.delete("{register}/objects/memorized/holders/{name}")
   for path in ["accounts/account/combinations/spare", "places/place/combinations/spare"] {
     _ = admin.put("{register}/{path}", `{"needs":["memorized"]}`)
@@ -162,14 +159,11 @@ test "a trustee can't tell who else holds their object, where, what it opens or 
     ann = sign_up("ann")
     register = found_register(ann)
     bob = renewed(add_trustee(ann, register, "bob"))
-    confirmation = "{register}/my/holdings/kit/confirmation"
     add_entry(ann, register, "kit", "paper_code", "kit")
-    expect ann.put("{register}/objects/kit/holders/bob", "").status() == 204
-    expect bob.post(confirmation, "").status() == 200
+    add_confirmed_holder(ann, register, "kit", bob)
 
     _ = worlds.secretly(owner: ann, outsiders: [bob], () => {
-      expect ann.put("{register}/objects/kit/holders/ann", "").status() == 204
-      expect ann.post(confirmation, "").status() == 200
+      add_confirmed_holder(ann, register, "kit", ann)
       for (key, withdrawal) in [
         ("kit", `{"entry":"kit","on":"2027-03-02"}`),
         ("bob", `{"entry":"bob","on":"2027-03-02"}`),
@@ -197,7 +191,7 @@ fn try_keyed_writes(outsider: TestClient, register: Str, key: Str) {
   _ = outsider.delete("{register}/entries/{key}/place")
   _ = outsider.delete("{register}/seats/{key}")
   _ = outsider.post("{register}/seats/{key}/invitation", "")
-  _ = outsider.post("{register}/my/holdings/{key}/confirmation", "")
+  _ = send_confirmation(outsider, register, key)
   _ = outsider.delete("{register}/my/holdings/{key}/confirmation")
   _ = outsider.post("{register}/withdrawals/{key}/completion", `{}`)
 }

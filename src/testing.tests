@@ -88,6 +88,19 @@ pub fn refusal(reply: Reply) -> Text {
   if reply.status() < 400 { "not refused" } else { "{reply.status()} {reply.text_at("error")}" }
 }
 
+pub fn record_holder(admin: TestClient, register: Str, object: Str, person: Str) {
+  expect admin.put("{register}/objects/{object}/holders/{person}", "").status() == 204
+}
+
+pub fn send_confirmation(holder: TestClient, register: Str, object: Str) -> Reply {
+  holder.post("{register}/my/holdings/{object}/confirmation", "")
+}
+
+pub fn add_confirmed_holder(admin: TestClient, register: Str, object: Str, holder: TestClient) {
+  record_holder(admin, register, object, holder.name)
+  expect send_confirmation(holder, register, object).status() == 200
+}
+
 // The email and the vault unlock each other. Ann's phone opens the one, and Bob's kit the other,
 // and both are confirmed for ten days. Returns Ann, who administers the register, Bob and its path.
 pub fn set_up_circle() -> (TestClient, TestClient, Text) {
@@ -106,13 +119,11 @@ pub fn set_up_circle() -> (TestClient, TestClient, Text) {
     ("vault", "email"),
     ("vault", "kit"),
   ] {
-    body = `{"needs":["` + need + `"]}`
-    expect ann.put("{register}/accounts/{account}/combinations/{need}", body).status() == 204
+    set_need(ann, "{register}/accounts/{account}/combinations/{need}", need)
   }
 
   for (holder, object) in [(ann, "phone"), (bob, "kit")] {
-    expect ann.put("{register}/objects/{object}/holders/{holder.name}", "").status() == 204
-    expect holder.post("{register}/my/holdings/{object}/confirmation", "").status() == 200
+    add_confirmed_holder(ann, register, object, holder)
   }
 
   (ann, bob, register)
@@ -135,7 +146,7 @@ pub fn set_up_example() -> (TestClient, Text) {
     expect ann.put("{register}/{path}", body).status() == 204
   }
 
-  expect ann.post("{register}/my/holdings/phone/confirmation", "").status() == 200
+  expect send_confirmation(ann, register, "phone").status() == 200
   withdrawal = `{"entry":"phone","on":"2027-06-01"}`
   expect ann.put("{register}/withdrawals/old-phone", withdrawal).status() == 200
   (ann, register)
@@ -157,10 +168,7 @@ pub fn set_up_office() -> (TestClient, Text) {
   expect ann.delete("{register}/withdrawals/old-phone").status() == 204
   add_entry(ann, register, "number", "memorized", "Safe number")
   add_entry(ann, register, "sheet", "paper_code", "Code sheet")
-  for object in ["number", "sheet"] {
-    expect ann.put("{register}/objects/{object}/holders/ann", "").status() == 204
-    expect ann.post("{register}/my/holdings/{object}/confirmation", "").status() == 200
-  }
+  for object in ["number", "sheet"] { add_confirmed_holder(ann, register, object, ann) }
 
   add_entry(ann, register, "office", "place", "Office")
   set_need(ann, "{register}/places/office/combinations/door", "ann")
@@ -183,8 +191,10 @@ pub fn whereabouts(admin: TestClient, register: Str) -> List<Text> {
   })
 }
 
-// Each holding's object and status, as in "sheet confirmed".
-pub fn confirmations(admin: TestClient, register: Str) -> List<Text> {
-  listed = json.parse(admin.get("{register}/holdings").body)
-  listed.at("holdings").items().map(each => "{each.at("object").text()} {each.at("status").text()}")
+// Each holding that's listed at this path, as in "sheet with ann, confirmed".
+pub fn holdings_at(client: TestClient, path: Str) -> List<Text> {
+  listed = json.parse(client.get(path).body)
+  listed.at("holdings").items().map(each => {
+    "{each.at("object").text()} with {each.at("person").text()}, {each.at("status").text()}"
+  })
 }

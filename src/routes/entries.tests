@@ -1,8 +1,8 @@
 import tasks
 import server/scenarios
 import ../testing {
-  add_entry, add_trustee, confirmations, found_register, keep_in, set_up_example, set_up_office,
-  sign_up, whereabouts, with_server,
+  add_confirmed_holder, add_entry, add_trustee, found_register, holdings_at, keep_in, refusal,
+  set_up_example, set_up_office, sign_up, whereabouts, with_server,
 }
 
 with scenarios
@@ -25,7 +25,7 @@ test "an administrator records entries and combinations, and removes them" {
     expect ann.delete(usual).status() == 204 and ann.delete(usual).status() == 404
     expect ann.delete("{register}/entries/email").status() == 204
     expect ann.delete("{register}/entries/email").status() == 404
-    expect ann.delete("{register}/entries/ann").text_at("error") == "last_administrator"
+    expect refusal(ann.delete("{register}/entries/ann")) == "409 last_administrator"
   })
 }
 
@@ -72,7 +72,7 @@ test "nobody holds a place, and no combination needs one" {
     expect ann.put("{register}/objects/office/holders/ann", "").status() == 404
     for path in ["accounts/email", "places/office"] {
       reply = ann.put("{register}/{path}/combinations/visit", `{"needs":["ann","office"]}`)
-      expect reply.status() == 400 and reply.text_at("error") == "unknown_entry"
+      expect refusal(reply) == "400 unknown_entry"
     }
 
     expect ann.get("{register}/entries").body == listed
@@ -113,8 +113,7 @@ test "nothing is put inside itself, or is or has a place if it's of the wrong ki
     expect keep_in(ann, register, "box", "safe").status() == 204
     before = ["entries", "holdings"].map(list => ann.get("{register}/{list}").body)
     for (thing, place) in [("office", "safe"), ("safe", "safe"), ("office", "box")] {
-      reply = keep_in(ann, register, thing, place)
-      expect reply.status() == 409 and reply.text_at("error") == "inside_itself"
+      expect refusal(keep_in(ann, register, thing, place)) == "409 inside_itself"
     }
 
     for thing in ["number", "ann", "email", "unknown"] {
@@ -128,7 +127,7 @@ test "nothing is put inside itself, or is or has a place if it's of the wrong ki
       keep_in(ann, register, "sheet", "unknown"),
       ann.put("{register}/accounts/email/combinations/visit", `{"needs":["office"]}`),
     ] {
-      expect reply.status() == 400 and reply.text_at("error") == "unknown_entry"
+      expect refusal(reply) == "400 unknown_entry"
     }
 
     expect ["entries", "holdings"].map(list => ann.get("{register}/{list}").body) == before
@@ -152,8 +151,7 @@ test "a trustee can neither see nor change where their object is kept" {
   with_server(() => {
     (ann, register) = set_up_office()
     bob = add_trustee(ann, register, "bob")
-    expect ann.put("{register}/objects/sheet/holders/bob", "").status() == 204
-    expect bob.post("{register}/my/holdings/sheet/confirmation", "").status() == 200
+    add_confirmed_holder(ann, register, "sheet", bob)
     for reply in [
       keep_in(bob, register, "sheet", "office"),
       bob.delete("{register}/entries/sheet/place"),
@@ -175,14 +173,17 @@ test "deleting a place ends the confirmations of all that's inside it, and no ot
   with_server(() => {
     (ann, register) = set_up_office()
     bob = add_trustee(ann, register, "bob")
-    expect ann.put("{register}/objects/sheet/holders/bob", "").status() == 204
-    expect bob.post("{register}/my/holdings/sheet/confirmation", "").status() == 200
+    add_confirmed_holder(ann, register, "sheet", bob)
     (place, left, phone) =
       each(("office", "sheet in safe", "unconfirmed"), ("safe", "phone in office", "confirmed"))
     expect ann.delete("{register}/entries/{place}").status() == 204
 
     expect whereabouts(ann, register) == [left]
-    expect confirmations(ann, register)
-      == ["phone {phone}", "number confirmed", "sheet unconfirmed", "sheet unconfirmed"]
+    expect holdings_at(ann, "{register}/holdings") == [
+      "phone with ann, {phone}",
+      "number with ann, confirmed",
+      "sheet with ann, unconfirmed",
+      "sheet with bob, unconfirmed",
+    ]
   })
 }

@@ -1,6 +1,8 @@
 import tasks
 import server/scenarios { TestClient, day, move_clock, set_disk_fault, wait }
-import ../testing { add_entry, add_trustee, found_register, sign_up, with_server }
+import ../testing {
+  add_entry, add_trustee, found_register, record_holder, send_confirmation, sign_up, with_server,
+}
 
 with scenarios
 
@@ -11,8 +13,8 @@ fn set_up() -> (TestClient, TestClient, Text) {
   bob = add_trustee(ann, register, "bob")
   add_entry(ann, register, "phone", "device", "Ann's phone")
   add_entry(ann, register, "codes", "paper_code", "Email codes")
-  expect ann.put("{register}/objects/phone/holders/ann", "").status() == 204
-  expect ann.put("{register}/objects/codes/holders/bob", "").status() == 204
+  record_holder(ann, register, "phone", "ann")
+  record_holder(ann, register, "codes", "bob")
   (ann, bob, register)
 }
 
@@ -25,7 +27,7 @@ test "a confirmation counts for the register's number of days, and can be renewe
     expect bob.post(confirmation, "").text_at("confirmed_until").starts_with("2027-03-11T09:0")
 
     // Saying again that he holds it loses nothing.
-    expect ann.put("{register}/objects/codes/holders/bob", "").status() == 204
+    record_holder(ann, register, "codes", "bob")
     move_clock(day * 9)
     expect bob.get(mine).text_at("holdings.0.status") == "confirmed"
 
@@ -46,8 +48,8 @@ test "people see and confirm only what they hold" {
     (ann, bob, register) = set_up()
     expect bob.get("{register}/my/holdings").json_at("holdings")
       == `[{"object":"codes","name":"Email codes","person":"bob","status":"unconfirmed"}]`
-    expect bob.post("{register}/my/holdings/phone/confirmation", "").status() == 404
-    expect ann.post("{register}/my/holdings/codes/confirmation", "").status() == 404
+    expect send_confirmation(bob, register, "phone").status() == 404
+    expect send_confirmation(ann, register, "codes").status() == 404
     expect bob.put("{register}/objects/phone/holders/bob", "").status() == 403
   })
 }
@@ -66,7 +68,7 @@ test "confirmations end with the seat that gave them, even if one races with its
     (ann, bob, register) = set_up()
     _ = simulate(only: [], () => tasks.map_index(2, i => {
       if i == 0 {
-        bob.post("{register}/my/holdings/codes/confirmation", "")
+        send_confirmation(bob, register, "codes")
       } else {
         ann.delete("{register}/seats/bob")
       }
@@ -81,7 +83,7 @@ test "whatever fails, each acknowledged confirmation is kept" {
     (ann, bob, register) = set_up()
     holders = [(ann, "phone"), (bob, "codes")]
     replies = simulate(() => tasks.map_index(2, i => {
-      holders[i].0.post("{register}/my/holdings/{holders[i].1}/confirmation", "")
+      send_confirmation(holders[i].0, register, holders[i].1)
     }))
 
     saved = ann.get("{register}/holdings")
@@ -99,7 +101,7 @@ test "one member's burst of changes is all saved, and doesn't hold up another's"
       (holder, object) = if i < 40 { (bob, "codes") } else { (ann, "phone") }
       if i == 40 { wait(500ms) }
       began = Clock.monotonic()
-      expect holder.post("{register}/my/holdings/{object}/confirmation", "").status() == 200
+      expect send_confirmation(holder, register, object).status() == 200
       Clock.monotonic() - began
     })
 

@@ -5,8 +5,8 @@ import server/scenarios {
 }
 import ../testing {
   add_entry, add_trustee, delete_register, found_register, invite, new_password, password_of,
-  promote, refusal, send_change, send_join, send_login, set_up_circle, set_up_example, sign_up,
-  with_server,
+  promote, refusal, send_change, send_confirmation, send_join, send_login, set_up_circle,
+  set_up_example, sign_up, with_server,
 }
 
 with scenarios
@@ -39,7 +39,7 @@ test "closing a login gives up its seats in every register, or in none" {
     (own, last) = (found_register(bob), found_register(ann))
     expect bob.post("/invitations/accept", invite(ann, last, "bob")).status() == 200
 
-    expect bob.delete("/me").text_at("error") == "last_administrator"
+    expect refusal(bob.delete("/me")) == "409 last_administrator"
     expect bob.get("/registers").int_at("registers.size") == 3
     expect bob.get("{first}/my/holdings").text_at("holdings.0.status") == "confirmed"
 
@@ -51,7 +51,7 @@ test "closing a login gives up its seats in every register, or in none" {
 test "the last administrator can't close her login while the register exists" {
   with_server(() => {
     (ann, _, register) = set_up_circle()
-    expect ann.delete("/me").text_at("error") == "last_administrator"
+    expect refusal(ann.delete("/me")) == "409 last_administrator"
     expect delete_register(ann, register).status() == 204
     expect ann.delete("/me").status() == 204
   })
@@ -102,7 +102,7 @@ test "a refused change of password leaves the token, the password and an invitat
       send_change(ann, from: "a wrong password"),
       ann.post("/me/password", `{"new_password":"another long one"}`),
     ] {
-      expect reply.status() == 403 and reply.text_at("error") == "bad_password"
+      expect refusal(reply) == "403 bad_password"
     }
 
     expect send_change(ann, to: "short").status() == 400
@@ -156,7 +156,7 @@ test "guesses at a password are slowed as logins are, and hold up no other chang
         expect send_change(ann, from: "a guess").status() == 403
       } else {
         wait(100ms)
-        expect ann.post("{register}/my/holdings/phone/confirmation", "").status() == 200
+        expect send_confirmation(ann, register, "phone").status() == 200
       }
 
       Clock.monotonic() - began
@@ -318,9 +318,7 @@ test "neither guesses nor a burst of changes from the phone hold off logging out
     set_disk_fault(:slow(100ms))
     _ = tasks.map_index(61, i => {
       if i < 20 { return send_change(phone, from: "a guess") }
-      if i < 60 {
-        return phone.post("{register}/my/holdings/phone/confirmation", "")
-      }
+      if i < 60 { return send_confirmation(phone, register, "phone") }
 
       wait(500ms)
       began = Clock.monotonic()

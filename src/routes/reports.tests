@@ -2,8 +2,8 @@ import json
 import url
 import server/scenarios { BodyType, TestClient, day, move_clock }
 import ../testing {
-  add_entry, add_trustee, refusal, set_need, set_up_circle, set_up_example, set_up_office,
-  with_server,
+  add_entry, add_trustee, record_holder, refusal, send_confirmation, set_need, set_up_circle,
+  set_up_example, set_up_office, with_server,
 }
 
 with scenarios
@@ -29,7 +29,7 @@ test "a recovery lists its steps in order, or says what's missing" {
 test "a misspelled loss or account is refused" {
   with_server(() => {
     (ann, _, register) = set_up_circle()
-    expect ann.get("{register}/recovery?lost=fone").text_at("error") == "unknown_entry"
+    expect refusal(ann.get("{register}/recovery?lost=fone")) == "400 unknown_entry"
     expect ann.get("{register}/recovery?lost=").status() == 400
     expect ann.get("{register}/recovery?lost=phone,bob").status() == 400
     expect ann.get("{register}/recovery?account=phone").status() == 404
@@ -241,10 +241,10 @@ test "a second holder helps only once they've confirmed" {
   with_server(() => {
     (ann, register) = set_up_example()
     bob = add_trustee(ann, register, "bob")
-    expect ann.put("{register}/objects/phone/holders/bob", "").status() == 204
+    record_holder(ann, register, "phone", "bob")
     expect phone_reason(ann, register, "?lost=ann") == "holder_lost"
 
-    expect bob.post("{register}/my/holdings/phone/confirmation", "").status() == 200
+    expect send_confirmation(bob, register, "phone").status() == 200
     expect ann.get("{register}/recovery?lost=ann").json_at("stranded") == "[]"
     expect phone_reason(ann, register, "?lost=ann&lost=bob") == "holder_lost"
   })
@@ -266,7 +266,7 @@ test "single points of failure appear when a trustee's confirmation expires" {
     expect ann.get("{register}/single-points").json_at("single_points") == "[]"
 
     move_clock(day * 5)
-    expect ann.post("{register}/my/holdings/phone/confirmation", "").status() == 200
+    expect send_confirmation(ann, register, "phone").status() == 200
     move_clock(day * 5)
     report = ann.get("{register}/single-points")
     expect report.json_at("single_points")

@@ -2,8 +2,8 @@ import json
 import tasks
 import server/scenarios { day, move_clock, power_loss, start }
 import ../testing {
-  add_trustee, delete_register, found_register, invite, password_of, promote, refusal,
-  set_up_circle, set_up_example, sign_up, with_server,
+  add_trustee, delete_register, found_register, invite, password_of, promote, record_holder,
+  refusal, set_up_circle, set_up_example, sign_up, with_server,
 }
 
 with scenarios
@@ -86,7 +86,7 @@ test "two administrators who remove each other at once leave one" {
 test "a trustee can give up their seat, and the last administrator can't" {
   with_server(() => {
     (ann, bob, register) = set_up_circle()
-    expect ann.delete("{register}/my/seat").text_at("error") == "last_administrator"
+    expect refusal(ann.delete("{register}/my/seat")) == "409 last_administrator"
     expect bob.delete("{register}/my/seat").status() == 204
     expect bob.get("/registers").json_at("registers") == "[]"
     expect ann.get("{register}/holdings").text_at("holdings.1.status") == "unconfirmed"
@@ -110,7 +110,7 @@ test "however a seat is lost, whoever takes it next has to confirm afresh" {
 
     cyd = sign_up("cyd")
     expect cyd.post("/invitations/accept", invite(ann, register, "bob")).status() == 200
-    expect ann.put("{register}/objects/kit/holders/bob", "").status() == 204
+    record_holder(ann, register, "kit", "bob")
     expect cyd.get("{register}/my/holdings").text_at("holdings.0.status") == "unconfirmed"
     expect ann.get("{register}/recovery?lost=phone").json_at("recoverable") == "[]"
     expect ann.get("{register}/my/holdings").text_at("holdings.0.status") == "confirmed"
@@ -136,7 +136,7 @@ test "however an administrator loses access, repeating a request doesn't get its
     }
 
     expect reply.status() == 204
-    expect plan.send().text_at("error") == "already_done"
+    expect refusal(plan.send()) == "409 already_done"
   })
 }
 

@@ -2,8 +2,9 @@ import json
 import tasks
 import server/scenarios { TestClient, day, move_clock, power_loss, start }
 import ../testing {
-  add_entry, add_trustee, confirmations, keep_in, set_need, promote, set_up_circle, set_up_example,
-  set_up_office, whereabouts, with_server,
+  add_confirmed_holder, add_entry, add_trustee, holdings_at, keep_in, promote, record_holder,
+  refusal, send_confirmation, set_need, set_up_circle, set_up_example, set_up_office, whereabouts,
+  with_server,
 }
 
 with scenarios
@@ -96,7 +97,7 @@ test "the last administrator has to hand over before she leaves" {
     (ann, bob, register) = set_up_circle()
     expect ann.put("{register}/withdrawals/ann", bob_leaves.replace("bob", "ann")).status() == 200
     completion = "{register}/withdrawals/ann/completion"
-    expect ann.post(completion, `{}`).text_at("error") == "last_administrator"
+    expect refusal(ann.post(completion, `{}`)) == "409 last_administrator"
     expect promote(ann, register, "bob").status() == 204
     expect ann.post(completion, `{}`).status() == 204
     expect ann.get(register).status() == 404 and bob.get(register).status() == 200
@@ -110,17 +111,19 @@ test "withdrawing a place strands what its contents opened, until one of them is
     expect ann.put(planned, `{"entry":"office","on":"2027-03-01"}`).json_at("stranded")
       == `[{"account":"email","cause":"this_withdrawal"},{"account":"vault","cause":"this_withdrawal"}]`
 
-    refused = ann.post("{planned}/completion", `{}`)
-    expect refused.status() == 409 and refused.text_at("error") == "would_strand"
-    expect confirmations(ann, register)
-      == ["phone confirmed", "number confirmed", "sheet confirmed"]
+    expect refusal(ann.post("{planned}/completion", `{}`)) == "409 would_strand"
+    expect holdings_at(ann, "{register}/holdings")
+      == ["phone with ann, confirmed", "number with ann, confirmed", "sheet with ann, confirmed"]
 
     expect ann.post("{planned}/completion", `{"accept_stranded":["email","vault"]}`).status() == 204
     expect whereabouts(ann, register) == ["sheet in safe"]
-    expect confirmations(ann, register)
-      == ["phone unconfirmed", "number confirmed", "sheet unconfirmed"]
+    expect holdings_at(ann, "{register}/holdings") == [
+      "phone with ann, unconfirmed",
+      "number with ann, confirmed",
+      "sheet with ann, unconfirmed",
+    ]
 
-    expect ann.post("{register}/my/holdings/sheet/confirmation", "").status() == 200
+    expect send_confirmation(ann, register, "sheet").status() == 200
     if each(false, true) {
       power_loss()
       start([])
@@ -141,9 +144,7 @@ fn set_up_handover() -> (TestClient, TestClient, TestClient, Text) {
   add_entry(ann, register, "fob", "device", "Fob")
   add_entry(ann, register, "safe", "place", "Safe")
   expect keep_in(ann, register, "fob", "safe").status() == 204
-  for object in ["sheet", "fob"] {
-    expect ann.put("{register}/objects/{object}/holders/bob", "").status() == 204
-  }
+  for object in ["sheet", "fob"] { record_holder(ann, register, object, "bob") }
 
   (ann, bob, cyd, register)
 }
@@ -198,8 +199,7 @@ test "a successor is another recorded person, who takes over from a person or a 
       plan_for("safe", successor: "cyd"),
     ] {
       for key in ["bob", "new"] {
-        refused = ann.put("{planned}/{key}", body)
-        expect refused.status() == 400 and refused.text_at("error") == "bad_successor"
+        expect refusal(ann.put("{planned}/{key}", body)) == "400 bad_successor"
       }
     }
 
@@ -213,7 +213,7 @@ test "an unknown entry or holding is refused before a bad successor" {
     for successor in ["nobody", "Not a key"] {
       for (entry, code) in [("phone", "unknown_holding"), ("nothing", "unknown_entry")] {
         refused = ann.put("{register}/withdrawals/new", plan_for(entry, "bob", successor))
-        expect refused.status() == 400 and refused.text_at("error") == code
+        expect refusal(refused) == "400 {code}"
       }
     }
   })
@@ -237,16 +237,8 @@ test "a plan outlasts its successor, and doesn't pass to the next person with th
     expect ann.get(planned).json_at("withdrawals") == left
 
     expect ann.post("{planned}/bob/completion", `{}`).status() == 204
-    expect holders(ann, "{register}/holdings") == ["phone with ann"]
+    expect holdings_at(ann, "{register}/holdings") == ["phone with ann, confirmed"]
   })
-}
-
-// Each holding that's listed at this path, as in "phone with ann".
-fn holders(client: TestClient, path: Str) -> List<Text> {
-  listed = json.parse(client.get(path).body)
-  listed.at("holdings")
-    .items()
-    .map(each => { "{each.at("object").text()} with {each.at("person").text()}" })
 }
 
 // Plans a withdrawal, and carries it out with no account accepted as stranded.
@@ -264,9 +256,10 @@ test "a person's holdings pass to their successor, and the objects stay in their
       start([])
     }
 
-    expect holders(ann, "{register}/holdings")
-      == ["phone with ann", "sheet with cyd", "fob with cyd"]
-    expect holders(cyd, "{register}/my/holdings") == ["sheet with cyd", "fob with cyd"]
+    expect holdings_at(ann, "{register}/holdings")
+      == ["phone with ann, confirmed", "sheet with cyd, unconfirmed", "fob with cyd, unconfirmed"]
+    expect holdings_at(cyd, "{register}/my/holdings")
+      == ["sheet with cyd, unconfirmed", "fob with cyd, unconfirmed"]
     expect whereabouts(ann, register) == ["fob in safe"]
     expect bob.get(register).status() == 404
   })
@@ -279,9 +272,9 @@ test "a holder hands over one object and keeps their seat, and other plans for t
     expect ann.put("{planned}/rival", plan_for("sheet", "bob", "ann")).status() == 200
     kept = ann.put("{planned}/fob", plan_for("fob", "bob", "ann")).body
     withdraw_now(ann, register, plan_for("sheet", "bob", "cyd"))
-    expect holders(ann, "{register}/holdings")
-      == ["phone with ann", "fob with bob", "sheet with cyd"]
-    expect holders(bob, "{register}/my/holdings") == ["fob with bob"]
+    expect holdings_at(ann, "{register}/holdings")
+      == ["phone with ann, confirmed", "fob with bob, unconfirmed", "sheet with cyd, unconfirmed"]
+    expect holdings_at(bob, "{register}/my/holdings") == ["fob with bob, unconfirmed"]
     expect ann.get(planned).json_at("withdrawals") == "[{kept}]"
   })
 }
@@ -289,11 +282,11 @@ test "a holder hands over one object and keeps their seat, and other plans for t
 test "a holding that the successor already has keeps its position and its confirmation" {
   with_server(() => {
     (ann, _, cyd, register) = set_up_handover()
-    expect ann.put("{register}/objects/fob/holders/cyd", "").status() == 204
-    until = cyd.post("{register}/my/holdings/fob/confirmation", "").text_at("confirmed_until")
+    record_holder(ann, register, "fob", "cyd")
+    until = send_confirmation(cyd, register, "fob").text_at("confirmed_until")
     withdraw_now(ann, register, bobs_plan)
-    expect holders(ann, "{register}/holdings")
-      == ["phone with ann", "fob with cyd", "sheet with cyd"]
+    expect holdings_at(ann, "{register}/holdings")
+      == ["phone with ann, confirmed", "fob with cyd, confirmed", "sheet with cyd, unconfirmed"]
     expect ann.get("{register}/holdings").text_at("holdings.1.confirmed_until") == until
   })
 }
@@ -314,14 +307,18 @@ test "a successor needs no seat, and gets memorized things too" {
   with_server(() => {
     (ann, _, cyd, register) = set_up_handover()
     add_entry(ann, register, "pin", "memorized", "PIN")
-    expect ann.put("{register}/objects/pin/holders/bob", "").status() == 204
+    record_holder(ann, register, "pin", "bob")
     expect ann.put("{register}/withdrawals/bob", bobs_plan).status() == 200
     expect cyd.delete("{register}/my/seat").status() == 204
     expect ann.get("{register}/withdrawals").text_at("withdrawals.0.successor") == "cyd"
 
     withdraw_now(ann, register, bobs_plan)
-    expect holders(ann, "{register}/holdings")
-      == ["phone with ann", "sheet with cyd", "fob with cyd", "pin with cyd"]
+    expect holdings_at(ann, "{register}/holdings") == [
+      "phone with ann, confirmed",
+      "sheet with cyd, unconfirmed",
+      "fob with cyd, unconfirmed",
+      "pin with cyd, unconfirmed",
+    ]
   })
 }
 
@@ -333,13 +330,13 @@ test "what's handed over opens nothing until the successor has confirmed it" {
       == `[{"account":"email","cause":"this_withdrawal"},{"account":"vault","cause":"this_withdrawal"}]`
 
     before = ann.get("{register}/holdings").body
-    expect ann.post("{planned}/completion", `{}`).text_at("error") == "would_strand"
+    expect refusal(ann.post("{planned}/completion", `{}`)) == "409 would_strand"
     expect ann.get("{register}/holdings").body == before
 
     expect ann.post("{planned}/completion", `{"accept_stranded":["email","vault"]}`).status() == 204
     expect cyd.get("{register}/my/holdings").text_at("holdings.0.status") == "unconfirmed"
     expect ann.get("{register}/recovery").json_at("recoverable") == "[]"
-    expect cyd.post("{register}/my/holdings/phone/confirmation", "").status() == 200
+    expect send_confirmation(cyd, register, "phone").status() == 200
     expect ann.get("{register}/recovery").json_at("recoverable") == `["email","vault"]`
   })
 }
@@ -347,8 +344,7 @@ test "what's handed over opens nothing until the successor has confirmed it" {
 test "a handover strands nothing if the successor has confirmed the object beforehand" {
   with_server(() => {
     (ann, _, cyd, register) = set_up_handover()
-    expect ann.put("{register}/objects/phone/holders/cyd", "").status() == 204
-    expect cyd.post("{register}/my/holdings/phone/confirmation", "").status() == 200
+    add_confirmed_holder(ann, register, "phone", cyd)
     withdraw_now(ann, register, plan_for("phone", "ann", "cyd"))
     expect ann.get("{register}/recovery").json_at("stranded") == "[]"
   })
@@ -364,6 +360,6 @@ test "a successor who's deleted during a handover is left with nothing" {
     }))
 
     expect statuses == [204, 204]
-    expect holders(ann, "{register}/holdings") == ["phone with ann"]
+    expect holdings_at(ann, "{register}/holdings") == ["phone with ann, confirmed"]
   })
 }
