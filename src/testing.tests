@@ -152,6 +152,12 @@ pub fn set_up_example() -> (TestClient, Text) {
   (ann, register)
 }
 
+// That register, with Bob as a trustee who holds nothing. Returns Ann, Bob and its path.
+pub fn set_up_trustee() -> (TestClient, TestClient, Text) {
+  (ann, register) = set_up_example()
+  (ann, add_trustee(ann, register, "bob"), register)
+}
+
 // Gives the combination at this path a single need.
 pub fn set_need(admin: TestClient, path: Str, need: Str) {
   expect admin.put(path, `{"needs":["` + need + `"]}`).status() == 204
@@ -161,8 +167,8 @@ pub fn keep_in(client: TestClient, register: Str, thing: Str, place: Str) -> Rep
   client.put("{register}/entries/{thing}/place", json.object().put("place", place).finish())
 }
 
-// That register, with a code sheet as a second way into the email. The sheet is in a safe whose
-// number Ann knows, and the safe and the phone are in the office. Returns Ann and its path.
+// README.md's example, with a code sheet as a second way into the email. The sheet is in a safe
+// whose number Ann knows, and the safe and the phone are in the office. Returns Ann and its path.
 pub fn set_up_office() -> (TestClient, Text) {
   (ann, register) = set_up_example()
   expect ann.delete("{register}/withdrawals/old-phone").status() == 204

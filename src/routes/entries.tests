@@ -2,7 +2,7 @@ import tasks
 import server/scenarios
 import ../testing {
   add_confirmed_holder, add_entry, add_trustee, found_register, holdings_at, keep_in, refusal,
-  set_up_example, set_up_office, sign_up, whereabouts, with_server,
+  set_up_example, set_up_office, set_up_trustee, sign_up, whereabouts, with_server,
 }
 
 with scenarios
@@ -61,6 +61,31 @@ test "a place has combinations as an account does, under its own path" {
 
     expect ann.get("{register}/entries").body == listed.body
     expect ann.delete(door).status() == 204 and ann.delete(door).status() == 404
+  })
+}
+
+test "each refusal of a combination's path has its own words" {
+  with_server(() => {
+    (ann, _, register) = set_up_trustee()
+    add_entry(ann, register, "office", "place", "Office")
+    body = `{"needs":["nobody"]}`
+    for (kind, other, key) in [("account", "office", "door"), ("place", "email", "sms")] {
+      path = "{register}/{kind}s/{other}/combinations/{key}"
+      malformed = "{register}/{kind}s/No_Key/combinations/{key}"
+      replies = [
+        ann.put(path, body),
+        ann.delete(path),
+        ann.put(malformed, body),
+        ann.delete(malformed),
+      ]
+      for reply in replies { expect refusal(reply) == "404 not_found" }
+      expect replies.map(reply => reply.text_at("message")) == [
+        "There's no such {kind}.",
+        "it wasn't found",
+        "{kind}: it wasn't found",
+        "{kind}: it wasn't found",
+      ]
+    }
   })
 }
 

@@ -1,7 +1,9 @@
+import json
 import tasks
 import server/scenarios { TestClient, day, move_clock, set_disk_fault, wait }
 import ../testing {
-  add_entry, add_trustee, found_register, record_holder, send_confirmation, sign_up, with_server,
+  add_entry, add_trustee, found_register, record_holder, send_confirmation, set_up_trustee, sign_up,
+  with_server,
 }
 
 with scenarios
@@ -40,6 +42,23 @@ test "a confirmation counts for the register's number of days, and can be renewe
     expect bob.get(mine).text_at("holdings.0.status") == "confirmed"
     expect bob.delete(confirmation).status() == 204
     expect bob.get(mine).text_at("holdings.0.status") == "unconfirmed"
+  })
+}
+
+test "a lower number of days applies only to later confirmations" {
+  with_server(() => {
+    (ann, _, register) = set_up_trustee()
+    before = ann.get("{register}/holdings")
+    expect before.text_at("holdings.0.confirmed_until").starts_with("2027-08-28T09:0")
+    expect ann.put(register, `{"name":"Food bank","confirmation_days":1}`).status() == 200
+    expect ann.get("{register}/holdings").body == before.body
+
+    sent = Clock.now()
+    expect send_confirmation(ann, register, "phone").status() == 200
+    answered = Clock.now()
+    until =
+      json.decode<Moment>(ann.get("{register}/holdings").json_at("holdings.0.confirmed_until"))
+    expect sent.ms() <= (until - 24h).ms() <= answered.ms()
   })
 }
 

@@ -3,7 +3,7 @@ import url
 import server/scenarios { BodyType, TestClient, day, move_clock }
 import ../testing {
   add_entry, add_trustee, record_holder, refusal, send_confirmation, set_need, set_up_circle,
-  set_up_example, set_up_office, with_server,
+  set_up_example, set_up_office, set_up_trustee, sign_up, with_server,
 }
 
 with scenarios
@@ -73,6 +73,29 @@ test "a loss that's sent in a body is refused" {
     path = "{register}/recovery?lost=phone"
     expect refusal(ann.call("GET", path, `{}`)) == "400 unexpected_body"
     expect ann.with_header("content-length", "0").get(path).int_at("stranded.size") == 2
+  })
+}
+
+test "a report refuses a body, a parameter, a caller, a loss and an account, in that order" {
+  with_server(() => {
+    (ann, bob, register) = set_up_trustee()
+    for (client, expected) in [
+      (ann, "400 unknown_entry"),
+      (bob, "403 not_administrator"),
+      (sign_up("cyd"), "404 not_found"),
+    ] {
+      for report in reports {
+        misspelled = "{register}/{report}?loss=phone"
+        expect refusal(client.call("GET", misspelled, `{}`)) == "400 unexpected_body"
+        expect refusal(client.get(misspelled)) == "400 unknown_parameter"
+      }
+
+      for report in ["recovery", "recovery.txt"] {
+        expect refusal(client.get("{register}/{report}?lost=fone&account=phone")) == expected
+      }
+
+      expect refusal(client.get("{register}/circles?lost=fone")) == expected
+    }
   })
 }
 
@@ -247,6 +270,21 @@ test "a second holder helps only once they've confirmed" {
     expect send_confirmation(bob, register, "phone").status() == 200
     expect ann.get("{register}/recovery?lost=ann").json_at("stranded") == "[]"
     expect phone_reason(ann, register, "?lost=ann&lost=bob") == "holder_lost"
+  })
+}
+
+test "a person who has given up their seat still opens an account" {
+  with_server(() => {
+    (ann, bob, register) = set_up_trustee()
+    set_need(ann, "{register}/accounts/vault/combinations/branch", "bob")
+    expect bob.delete("{register}/my/seat").status() == 204
+    expect ann.get("{register}/recovery.txt?lost=phone").body.ends_with("""
+      Steps
+      1. Contact Bob.
+      2. Open Vault with Bob (step 1).
+      3. Open Email with Vault (step 2).
+
+      """)
   })
 }
 

@@ -3,7 +3,7 @@ import tasks
 import server/scenarios { day, move_clock, power_loss, start }
 import ../testing {
   add_trustee, delete_register, found_register, invite, password_of, promote, record_holder,
-  refusal, set_up_circle, set_up_example, sign_up, with_server,
+  refusal, set_up_circle, set_up_example, set_up_trustee, sign_up, with_server,
 }
 
 with scenarios
@@ -155,6 +155,16 @@ test "making an administrator takes the caller's own password, and making a trus
 
     expect ann.put("{register}/seats/bob/role", trustee).status() == 204
     expect bob.get("/registers").text_at("registers.0.role") == "trustee"
+  })
+}
+
+test "a promotion's password is checked before its seat is looked up" {
+  with_server(() => {
+    (ann, _, register) = set_up_trustee()
+    for (person, status) in [("nobody", 404), ("ann", 204)] {
+      expect refusal(ann.put("{register}/seats/{person}/role", administrator)) == "403 bad_password"
+      expect promote(ann, register, person).status() == status
+    }
   })
 }
 

@@ -3,8 +3,8 @@ import tasks
 import server/scenarios { TestClient, day, move_clock, power_loss, start }
 import ../testing {
   add_confirmed_holder, add_entry, add_trustee, holdings_at, keep_in, promote, record_holder,
-  refusal, send_confirmation, set_need, set_up_circle, set_up_example, set_up_office, whereabouts,
-  with_server,
+  refusal, send_confirmation, set_need, set_up_circle, set_up_example, set_up_office,
+  set_up_trustee, whereabouts, with_server,
 }
 
 with scenarios
@@ -28,6 +28,25 @@ test "a withdrawal is checked when it's planned, and again whenever it's listed"
     expect ann.get(planned).json_at("withdrawals")
       == `[{"key":"bob","entry":"bob","on":"2027-03-03","is_overdue":true,"stranded":[]}]`
   })
+}
+
+test "withdrawals are listed by their days, whatever query or body is sent" {
+  with_server(() => {
+    (ann, _, register) = set_up_trustee()
+    planned = "{register}/withdrawals"
+    expect ann.put("{planned}/a", `{"entry":"bob","on":"2027-06-01"}`).status() == 200
+    expect ann.put("{planned}/z", `{"entry":"bob","on":"2027-05-01"}`).status() == 200
+    expect planned_keys(ann, register) == ["z", "old-phone", "a"]
+
+    listed = ann.get(planned).body
+    expect ann.get("{planned}?lost=phone").body == listed
+    expect ann.call("GET", planned, `{"lost":["phone"]}`).body == listed
+  })
+}
+
+fn planned_keys(admin: TestClient, register: Str) -> List<Text> {
+  listed = json.parse(admin.get("{register}/withdrawals").body)
+  listed.at("withdrawals").items().map(each => each.at("key").text())
 }
 
 test "a withdrawal is of something recorded, and is dropped along with it" {
@@ -347,6 +366,20 @@ test "a handover strands nothing if the successor has confirmed the object befor
     add_confirmed_holder(ann, register, "phone", cyd)
     withdraw_now(ann, register, plan_for("phone", "ann", "cyd"))
     expect ann.get("{register}/recovery").json_at("stranded") == "[]"
+  })
+}
+
+test "deleting a person drops their planned handover, and hands nothing over" {
+  with_server(() => {
+    (ann, _, register) = set_up_trustee()
+    add_entry(ann, register, "fob", "device", "Fob")
+    record_holder(ann, register, "fob", "bob")
+    handover = `{"entry":"bob","successor":"ann","on":"2027-05-01"}`
+    expect ann.put("{register}/withdrawals/bob", handover).status() == 200
+
+    expect ann.delete("{register}/entries/bob").status() == 204
+    expect holdings_at(ann, "{register}/holdings") == ["phone with ann, confirmed"]
+    expect planned_keys(ann, register) == ["old-phone"]
   })
 }
 
