@@ -7,7 +7,8 @@ import server/http { Request, Response, SignedIn }
 import server/members
 import server/private_rows { Private }
 import server/saved_state { Tx }
-import ./inventory { Holding, HoldingView }
+import ./holding_views { HoldingView }
+import ./inventory { Holding }
 import ./register { Register }
 import ./roster { CodeHash, Role, Seat }
 import ./state { State, database, may_change, own_part_may_change, write_in_turn }
@@ -167,7 +168,7 @@ pub fn own_holdings(
   now: Moment,
 ) -> List<HoldingView> {
   Seated { register, person, .. } = seated(state, caller.id, id)
-  register.inventory.view_holdings_of(person, now)
+  holding_views.list_for(register.inventory, person, now)
 }
 
 // Returns when the confirmation expires.

@@ -196,7 +196,7 @@ pub fn Inventory.remove_entry(edit self, key: Key) {
   claim if has_no_loop(old @kept_in) { has_no_loop(@kept_in) }
 
   proof places.nothing_is_inside_an_empty_place(@kept_in, key)
-  if @kind_of(key) == :place { @retract_confirmations_of(places.contents(@kept_in, key)) }
+  if @kind_of(key) == :place { @unconfirm_objects(places.contents(@kept_in, key)) }
   @combinations.retain(((opens, _), combination) => opens != key and not combination.needs.has(key))
   prove every _, combination in @combinations {
     every need in combination.needs {
@@ -218,7 +218,7 @@ pub fn Inventory.remove_entry(edit self, key: Key) {
   }
 }
 
-fn Inventory.retract_confirmations_of(edit self, objects: Set<Key>) {
+fn Inventory.unconfirm_objects(edit self, objects: Set<Key>) {
   claim every id: (Key, Key) {
     was = (old @holdings).get(id)
     @holdings.get(id) == if was is not none and objects.has(id.0) { some(Holding {}) } else { was }
@@ -414,7 +414,7 @@ pub fn Inventory.set_confirmation(edit self, object: Key, person: Key, until: Mo
   @holdings[(object, person)] = Holding { confirmed_until: until }
 }
 
-pub fn Inventory.retract_confirmations(edit self, person: Key) {
+pub fn Inventory.unconfirm_all_held_by(edit self, person: Key) {
   claim every (_, holder), holding in @holdings {
     holder != person or holding.confirmed_until is none
   }
@@ -534,62 +534,6 @@ fn Inventory.add_holdings_for(edit self, successor: Key, withdrawal: Withdrawal)
     if person != withdrawal.giver() or not withdrawal.gives_up(object) { continue }
     if not @holdings.has((object, successor)) { @holdings[(object, successor)] = Holding {} }
   }
-}
-
-pub data HoldingView {
-  object: Key,
-  name: Name,
-  person: Key,
-  status: Status,
-  confirmed_until: Moment?,
-}
-
-fn Inventory.view_of(self, id: (Key, Key), holding: Holding, now: Moment) -> HoldingView {
-  (object, person) = id
-  HoldingView {
-    object,
-    name: @entries[object].name,
-    person,
-    status: holding.status(now),
-    confirmed_until: holding.confirmed_until,
-  }
-}
-
-pub fn Inventory.view_holdings(self, now: Moment) -> List<HoldingView> {
-  claim every view in result {
-    @holdings.get((view.object, view.person)) is some(holding)
-      and view.status == holding.status(now)
-  }
-
-  claim every id, _ in @holdings {
-    any view in result { (view.object, view.person) == id }
-  }
-
-  @holdings.map((id, holding) => @view_of(id, holding, now))
-}
-
-pub spec fn Inventory.held_by(self, person: Key) -> [MapEntry<(Key, Key), Holding>] {
-  @holdings.entry_list().filter(each => each.key.1 == person)
-}
-
-// The views show just this person's holdings, in the order that they were recorded.
-pub spec fn Inventory.are_views_of(self, person: Key, views: [HoldingView], now: Moment) -> Bool {
-  views.size == @held_by(person).size and every at, held in @held_by(person) {
-    @entries.get(held.key.0) is some(entry)
-      and views[at] == HoldingView {
-        object: held.key.0,
-        name: entry.name,
-        person,
-        status: held.value.status(now),
-        confirmed_until: held.value.confirmed_until,
-      }
-  }
-}
-
-pub fn Inventory.view_holdings_of(self, person: Key, now: Moment) -> List<HoldingView> {
-  claim @are_views_of(person, result, now)
-
-  @holdings.filter((id, _) => id.1 == person).map((id, holding) => @view_of(id, holding, now))
 }
 
 fn check_room(count: Int, limit: Int) {

@@ -4,7 +4,8 @@ import error
 import server/http { SignedIn }
 import server/saved_state { Tx }
 import ./access { Membership, has_seat, saved }
-import ./inventory { HoldingView, Inventory }
+import ./holding_views { HoldingView, are_views_of, held_by }
+import ./inventory { Inventory }
 import ./register { Register }
 import ./roster { Seat }
 import ./state { State }
@@ -43,7 +44,7 @@ spec fn is_trustees_answer(
       outcome is :refused(forbidden) and identical(forbidden, access.not_administrator())
     :membership => outcome is :membership(found)
       and found == Membership { id, name: register.name, person, role: :trustee }
-    :own_holdings => outcome is :holdings(views) and inventory.are_views_of(person, views, now)
+    :own_holdings => outcome is :holdings(views) and are_views_of(inventory, person, views, now)
     :confirm(object) | :retract(object) if not inventory.holdings.has((object, person)) =>
       is_not_found
     :confirm(_) => outcome is :confirmed(until) and until == now + 24h * register.confirmation_days
@@ -86,7 +87,7 @@ fn answer(edit state: State, edit tx: Tx, caller: SignedIn<Text>, id: Str, ask: 
 
 // The person holds the same objects in both, with the same names, and confirmed them alike.
 spec fn holds_the_same(person: Key, a: Inventory, b: Inventory) -> Bool {
-  a.held_by(person) == b.held_by(person) and every (object, holder), _ in a.holdings {
+  held_by(a, person) == held_by(b, person) and every (object, holder), _ in a.holdings {
     if holder == person { a.entries.get(object)?.name == b.entries.get(object)?.name }
   }
 }

@@ -1,3 +1,4 @@
+import ./holding_views
 import ./samples { Thing, World, can_get, food_bank, food_bank_office, places_around, today }
 
 fn after_losing(inventory: Inventory, now: Moment, lost: [Key]) -> Recovery {
@@ -74,8 +75,8 @@ fn modeled_missing(inventory: Inventory, now: Moment, lost: [Key], key: Key) -> 
   (kind, around) = (inventory.entries[key].kind, places_around(inventory, key))
   lost_place: Key? = around.last_where(place => lost.has(place))
   shut_place: Key? = around.last_where(place => is_shut_in_model(inventory, now, lost, place))
-  holders =
-    inventory.view_holdings(now).filter(view => view.object == key and view.status is :confirmed)
+  holders = holding_views.list_all(inventory, now)
+    .filter(view => view.object == key and view.status is :confirmed)
   reasons: List<(Reason, Bool, Key?)> = [
     (:lost, lost.has(key), none),
     (:place_lost, lost_place is not none, lost_place),

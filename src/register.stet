@@ -92,7 +92,7 @@ pub fn Register.unseat(edit self, person: Key) {
 
   @inventory.check_is(person, :person)
   @roster.remove(person)
-  @inventory.retract_confirmations(person)
+  @inventory.unconfirm_all_held_by(person)
 }
 
 // When a confirmation that's given now will expire.

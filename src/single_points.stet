@@ -1,6 +1,7 @@
 // Finds the single points of failure, by losing each entry in turn.
 import json { Json }
-import ./inventory { HoldingView, Inventory, Kind }
+import ./holding_views { HoldingView }
+import ./inventory { Inventory, Kind }
 import ./reach { Way, is_reachable }
 import ./recovery { ways_at }
 import ./words { Key }
@@ -99,6 +100,7 @@ pub fn summarize(inventory: Inventory, now: Moment) -> Summary {
     single_points: trials.filter(trial => not trial.strands.is_empty()),
     strand_nothing_more: trials.filter(trial => trial.strands.is_empty()).map(trial => trial.lost),
     already_stranded,
-    ignored_holdings: inventory.view_holdings(now).filter(view => view.status is not :confirmed),
+    ignored_holdings: holding_views.list_all(inventory, now)
+      .filter(view => view.status is not :confirmed),
   }
 }

@@ -80,7 +80,7 @@ test "a confirmation comes from its holder, and expires on time" {
 
 test "a trustee can't change who holds what, or retract another's confirmation" {
   expect not may_edit("bob", register => register.inventory.remove_holding("codes", "bob"))
-  expect not may_edit("bob", register => register.inventory.retract_confirmations("cyd"))
+  expect not may_edit("bob", register => register.inventory.unconfirm_all_held_by("cyd"))
 }
 
 test "only an administrator says where something is kept" {
@@ -94,7 +94,7 @@ test "a confirmation ends with the seat that gave it" {
   expect retracts == may_edit("ann", register => {
     register.roster.set_role("bob", :administrator)
     register.roster.remove("admin")
-    if retracts { register.inventory.retract_confirmations("admin") }
+    if retracts { register.inventory.unconfirm_all_held_by("admin") }
     if is_refilled {
       register.roster.invite("admin", Invitation { ..invitation(2), invited_by: "bob" })
       register.roster.accept([2; 32], "dee", Moment.epoch())

@@ -3,7 +3,7 @@ import json { Json }
 import server/http { Request, Response, SignedIn }
 import server/verbs { Verbs }
 import ../access
-import ../inventory { HoldingView }
+import ../holding_views { HoldingView }
 import ../state { database, write_in_turn }
 import ../words { Key }
 
@@ -22,7 +22,8 @@ data HoldingsReply is Json { holdings: List<HoldingView> }
 fn list(caller: SignedIn<Text>, request: Request, id: Str) -> HoldingsReply {
   now = Clock.now()
   database.read(request, state => {
-    HoldingsReply { holdings: access.read_register(state, caller, id).inventory.view_holdings(now) }
+    inventory = access.read_register(state, caller, id).inventory
+    HoldingsReply { holdings: holding_views.list_all(inventory, now) }
   })
 }
 
