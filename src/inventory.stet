@@ -1,4 +1,6 @@
 // The people, objects, places and accounts of one organization, and how they depend on each other.
+part planning
+
 import error
 import time { Date }
 import server/store
@@ -45,9 +47,6 @@ pub data Withdrawal { entry: Key, holder: Key?, on: Date, successor: Key? = none
 
 // Who is giving things up. In a withdrawal of an object, a place or an account, it isn't a person.
 pub fn Withdrawal.giver(self) -> read Key { @holder else @entry }
-
-// The giver's holding of this object is among those that they're giving up.
-fn Withdrawal.gives_up(self, object: Key) -> Bool { @holder is none or object == @entry }
 
 pub type Inventory {
   pub readonly entries: Map<Key, Entry> = Map(),
@@ -140,14 +139,8 @@ pub fn Inventory.put_entry(edit self, key: Key, entry: Entry) {
 }
 
 // The entry has gone, with all that refers to it and the confirmations of all that was inside it.
-// A plan that had it as its successor stays, with none. Everything else is as it was, except that
-// its own `successor` has gained, unconfirmed, each object that it held and they didn't.
-pub spec fn Inventory.lacks_just_entry(
-  self,
-  before: Inventory,
-  gone: Key,
-  successor: Key?,
-) -> Bool {
+// A plan that had it as its successor stays, with none. Everything else is as it was.
+pub spec fn Inventory.lacks_just_entry(self, before: Inventory, gone: Key) -> Bool {
   (every key: Key {
     @entries.get(key) == if key == gone { none } else { before.entries.get(key) }
   })
@@ -159,9 +152,7 @@ pub spec fn Inventory.lacks_just_entry(
     and (every object: Key, person: Key {
       was = before.holdings.get((object, person))
       @holdings.get((object, person))
-        == if person == successor and was is none and before.holdings.has((object, gone)) {
-          some(Holding {})
-        } else if object == gone or person == gone or was is none {
+        == if object == gone or person == gone or was is none {
           none
         } else if is_inside(before.kept_in, object, gone) {
           some(Holding {})
@@ -192,7 +183,7 @@ pub spec fn Inventory.lacks_just_entry(
 pub fn Inventory.remove_entry(edit self, key: Key) {
   claim not @entries.has(key)
   claim every id, combination in @combinations { (old @combinations).get(id) == combination }
-  claim @lacks_just_entry(old self, key, none)
+  claim @lacks_just_entry(old self, key)
   claim if has_no_loop(old @kept_in) { has_no_loop(@kept_in) }
 
   proof places.nothing_is_inside_an_empty_place(@kept_in, key)
@@ -344,31 +335,18 @@ pub fn Inventory.check_holds(self, object: Key, person: Key) {
   _ = error.found(@holdings.get((object, person)))
 }
 
-// The holding has gone, with any plan to withdraw it. Everything else is as it was, except that a
-// `successor` who didn't hold the object has gained it, unconfirmed.
+// The holding has gone, with any plan to withdraw it. Everything else is as it was.
 pub spec fn Inventory.lacks_just_holding(
   self,
   before: Inventory,
   object: Key,
   person: Key,
-  successor: Key?,
 ) -> Bool {
   identical(@entries, before.entries)
     and identical(@combinations, before.combinations)
     and identical(@kept_in, before.kept_in)
     and (every id: (Key, Key) {
-      was = before.holdings.get(id)
-      @holdings.get(id)
-        == if id == (object, person) {
-          none
-        } else if id.0 == object
-            and id.1 == successor
-            and was is none
-            and before.holdings.has((object, person)) {
-              some(Holding {})
-            } else {
-              was
-            }
+      @holdings.get(id) == if id == (object, person) { none } else { before.holdings.get(id) }
     })
     and (every key: Key {
       was = before.withdrawals.get(key)
@@ -378,7 +356,7 @@ pub spec fn Inventory.lacks_just_holding(
 }
 
 pub fn Inventory.remove_holding(edit self, object: Key, person: Key) {
-  claim @lacks_just_holding(old self, object, person, none)
+  claim @lacks_just_holding(old self, object, person)
 
   @withdrawals.retain((_, withdrawal) => withdrawal.entry != object or withdrawal.holder != person)
   @holdings.retain((id, _) => id != (object, person))
@@ -430,110 +408,6 @@ pub fn Inventory.unconfirm_all_held_by(edit self, person: Key) {
 
   // Without this, the proof takes a long search.
   prove every id, _ in @holdings { ids.has(id) }
-}
-
-pub fn Inventory.plan_withdrawal(edit self, key: Key, withdrawal: Withdrawal) {
-  claim succeeds
-    == old (@entries.has(withdrawal.entry)
-      and (if withdrawal.holder is some(holder) { @holdings.has((withdrawal.entry, holder)) })
-      and (@withdrawals.has(key) or @withdrawals.size < 100)
-      and if withdrawal.successor is some(successor) {
-        @entries.get(successor)?.kind == :person
-          and (withdrawal.holder is not none or @entries.get(withdrawal.entry)?.kind == :person)
-          and withdrawal.holder != successor
-          and withdrawal.entry != successor
-      })
-
-  claim every id: Key {
-    @withdrawals.get(id)
-      == if succeeds and id == key { some(withdrawal) } else { (old @withdrawals).get(id) }
-  }
-
-  // Planning takes nothing out.
-  claim identical(@entries, old @entries) and identical(@combinations, old @combinations)
-  claim identical(@holdings, old @holdings) and identical(@kept_in, old @kept_in)
-
-  if not @entries.has(withdrawal.entry) {
-    fail error.bad_request("There's no such entry to withdraw.", code: "unknown_entry")
-  }
-
-  if withdrawal.holder is some(person) and not @holdings.has((withdrawal.entry, person)) {
-    fail error.bad_request("They aren't recorded as holding that.", code: "unknown_holding")
-  }
-
-  if not @withdrawals.has(key) { check_room(@withdrawals.size, max_withdrawals) }
-  if withdrawal.successor is some(successor) and not @can_hand_over(withdrawal.giver(), successor) {
-    fail bad_successor()
-  }
-
-  @withdrawals[key] = withdrawal
-}
-
-fn Inventory.can_hand_over(self, giver: Key, successor: Key) -> Bool {
-  @kind_of(giver) == :person and @kind_of(successor) == :person and successor != giver
-}
-
-pub fn bad_successor() -> error.Error {
-  error.bad_request(
-    "A successor is another recorded person, who takes over from a person or a holder.",
-    code: "bad_successor",
-  )
-}
-
-pub fn Inventory.cancel_withdrawal(edit self, key: Key) {
-  claim succeeds == (old @withdrawals).has(key)
-  claim every id: Key {
-    @withdrawals.get(id) == if id == key { none } else { (old @withdrawals).get(id) }
-  }
-
-  _ = error.found(@withdrawals.get(key))
-  @withdrawals.retain((other, _) => other != key)
-}
-
-// What the withdrawal is for has gone, and nothing else has. Any successor has what was given up.
-pub spec fn Inventory.is_left_by(self, withdrawal: Withdrawal, before: Inventory) -> Bool {
-  match withdrawal.holder {
-    some(person) => @lacks_just_holding(before, withdrawal.entry, person, withdrawal.successor)
-    none => @lacks_just_entry(before, withdrawal.entry, withdrawal.successor)
-  }
-}
-
-// Takes out what the withdrawal is for, if that's still here, without checking what it strands.
-// Any successor gets the holdings that are given up.
-pub fn Inventory.withdraw(edit self, withdrawal: Withdrawal) {
-  claim @is_left_by(withdrawal, old self)
-  claim if has_no_loop(old @kept_in) { has_no_loop(@kept_in) }
-
-  if withdrawal.successor is some(successor) { @add_holdings_for(successor, withdrawal) }
-  match withdrawal.holder {
-    some(person) => @remove_holding(withdrawal.entry, person)
-    none => @remove_entry(withdrawal.entry)
-  }
-}
-
-// The new holdings are unconfirmed, since only the successor can say that they have an object. They
-// need no room, since each replaces one that's about to go.
-fn Inventory.add_holdings_for(edit self, successor: Key, withdrawal: Withdrawal) {
-  require @can_hand_over(withdrawal.giver(), successor)
-  claim every id: (Key, Key) {
-    was = (old @holdings).get(id)
-    is_given = withdrawal.gives_up(id.0) and (old @holdings).has((id.0, withdrawal.giver()))
-    @holdings.get(id)
-      == if is_given and id.1 == successor and was is none { some(Holding {}) } else { was }
-  }
-
-  ids = @holdings.keys()
-  for at, (object, person) in ids {
-    invariant every id: (Key, Key) {
-      was = (old @holdings).get(id)
-      is_done = withdrawal.gives_up(id.0) and ids[..at].has((id.0, withdrawal.giver()))
-      @holdings.get(id)
-        == if is_done and id.1 == successor and was is none { some(Holding {}) } else { was }
-    }
-
-    if person != withdrawal.giver() or not withdrawal.gives_up(object) { continue }
-    if not @holdings.has((object, successor)) { @holdings[(object, successor)] = Holding {} }
-  }
 }
 
 fn check_room(count: Int, limit: Int) {

@@ -59,7 +59,7 @@ pub fn Register.remove_entry(edit self, key: Key) {
   claim succeeds == old (@inventory.entries.has(key) and @roster.has_other_administrator(key))
   claim if fails { identical(self, old self) }
   claim if succeeds {
-    @inventory.lacks_just_entry(old @inventory, key, none) and @roster.lacks_just(old @roster, key)
+    @inventory.lacks_just_entry(old @inventory, key) and @roster.lacks_just(old @roster, key)
   }
 
   claim @has_only_old_confirmations(old self)
