@@ -23,20 +23,25 @@ pub fn Inventory.plan_withdrawal(edit self, key: Key, withdrawal: Withdrawal) {
   claim identical(@entries, old @entries) and identical(@combinations, old @combinations)
   claim identical(@holdings, old @holdings) and identical(@kept_in, old @kept_in)
 
-  if not @entries.has(withdrawal.entry) {
-    fail error.bad_request("There's no such entry to withdraw.", code: "unknown_entry")
-  }
-
-  if withdrawal.holder is some(person) and not @holdings.has((withdrawal.entry, person)) {
-    fail error.bad_request("They aren't recorded as holding that.", code: "unknown_holding")
-  }
-
-  if not @withdrawals.has(key) { check_room(@withdrawals.size, max_withdrawals) }
+  @check_can_plan(key, withdrawal.entry, withdrawal.holder)
   if withdrawal.successor is some(successor) and not @can_hand_over(withdrawal.giver(), successor) {
     fail bad_successor()
   }
 
   @withdrawals[key] = withdrawal
+}
+
+// Makes each of a plan's refusals but `bad_successor`, which comes after all of these.
+pub fn Inventory.check_can_plan(self, key: Key, entry: Key, holder: Key?) {
+  if not @entries.has(entry) {
+    fail error.bad_request("There's no such entry to withdraw.", code: "unknown_entry")
+  }
+
+  if holder is some(person) and not @holdings.has((entry, person)) {
+    fail error.bad_request("They aren't recorded as holding that.", code: "unknown_holding")
+  }
+
+  if not @withdrawals.has(key) { check_room(@withdrawals.size, max_withdrawals) }
 }
 
 fn Inventory.can_hand_over(self, giver: Key, successor: Key) -> Bool {

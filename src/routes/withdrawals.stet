@@ -59,10 +59,12 @@ fn plan(
   new: NewWithdrawal,
 ) -> Response {
   access.write(request, caller, id, (register, tx) => {
-    successor = if new.successor is some(text) { Key.of(text) } else { none }
+    // These refusals come first, even if the successor can't be read.
+    register.inventory.check_can_plan(key, new.entry, new.holder)
+    successor = new.successor.map(text => Key.of(text) else fail bad_successor())
+
     withdrawal = Withdrawal { entry: new.entry, holder: new.holder, on: new.on, successor }
     register.inventory.plan_withdrawal(key, withdrawal)
-    if new.successor is not none and successor is none { fail bad_successor() }
     http.json_of(200, checked(register.inventory, key, withdrawal, tx.now))
   })
 }
