@@ -2,7 +2,7 @@
 import graph
 import ./inventory { Inventory, Kind }
 import ./reach { is_reachable }
-import ./recovery { ways_at }
+import ./ways { ways_at }
 import ./words { Key }
 
 // A combination of either an account or a place.

@@ -12,7 +12,7 @@
 // - A printed plan calls two entries the same thing. Each name in it comes from `labels_of` in
 //   printout.stet.
 // - A report of single points of failure skips an entry. See the claims in single_points.stet.
-// - An object counts without its holder's current confirmation. `recovery.ways_at` claims that it
+// - An object counts without its holder's current confirmation. `ways.ways_at` claims that it
 //   doesn't, and `State.rules` refuses a confirmation from anyone else, or that outlasts its seat.
 // - An object counts after a place around it has gone, with no new confirmation. See the claims of
 //   `Inventory.remove_entry`.

@@ -2,7 +2,8 @@
 import ./inventory { Inventory }
 import ./places { is_inside }
 import ./reach { Way, is_in_order, is_reachable }
-import ./recovery { has_every_way, is_way, recover, ways_at }
+import ./recovery { recover }
+import ./ways { has_every_way, is_way, ways_at }
 import ./words { Key }
 
 // Earlier steps have opened every place around what this one gets.

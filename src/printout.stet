@@ -3,7 +3,8 @@ import time
 import unicode
 import ./inventory { Inventory }
 import ./reach { Way }
-import ./recovery { Blocked, Missing, Recovery }
+import ./reasons { Blocked, Missing }
+import ./recovery { Recovery }
 import ./register { Register }
 import ./words { Key }
 

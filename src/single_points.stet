@@ -3,7 +3,7 @@ import json { Json }
 import ./holding_views { HoldingView }
 import ./inventory { Inventory, Kind }
 import ./reach { Way, is_reachable }
-import ./recovery { ways_at }
+import ./ways { ways_at }
 import ./words { Key }
 
 // One entry, and the other accounts that can be opened with it but not without it.

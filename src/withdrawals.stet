@@ -4,8 +4,8 @@ import time { Date }
 import ./inventory { Holding, Inventory, Withdrawal }
 import ./places { is_inside }
 import ./reach { Way, is_reachable }
-import ./recovery { has_every_way, is_way, ways_at }
 import ./register { Register }
+import ./ways { has_every_way, is_way, ways_at }
 import ./words { Key }
 
 // The first of these that's enough to strand an account. Each is on top of the ones before it.
