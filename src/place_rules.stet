@@ -1,7 +1,7 @@
 // Proves what places must never do to a recovery. Nothing calls this code.
 import ./inventory { Inventory }
 import ./places { is_inside }
-import ./reach { Way, is_in_order, is_reachable }
+import ./reach { Way, is_in_order }
 import ./recovery { recover }
 import ./ways { has_every_way, is_way, ways_at }
 import ./words { Key }
@@ -86,24 +86,4 @@ proof fn a_first_place_only_adds_needs(
   claim every way in harder {
     any other in easier { reach.needs_no_more(other, way) }
   }
-}
-
-// If each of these is kept in one of them, or opens only with one of them, then no plan gets any.
-pub proof fn a_circle_through_places_is_out_of_reach(
-  inventory: Inventory,
-  now: Moment,
-  lost: [Key],
-  circle: [Key],
-) {
-  require every key in circle {
-    (inventory.kept_in.get(key) is some(place) and circle.has(place))
-      or (inventory.entries.get(key)?.kind is some(:account | :place)
-        and every (opens, _), combination in inventory.combinations {
-          opens != key or any need in combination.needs { circle.has(need) }
-        })
-  }
-
-  claim every key in circle { not is_reachable(key, ways_at(inventory, now), lost) }
-
-  reach.a_closed_circle_is_out_of_reach(circle, ways_at(inventory, now), lost)
 }

@@ -69,7 +69,8 @@ pub fn recover(inventory: Inventory, now: Moment, lost: [Key], accounts: [Key]) 
   Recovery { recoverable, stranded, steps, shut_places }
 }
 
-// If each combination of these accounts needs one of them, then no recovery calls one recoverable.
+// Rule 1 in NOTES.md. Each entry in `circle` is kept in one of them, or opens only with one of
+// them. So it may be just accounts, or run through objects and places too.
 pub proof fn accounts_that_only_unlock_each_other_are_stranded(
   inventory: Inventory,
   now: Moment,
@@ -77,16 +78,25 @@ pub proof fn accounts_that_only_unlock_each_other_are_stranded(
   asked: [Key],
   circle: [Key],
 ) {
-  require every key in circle { inventory.entries.get(key)?.kind == :account }
-  require every (account, _), combination in inventory.combinations {
-    if circle.has(account) {
-      any need in combination.needs { circle.has(need) }
+  require every key in circle {
+    (inventory.kept_in.get(key) is some(place) and circle.has(place))
+      or (inventory.entries.get(key)?.kind is some(:account | :place)
+        and every (opens, _), combination in inventory.combinations {
+          opens != key or any need in combination.needs { circle.has(need) }
+        })
+  }
+
+  // None of them is called recoverable, no step gets one, and any that's asked about is stranded.
+  claim if recover(inventory, now, lost, asked) returns recovery {
+    every key in circle {
+      not recovery.recoverable.has(key)
+        and not gets(recovery.steps, key)
+        and if asked.has(key) { recovery.stranded.any(each => each.account == key) }
     }
   }
 
-  claim if recover(inventory, now, lost, asked) returns recovery {
-    every key in circle { not recovery.recoverable.has(key) }
-  }
+  // That carries over to the other reports, whose claims are about what's reachable.
+  claim every key in circle { not is_reachable(key, ways_at(inventory, now), lost) }
 
   reach.a_closed_circle_is_out_of_reach(circle, ways_at(inventory, now), lost)
 }
