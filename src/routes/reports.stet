@@ -1,5 +1,6 @@
 // The routes that work out what a loss would strand.
 import error
+import format
 import json { Json }
 import url
 import server/http { Request, Response, SignedIn }
@@ -9,6 +10,7 @@ import ../circles { Circle }
 import ../inventory { Inventory }
 import ../printout
 import ../recovery { Recovery, Shut, Stranded }
+import ../register { Register }
 import ../single_points { Summary }
 import ../state { database }
 import ../words { Key, Note }
@@ -24,16 +26,6 @@ pub fn add_routes(edit router: http.Router<Text>) {
   })
 }
 
-// If a misspelled loss were skipped, the answer would say that all is well.
-fn check_losses(inventory: Inventory, lost: [Key]) {
-  if not lost.all(key => inventory.entries.has(key)) {
-    fail error.bad_request("Each loss has to be a recorded entry.", code: "unknown_entry")
-  }
-}
-
-// The losses as a reply gives them, in the order that they were first sent.
-fn each_once(lost: [Key]) -> List<Key> { Set.of(lost).keys() }
-
 // The library skips a body, and the names that a query's record lacks. So a loss that's sent in a
 // body, or as ?loss=phone, would lose nothing.
 fn check_nothing_skipped(request: Request, names: [Str]) {
@@ -47,14 +39,45 @@ fn check_nothing_skipped(request: Request, names: [Str]) {
   }
 }
 
-// This reads ?lost=phone&lost=ann&account=email. With no account, it's about all of them.
+const parameters_of<Q: http.Query>: List<Str> = format.names_of<Q, http.InQuery>()
+
+trait HasLosses { sent_losses(self) -> [Key] }
+
+// Every report that takes losses goes through this, so that none skips one. `report` gets the
+// register, the time, and each loss once, in the order that they were first sent.
+fn report_on_losses<Q: http.Query + HasLosses, R: Copy + Owned>(
+  caller: SignedIn<Text>,
+  request: Request,
+  id: Str,
+  query: Q,
+  report: pure fn(Register, Moment, [Key]) -> R fails error.Error,
+) -> R {
+  check_nothing_skipped(request, parameters_of<Q>)
+  (now, lost) = (Clock.now(), Set.of(query.sent_losses()).into_list())
+  database.read(request, state => {
+    register = access.read_register(state, caller, id)
+
+    // If a misspelled loss were skipped, the answer would say that all is well.
+    if not lost.all(key => register.inventory.entries.has(key)) {
+      fail error.bad_request("Each loss has to be a recorded entry.", code: "unknown_entry")
+    }
+
+    report(register, now, lost)
+  })
+}
+
+// This reads ?lost=phone&lost=ann&account=email.
 data Scenario is http.Query { lost: List<Key> = [], account: Key? }
 
-fn Scenario.recover(self, inventory: Inventory, now: Moment) -> Recovery {
-  check_losses(inventory, @lost)
-  account = @account else return recovery.recover(inventory, now, @lost, inventory.accounts())
+Scenario is HasLosses {
+  fn sent_losses(self) -> [Key] { @lost }
+}
+
+// With no account, it's for all of them.
+fn recover(inventory: Inventory, now: Moment, lost: [Key], only_for: Key?) -> Recovery {
+  account = only_for else return recovery.recover(inventory, now, lost, inventory.accounts())
   inventory.check_is(account, :account)
-  recovery.recover(inventory, now, @lost, [account])
+  recovery.recover(inventory, now, lost, [account])
 }
 
 data Step { get: Key, using: List<Key>, note: Note? }
@@ -73,12 +96,10 @@ fn show_recovery(
   id: Str,
   scenario: Scenario,
 ) -> RecoveryReply {
-  check_nothing_skipped(request, ["lost", "account"])
-  now = Clock.now()
-  database.read(request, state => {
-    found = scenario.recover(access.read_register(state, caller, id).inventory, now)
+  report_on_losses(caller, request, id, scenario, (register, now, lost) => {
+    found = recover(register.inventory, now, lost, scenario.account)
     RecoveryReply {
-      lost: each_once(scenario.lost),
+      lost,
       recoverable: found.recoverable,
       stranded: found.stranded,
       steps: found.steps.map(step => Step { get: step.gives, using: step.needs, note: step.note }),
@@ -93,28 +114,23 @@ fn print_recovery(
   id: Str,
   scenario: Scenario,
 ) -> Response {
-  check_nothing_skipped(request, ["lost", "account"])
-  now = Clock.now()
-  http.text(200, database.read(request, state => {
-    register = access.read_register(state, caller, id)
-    found = scenario.recover(register.inventory, now)
-    printout.text_of(register, now, each_once(scenario.lost), scenario.account, found)
+  http.text(200, report_on_losses(caller, request, id, scenario, (register, now, lost) => {
+    found = recover(register.inventory, now, lost, scenario.account)
+    printout.text_of(register, now, lost, scenario.account, found)
   }))
 }
 
 data Losses is http.Query { lost: List<Key> = [] }
+
+Losses is HasLosses {
+  fn sent_losses(self) -> [Key] { @lost }
+}
+
 data CirclesReply is Json { lost: List<Key>, circles: List<Circle> }
 
 fn show_circles(caller: SignedIn<Text>, request: Request, id: Str, losses: Losses) -> CirclesReply {
-  check_nothing_skipped(request, ["lost"])
-  now = Clock.now()
-  database.read(request, state => {
-    inventory = access.read_register(state, caller, id).inventory
-    check_losses(inventory, losses.lost)
-    CirclesReply {
-      lost: each_once(losses.lost),
-      circles: circles.find(inventory, now, losses.lost),
-    }
+  report_on_losses(caller, request, id, losses, (register, now, lost) => {
+    CirclesReply { lost, circles: circles.find(register.inventory, now, lost) }
   })
 }
 
