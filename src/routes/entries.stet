@@ -89,6 +89,8 @@ fn clear_place(caller: SignedIn<Text>, request: Request, id: Str, key: Key) -> R
 
 data NewCombination is Json { needs: Needs, note: Note? }
 
+// Accounts and places each need their own handlers, since a parameter is named after its part of
+// the path, and a malformed key's refusal gives that name.
 fn put_for_account(
   caller: SignedIn<Text>,
   request: Request,
@@ -97,7 +99,7 @@ fn put_for_account(
   key: Key,
   new: NewCombination,
 ) -> Response {
-  put_combination(caller, request, id, :account, account, key, new)
+  set_combination(caller, request, id, :account, account, key, new)
 }
 
 fn put_for_place(
@@ -108,24 +110,7 @@ fn put_for_place(
   key: Key,
   new: NewCombination,
 ) -> Response {
-  put_combination(caller, request, id, :place, place, key, new)
-}
-
-fn put_combination(
-  caller: SignedIn<Text>,
-  request: Request,
-  id: Str,
-  kind: Kind,
-  opens: Key,
-  key: Key,
-  new: NewCombination,
-) -> Response {
-  access.write(request, caller, id, (register, _) => {
-    register.inventory.check_is(opens, kind)
-    combination = Combination { needs: Set.of(new.needs).into_list(), note: new.note }
-    register.inventory.put_combination(opens, key, combination)
-    http.empty(204)
-  })
+  set_combination(caller, request, id, :place, place, key, new)
 }
 
 fn delete_for_account(
@@ -135,7 +120,7 @@ fn delete_for_account(
   account: Key,
   key: Key,
 ) -> Response {
-  delete_combination(caller, request, id, :account, account, key)
+  set_combination(caller, request, id, :account, account, key, none)
 }
 
 fn delete_for_place(
@@ -145,20 +130,32 @@ fn delete_for_place(
   place: Key,
   key: Key,
 ) -> Response {
-  delete_combination(caller, request, id, :place, place, key)
+  set_combination(caller, request, id, :place, place, key, none)
 }
 
-fn delete_combination(
+// Records a combination of an entry of this kind, or deletes it if `new` is none.
+fn set_combination(
   caller: SignedIn<Text>,
   request: Request,
   id: Str,
   kind: Kind,
   opens: Key,
   key: Key,
+  new: NewCombination?,
 ) -> Response {
   access.write(request, caller, id, (register, _) => {
-    if register.inventory.kind_of(opens) != kind { fail error.not_found() }
-    register.inventory.remove_combination(opens, key)
+    register.inventory.check_is(opens, kind) catch refusal {
+      // A deletion's refusal doesn't say whether the entry or its combination is missing.
+      fail if new is none { error.not_found() } else { refusal }
+    }
+
+    if new is some(sent) {
+      combination = Combination { needs: Set.of(sent.needs).into_list(), note: sent.note }
+      register.inventory.put_combination(opens, key, combination)
+    } else {
+      register.inventory.remove_combination(opens, key)
+    }
+
     http.empty(204)
   })
 }
