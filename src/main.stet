@@ -1,42 +1,48 @@
 // Could We Get Back In: a register of how an organization's accounts unlock one another.
 //
-// What must never happen, and what stops it. Check every change against these.
-// - Accounts that only unlock each other count as recoverable, a plan uses what isn't at hand, or a
-//   way back in is missed. The claims in reach.stet and recovery.stet rule those out.
-// - A reason that's given for a stranded account isn't true. See the claims of `recovery.recover`.
-// - A plan takes from a place that it hasn't opened, or giving something its first place makes a
-//   stranded account recoverable. place_rules.stet proves that neither happens.
-// - A place is inside itself. `Inventory.set_place` refuses that, and it's proved that every route
-//   keeps `Register.is_valid`.
-// - A report skips a loss that it was asked about. routes/reports.stet refuses what it can't use.
-// - A printed plan calls two entries the same thing. Each name in it comes from `labels_of` in
-//   printout.stet.
-// - A report of single points of failure skips an entry. See the claims in single_points.stet.
-// - An object counts without its holder's current confirmation. `ways.ways_at` claims that it
-//   doesn't, and `State.rules` refuses a confirmation from anyone else, or that outlasts its seat.
-// - An object counts after a place around it has gone, with no new confirmation. See the claims of
-//   `Inventory.remove_entry`.
-// - A withdrawal strands an account that wasn't named. `withdrawals.carry_out` refuses that.
-// - A withdrawal or a deletion takes out more than it's for. See the claims of `carry_out` and
-//   `Register.remove_entry`.
-// - A handover loses a holding, or changes someone else's. `withdrawals.a_handover_loses_nothing`
-//   proves that it doesn't.
-// - A plan's successor isn't a recorded person. A claim of `Inventory` rules that out.
-// - Someone reads a register that they don't administer. Only access.stet can open one for a route.
-// - A reply to a trustee depends on what they don't hold. privacy.stet proves that it doesn't.
-// - Someone changes what isn't theirs. `State.rules` refuses that, whichever route tries.
-//   It's also proved that no route breaks this rule, or those on confirmations.
-// - A token alone makes an administrator or deletes a register. `access.with_password` refuses
-//   that, and the claims below leave no other way to do either.
-// - A token or an unused invitation outlasts its member's password. `members.new_password` ends the
-//   tokens, and `access.end_own_invitations` runs in the same change.
-// - A new password changes a seat, a role or a confirmation. See the claim of that last function.
-// - A token outlasts logging out everywhere, or a guesser delays that. `log_out_everywhere` in
-//   routes/members.stet checks no password and waits for no turn.
-// - Changes overlap, which can fill the disk. Each waits its turn in `state.write_in_turn`, but for
-//   a new password, which saves a register at most once for each invitation, and logging out.
-// - Old copies of a large register pile up on the disk. `disk.keep_small` has them dropped,
-//   whichever route saved them.
+// What must never happen, and what stops it. Check every change against these. Each number is that
+// of a rule in NOTES.md.
+//  1. Accounts that only unlock each other count as recoverable.
+//     `recovery.accounts_that_only_unlock_each_other_are_stranded` proves that they don't.
+//  2. A plan uses what isn't at hand, or takes from a place that it hasn't opened. See the claims
+//     of `recovery.recover` and `place_rules.no_plan_takes_from_an_unopened_place`.
+//  3. A way back in is missed. The claims of `reach.explore` and `recovery.recover` rule that out.
+//  4. A report of single points of failure skips an entry. See the claims in single_points.stet.
+//  5. An object counts without its holder's current confirmation. `ways.ways_at` claims that it
+//     doesn't. `State.rules` refuses a confirmation from anyone else, or that outlasts its seat,
+//     and it's proved that no route tries either.
+//  6. A withdrawal strands an account that wasn't named. `withdrawals.carry_out` refuses that.
+//  7. Someone sees or changes what isn't theirs. Only access.stet can open a register for a route,
+//     and privacy.stet proves that a trustee's reply doesn't depend on what's hidden from them.
+//     `State.rules` refuses the change, and it's proved that no route tries it.
+//  8. A withdrawal or a deletion takes out more than it's for, or an object stays confirmed after a
+//     place around it has gone. See the claims of `withdrawals.carry_out`, `Register.remove_entry`
+//     and `Inventory.remove_entry`.
+//  9. A token or an unused invitation outlasts its member's password, or a new password changes
+//     more than that. `members.new_password` ends the tokens, and `access.end_own_invitations`
+//     runs in the same change, and claims to leave the rest alone.
+//     A token outlasts logging out everywhere, or a guesser delays that. `log_out_everywhere` in
+//     routes/members.stet checks no password and waits for no turn.
+// 10. A reason that's given for a stranded account isn't true. `recovery.recover` claims that each
+//     meets `Missing.is_true` in reasons.stet.
+// 11. Giving something its first place makes a stranded account recoverable.
+//     `place_rules.a_first_place_recovers_nothing_more` proves that it doesn't.
+// 12. A place is inside itself. `Inventory.set_place` refuses that, and it's proved that every
+//     route keeps `Register.is_valid`.
+// 13. A successor isn't a recorded person, or a handover loses a holding or changes someone else's.
+//     A claim of `Inventory` and `withdrawals.a_handover_loses_nothing` rule those out.
+// 14. A token alone makes an administrator or deletes a register. `access.with_password` refuses
+//     that, and the claims below leave no other way to do either.
+// 15. A report skips a loss that it was asked about. `report_on_losses` and `check_nothing_skipped`
+//     in routes/reports.stet refuse what it can't use.
+// 16. A printed plan calls two entries the same thing. Each name in it comes from `labels_of` in
+//     printout.stet.
+//
+// Two more things could fill the disk, which NOTES.md covers under "Saving changes".
+// - Changes overlap. Each waits its turn in `state.write_in_turn`, but for a new password, which
+//   saves a register at most once for each invitation, and logging out.
+// - Old copies of a large register pile up. `disk.keep_small` has them dropped, whichever route
+//   saved them.
 
 import cores
 import settings

@@ -2,6 +2,8 @@
 // each thing.
 import ./words { Key }
 
+// `any levels: Int` would cover only 64 bits, so a proof couldn't always go one level further out.
+// The Int in a `spec data` has no limit.
 spec data Depth { levels: Int }
 
 spec fn is_within(kept_in: Map<Key, Key>, thing: Key, place: Key, levels: Int) -> Bool {
@@ -54,15 +56,20 @@ pub fn contents(kept_in: Map<Key, Key>, place: Key) -> Set<Key> {
   for thing, _ in kept_in {
     invariant every key, answer in known { answer == is_inside(kept_in, key, place) }
 
-    if find_out(kept_in, thing, place, edit known) { inside.add(thing) }
+    if is_inside_cached(kept_in, thing, place, edit known) { inside.add(thing) }
   }
 
   inside
 }
 
-// Whether the thing is inside the place. `known` has the answers for the places passed so far.
+// `known` has the answers for the places passed so far, so that each is only walked through once.
 // allow(may-not-terminate): `Inventory.set_place` never puts a place inside itself.
-fn find_out(kept_in: Map<Key, Key>, thing: Key, place: Key, edit known: Map<Key, Bool>) -> Bool {
+fn is_inside_cached(
+  kept_in: Map<Key, Key>,
+  thing: Key,
+  place: Key,
+  edit known: Map<Key, Bool>,
+) -> Bool {
   proved require every key, answer in known { answer == is_inside(kept_in, key, place) }
   claim every key, answer in known { answer == is_inside(kept_in, key, place) }
   claim result == is_inside(kept_in, thing, place)
@@ -71,7 +78,7 @@ fn find_out(kept_in: Map<Key, Key>, thing: Key, place: Key, edit known: Map<Key,
   direct = kept_in.get(thing) else return false
   if direct == place { return true }
   if known.get(direct) is some(answer) { return answer }
-  answer = find_out(kept_in, direct, place, edit known)
+  answer = is_inside_cached(kept_in, direct, place, edit known)
   known[direct] = answer
   answer
 }

@@ -69,19 +69,27 @@ pub table Thing | key: Key | kind: Kind {
   tin           | "tin"    | :place
 }
 
-type Bit = Int where 0 <= it <= 1
-type Account = Int where 4 <= it <= 7
-type Need = Int where 0 <= it <= 7
-type Place = Int where 8 <= it <= 10
+// A world picks each entry by its position in one of these lists.
+const people = Thing.all.filter(thing => thing.kind is :person)
+const objects = Thing.all.filter(thing => thing.kind.is_object)
+const accounts = Thing.all.filter(thing => thing.kind is :account)
+const places = Thing.all.filter(thing => thing.kind is :place)
+const possible_needs = Thing.all.filter(thing => thing.kind is not :place)
+
+type Person = Int where 0 <= it < people.size
+type Object = Int where 0 <= it < objects.size
+type Account = Int where 0 <= it < accounts.size
+type Place = Int where 0 <= it < places.size
+type Need = Int where 0 <= it < possible_needs.size
 type Days = Int where -1 <= it <= 2
 
-pub data Held { object: Bit, person: Bit, days_left: Days? }
+pub data Held { object: Object, person: Person, days_left: Days? }
 pub data Opens { account: Account, first: Need, second: Need? }
 
 // A place opens to one of the people, or with any one thing.
-pub data Lock { person: Bit?, need: Need? }
+pub data Lock { person: Person?, need: Need? }
 
-// `kept` is for the two objects, and then the three places.
+// `locks` is for the three places, and `kept` for the two objects and then those places.
 pub data Layout { locks: [Lock; 3], kept: [Place?; 5] }
 pub data World { held: [Held; 4], opens: [Opens?; 8], layout: Layout? }
 
@@ -92,15 +100,18 @@ pub fn World.inventory(self) -> Inventory {
   }
 
   for held in @held {
-    (object, person) = (Thing.all[2 + held.object].key, Thing.all[held.person].key)
+    (object, person) = (objects[held.object].key, people[held.person].key)
     inventory.add_holding(object, person)
     inventory.set_confirmation(object, person, held.days_left.map(days => today + 24h * days))
   }
 
   for i, slot in @opens {
     opens = slot else continue
-    needs: List<Key> = [Thing.all[opens.first].key, Thing.all[opens.second else opens.first].key]
-    inventory.put_combination(Thing.all[opens.account].key, "{i}", Combination { needs })
+    needs: List<Key> = [
+      possible_needs[opens.first].key,
+      possible_needs[opens.second else opens.first].key,
+    ]
+    inventory.put_combination(accounts[opens.account].key, "{i}", Combination { needs })
   }
 
   if @layout is some(layout) { layout.add_to(edit inventory) }
@@ -109,14 +120,14 @@ pub fn World.inventory(self) -> Inventory {
 
 fn Layout.add_to(self, edit inventory: Inventory) {
   for i, lock in @locks {
-    for j, need in [lock.person.map(at => Thing.all[at]), lock.need.map(at => Thing.all[at])] {
+    for j, need in [lock.person.map(at => people[at]), lock.need.map(at => possible_needs[at])] {
       combination = Combination { needs: [need?.key else continue] }
-      inventory.put_combination(Thing.all[8 + i].key, "{j}", combination)
+      inventory.put_combination(places[i].key, "{j}", combination)
     }
   }
 
   for i, thing in Thing.all.filter(each => each.kind.can_have_place) {
-    place = Thing.all[@kept[i] else continue].key
+    place = places[@kept[i] else continue].key
     if place == thing.key or places_around(inventory, place).has(thing.key) {
       expect inventory.set_place(thing.key, place) fails error.Error { status: 409, .. }
     } else {
