@@ -277,10 +277,17 @@ server with and without a hidden record, and compare the replies.
 - Races, crashes, a failing disk, and how much of the disk is used.
 
 The circles and the proved reports are also compared with a plain model.
-test/run.stet fills a register to its limits, test/nested.stet fills one with places 275 deep, and
-test/handover.stet hands over 389 objects in a full one. The slowest report took one to three seconds.
-test/disk.stet checks the disk's use while one client keeps changing one of two very large registers.
 
-The gate doesn't run the scripts in slow/. one_client.stet runs that last check for 150 seconds, and
-any_change.stet with other sizes, changes and numbers of clients. disk.stet has eight clients change
-a full register, and password.stet changes a password that has invitations in 20 of them.
+These scripts run the built server, and share the helpers in test/support/. The gate runs only those
+in test/, where the slowest report took one to three seconds. Each one in slow/ says how to run it.
+
+| Script | What it does |
+|-|-|
+| test/full.stet | It fills a register to its limits. |
+| test/nested.stet | It fills one with places that are 275 deep. |
+| test/handover.stet | It hands over 389 objects in a full register. |
+| test/disk_one_client.stet | It checks the disk's use while one client keeps changing one of two very large registers. |
+| slow/disk_one_client.stet | It runs that same check for 150 seconds. |
+| slow/disk_eight_clients.stet | It checks the disk's use while eight clients change a full register. |
+| slow/disk_any_change.stet | It checks the disk's use with other sizes, changes and numbers of clients. |
+| slow/password.stet | It changes the password of a member who has sent invitations in 20 full registers. |

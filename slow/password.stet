@@ -2,15 +2,14 @@
 // Filling them takes minutes. After `stet build`, run:
 //
 //     DATA=$(mktemp -d) PROGRAM=tmp/main URL=http://127.0.0.1:8080 stet run slow/password.stet
-import exec
-import ../test/run { add_full_register, check_new_password, set_up, start }
+import ../test/support/client { sign_up }
+import ../test/support/program
+import ../test/support/registers { add_full_register, check_new_password }
 
 fn main() {
-  server = start()
-  (api, first) = set_up()
-  var ids: List<Text> = [first]
-  while ids.size < 20 { ids.push(add_full_register(api)) }
-
+  server = program.start()
+  api = sign_up()
+  ids = List.filled_by(20, _ => add_full_register(api))
   check_new_password(api, ids)
-  _ = exec.stop(server, :term, 10s)
+  program.stop(server)
 }

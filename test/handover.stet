@@ -1,9 +1,10 @@
 // Fills a register through the built server, with 100 plans that pass every object from each person
 // to the next. Then it kills the server, checks the plans and carries out the first.
-import exec
 import json
 import web
-import ./run { add_register, check_count, check_is_full, key, send, sign_up, start }
+import ./support/client { check_count, check_is_full, send, sign_up }
+import ./support/program
+import ./support/registers { add_entries, add_register, key }
 
 // These make 500 entries.
 const people = 101
@@ -19,12 +20,7 @@ fn plan_for(person: Int, successor: Str) -> Text {
 }
 
 fn fill(api: web.Client, id: Str) {
-  for (kind, count) in [("person", people), ("device", objects), ("account", accounts)] {
-    entry = json.object().put("kind", kind).put("name", "🔑".repeat(100)).finish()
-    for i in 0..count {
-      send(api, "PUT", "/registers/{id}/entries/{key(kind, i)}", entry)
-    }
-  }
+  add_entries(api, id, [("person", people), ("device", objects), ("account", accounts)])
 
   // The second person holds every object, and the third, who's their successor, holds none.
   for i in 0..1_000 {
@@ -49,12 +45,11 @@ fn fill(api: web.Client, id: Str) {
 }
 
 fn main() {
-  var server = start()
+  var server = program.start()
   api = sign_up()
   id = add_register(api)
   fill(api, id)
-  _ = exec.stop(server, :kill, 0s)
-  server = start()
+  program.kill_and_restart(edit server)
 
   check_count(api, "/registers/{id}/withdrawals", "withdrawals", 100)
   check_is_full(api, "/registers/{id}/withdrawals/extra", plan_for(0, "Not a key"))
@@ -66,5 +61,5 @@ fn main() {
     panic("the successor didn't get every object")
   }
 
-  if exec.stop(server, :term, 10s) is not :exited(0) { panic("the server didn't stop cleanly") }
+  program.stop(server)
 }

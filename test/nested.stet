@@ -1,9 +1,10 @@
 // Fills a register through the built server, with every object at the bottom of one long chain of
 // places. Then it kills the server, asks for each report and withdraws the outermost place.
-import exec
 import json
 import web
-import ./run { add_register, check_count, key, send, sign_up, start }
+import ./support/client { check_count, send, sign_up }
+import ./support/program
+import ./support/registers { add_entries, add_register, key }
 
 // These make 500 entries and 1,000 holdings.
 const people = 5
@@ -17,17 +18,12 @@ fn keep_in(api: web.Client, id: Str, thing: Str, place: Int) {
 }
 
 fn fill(api: web.Client, id: Str) {
-  for (kind, count) in [
+  add_entries(api, id, [
     ("person", people),
     ("device", objects),
     ("place", places),
     ("account", accounts),
-  ] {
-    entry = json.object().put("kind", kind).put("name", "🔑".repeat(100)).finish()
-    for i in 0..count {
-      send(api, "PUT", "/registers/{id}/entries/{key(kind, i)}", entry)
-    }
-  }
+  ])
 
   // The first place is the outermost.
   for i in reverse 0..places {
@@ -66,12 +62,11 @@ fn fill(api: web.Client, id: Str) {
 }
 
 fn main() {
-  var server = start()
+  var server = program.start()
   api = sign_up()
   id = add_register(api)
   fill(api, id)
-  _ = exec.stop(server, :kill, 0s)
-  server = start()
+  program.kill_and_restart(edit server)
 
   check_count(api, "/registers/{id}/recovery", "steps", 2 + places + objects + accounts)
   check_count(api, "/registers/{id}/recovery?lost={key("place", 0)}", "stranded", accounts)
@@ -88,5 +83,5 @@ fn main() {
   send(api, "POST", "/registers/{id}/withdrawals/{key("w", 0)}/completion", accepted.finish())
   check_count(api, "/registers/{id}/single-points", "ignored_holdings", 1_000)
 
-  if exec.stop(server, :term, 10s) is not :exited(0) { panic("the server didn't stop cleanly") }
+  program.stop(server)
 }

@@ -1,13 +1,15 @@
 // Checks that the disk's use follows the amount of data, and not the number of changes, whatever
 // the registers' sizes, the kind of change and the number of clients. After `stet build`, run:
 //
-//     DATA=$(mktemp -d) PROGRAM=tmp/main URL=http://127.0.0.1:8080 stet run slow/any_change.stet
-import exec
+//     DATA=$(mktemp -d) PROGRAM=tmp/main URL=http://127.0.0.1:8080 \
+//       stet run slow/disk_any_change.stet
 import json
 import tasks
 import web
-import ../test/disk { add_large_register, check_disk, seat_bob }
-import ../test/run { add_full_register, send, sign_up, start }
+import ../test/support/client { send, sign_up }
+import ../test/support/disk { add_large_register, check_disk, seat_bob }
+import ../test/support/program
+import ../test/support/registers { add_full_register }
 
 type Change = confirmation | entry | invitation | settings
 
@@ -23,7 +25,7 @@ fn make(change: Change, ann: web.Client, bob: web.Client, id: Str, number: Int) 
 }
 
 fn main() {
-  server = start()
+  server = program.start()
   (ann, bob) = (sign_up(), sign_up("bob"))
 
   // These take from 0.7 MB to the most that the limits allow.
@@ -45,5 +47,5 @@ fn main() {
     }
   }
 
-  _ = exec.stop(server, :term, 10s)
+  program.stop(server)
 }

@@ -1,18 +1,17 @@
-// Checks that one client, who keeps confirming a holding in one of two very large registers,
-// doesn't fill the disk. It runs as test/run.stet does.
-import exec
+// What the checks of the disk's use share.
 import io
 import json { Json }
 import settings
 import web
-import ./run { add_register, check_count, key, send, sign_up, start }
-
-const max_mb = 200
+import ./client { check_count, send, sign_up }
+import ./program
+import ./registers { add_register, key }
 
 data Invited is Json { code: Text }
 data Confirmed is Json { confirmed_until: Text }
 
-pub fn check_disk() {
+// Fails if the server's data folder is larger than this.
+pub fn check_disk(max_mb: Int = 200) {
   folder: Path = settings.path("DATA") else "data"
   size = io.list(folder).sum(file => file.stat.size)
   if size > max_mb * 1_000_000 {
@@ -46,8 +45,10 @@ pub fn seat_bob(ann: web.Client, bob: web.Client, id: Str) {
   send(bob, "POST", "/invitations/accept", json.encode(invited))
 }
 
+// Fails if one client fills the disk by confirming a holding over and over, in one of two very
+// large registers, or if a kill then loses anything.
 pub fn check_one_client(duration: Duration) {
-  var server = start()
+  var server = program.start()
   (ann, bob) = (sign_up(), sign_up("bob"))
   ids = List.filled_by(2, _ => add_large_register(ann, "鍵"))
   seat_bob(ann, bob, ids[0])
@@ -60,8 +61,7 @@ pub fn check_one_client(duration: Duration) {
     check_disk()
   }
 
-  _ = exec.stop(server, :kill, 0s)
-  server = start()
+  program.kill_and_restart(edit server)
   for at, id in ids {
     check_count(ann, "/registers/{id}/entries", "entries", if at == 0 { 14 } else { 13 })
     check_count(ann, "/registers/{id}/entries", "combinations", 1_000)
@@ -72,7 +72,5 @@ pub fn check_one_client(duration: Duration) {
     panic("the last confirmation was lost")
   }
 
-  _ = exec.stop(server, :term, 10s)
+  program.stop(server)
 }
-
-fn main() { check_one_client(10s) }

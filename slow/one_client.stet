@@ -1,6 +1,0 @@
-// Runs the check in test/disk.stet for 150 seconds. After `stet build`, run:
-//
-//     DATA=$(mktemp -d) PROGRAM=tmp/main URL=http://127.0.0.1:8080 stet run slow/one_client.stet
-import ../test/disk { check_one_client }
-
-fn main() { check_one_client(150s) }
