@@ -5,12 +5,12 @@ import settings
 import server/store
 import ./state { database }
 
-// A rewrite copies all of the data, so it waits until the folder is several times that size. Most
-// of what's written is then changes, and the folder still stays within the ten times in README.md.
+// A rewrite copies all of the data, so it waits until the folder is this many times that size. That
+// keeps rewrites rare, and leaves room under the limit in README.md for changes made during one.
 const max_growth = 5
 
-// On top of that. With ordinary registers, the store stays within this by itself, so their changes
-// never pay for an extra rewrite.
+// The folder may take this much more. With ordinary registers, the store then stays within its
+// allowance by itself, so their changes never pay for an extra rewrite.
 const spare_bytes = 32_000_000
 
 // Measuring the folder after every sync would slow a burst of small changes. This is long enough
